@@ -1,0 +1,79 @@
+// How a van chooses the number of bikes to pick up or leave at a dock.
+
+pub const dock_capacity = 24
+pub const van_capacity = 12
+
+pub type DockLevel = Int where 0 <= it <= dock_capacity
+pub type VanLoad = Int where 0 <= it <= van_capacity
+
+// What a forecast means for a dock. A shortage is a person who finds no bike, and an overflow is a
+// rider who finds no slot. `levels` has the bikes in the dock at the end of each hour.
+pub data Outlook { levels: List<DockLevel> = [], shortages: Int = 0, overflows: Int = 0 }
+
+pub fn Outlook.trouble(self) -> Int { @shortages + @overflows }
+
+// These two define a dock's trouble for the claims, and share no code with `outlook`. `changes` has
+// the rise or fall that's expected in each of the coming hours.
+pub spec fn level_after(bikes: Int, changes: [Int]) -> Int {
+  last = changes.last() else return bikes
+  min(max(level_after(bikes, changes[..changes.size - 1]) + last, 0), dock_capacity)
+}
+
+pub spec fn trouble_from(bikes: Int, changes: [Int]) -> Int {
+  last = changes.last() else return 0
+  earlier = changes[..changes.size - 1]
+  wanted = level_after(bikes, earlier) + last
+  trouble_from(bikes, earlier) + max(-wanted, 0) + max(wanted - dock_capacity, 0)
+}
+
+// Plays a forecast out, an hour at a time.
+pub fn outlook(bikes: DockLevel, changes: [Int]) -> Outlook {
+  claim result.shortages + result.overflows == trouble_from(bikes, changes)
+
+  var seen = Outlook {}, level = bikes
+  for hour, change in changes {
+    invariant level == level_after(bikes, changes[..hour])
+    invariant seen.shortages + seen.overflows == trouble_from(bikes, changes[..hour])
+
+    wanted = level + change
+    if wanted < 0 { seen.shortages -= wanted }
+    if wanted > dock_capacity { seen.overflows += wanted - dock_capacity }
+    level = wanted.clamp(0, dock_capacity)
+    seen.levels.push(level)
+  }
+
+  seen
+}
+
+// Whether a van could bring a dock to this level, with the bikes and the room that it has.
+pub spec fn is_reachable(level: Int, bikes: Int, load: Int) -> Bool {
+  0 <= level <= dock_capacity and 0 <= load + bikes - level <= van_capacity
+}
+
+// The number of bikes that a van should leave a dock with. Of levels that are equally good, it
+// chooses the nearest to half full, since riders never quite follow the forecast.
+pub fn best_level(bikes: DockLevel, load: VanLoad, changes: [Int]) -> DockLevel {
+  claim is_reachable(result, bikes, load)
+  claim every other in 0..=dock_capacity {
+    if is_reachable(other, bikes, load) {
+      trouble_from(result, changes) <= trouble_from(other, changes)
+    }
+  }
+
+  // A dock is never worse off than if the van had driven past.
+  claim trouble_from(result, changes) <= trouble_from(bikes, changes)
+
+  lowest: DockLevel = max(bikes + load - van_capacity, 0)
+  highest: DockLevel = min(bikes + load, dock_capacity)
+  var best = lowest, least = outlook(lowest, changes).trouble()
+  for level in lowest..=highest {
+    trouble = outlook(level, changes).trouble()
+    if trouble < least or (trouble == least and imbalance(level) < imbalance(best)) {
+      (best, least) = (level, trouble)
+    }
+  }
+
+  best
+}
+
+fn imbalance(level: DockLevel) -> Int { (level - dock_capacity / 2).abs() }
