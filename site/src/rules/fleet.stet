@@ -1,0 +1,131 @@
+// Where every bike is. Other modules can only move bikes through these methods, so the rules here
+// hold whatever the riders, the vans and the user do.
+import ./loading { DockLevel, VanLoad, dock_capacity, is_reachable, trouble_from }
+
+pub const fleet_size = 216
+pub const van_count = 3
+pub const fewest_docks = 9
+pub const most_docks = 24
+
+pub type VanId = Int where 0 <= it < van_count
+pub type Refusal = already_there | no_dock | too_many_docks | too_few_docks
+
+// A dock is known by the number of the street corner that it stands on.
+pub type Fleet {
+  pub readonly docks: Map<Int, DockLevel>,
+  pub readonly loads: List<VanLoad>,
+  pub readonly ridden: Int,
+} where loads.size == van_count
+  // Bikes docked, ridden and in vans always equal the fleet.
+  claim @docks.values().sum() + @ridden + @loads.sum() == fleet_size
+  claim @ridden >= 0
+  // The docks have a slot for every bike, so a rider can always park somewhere.
+  claim @docks.size * dock_capacity >= fleet_size
+
+// Shares the bikes between docks on these corners. It's none unless they go round evenly, and fit.
+pub fn Fleet.shared_between(corners: [Int]) -> Fleet? {
+  if corners.is_empty() { return none }
+  share = try DockLevel.of(fleet_size / corners.size)
+  docks = Map.of(corners, corner => (corner, share))
+  if docks.size < fewest_docks or docks.values().sum() != fleet_size { return none }
+  Fleet { docks, loads: List.filled(van_count, 0), ridden: 0 }
+}
+
+pub fn Fleet.has_bike(self, dock: Int) -> Bool { @docks.get(dock) is some(bikes) and bikes > 0 }
+
+pub fn Fleet.has_room(self, dock: Int) -> Bool {
+  @docks.get(dock) is some(bikes) and bikes < dock_capacity
+}
+
+// Gives a rider a bike from a dock, unless it's empty.
+pub fn Fleet.hire(edit self, dock: Int) -> Bool {
+  claim never panics
+  claim result == old @has_bike(dock)
+  claim if result { @ridden == old @ridden + 1 } else { identical(self, old self) }
+  claim every other: Int {
+    other == dock or @docks.get(other) == (old @docks).get(other)
+  }
+
+  claim @loads == old @loads
+
+  bikes = @docks.get(dock) else return false
+  if bikes == 0 { return false }
+  @docks[dock] = bikes - 1
+  @ridden += 1
+  true
+}
+
+// Takes a rider's bike into a dock, unless it's full.
+pub fn Fleet.park(edit self, dock: Int) -> Bool {
+  proved require @ridden > 0
+  claim never panics
+  claim result == old @has_room(dock)
+  claim if result { @ridden == old @ridden - 1 } else { identical(self, old self) }
+  claim every other: Int {
+    other == dock or @docks.get(other) == (old @docks).get(other)
+  }
+
+  claim @loads == old @loads
+
+  bikes = @docks.get(dock) else return false
+  if bikes == dock_capacity { return false }
+  @docks[dock] = bikes + 1
+  @ridden -= 1
+  true
+}
+
+// A van picks up or leaves the number of bikes that minimizes the dock's forecast shortages and
+// overflows, within what it can carry.
+pub fn Fleet.serve(edit self, van: VanId, dock: Int, changes: [Int]) {
+  claim never panics except [loading.outlook, loading.Outlook.trouble]
+  claim if (old @docks).get(dock) is some(found) {
+    @docks.get(dock) is some(left) and every other in 0..=dock_capacity {
+      if is_reachable(other, found, old @loads[van]) {
+        trouble_from(left, changes) <= trouble_from(other, changes)
+      }
+    }
+  }
+
+  claim every other: Int {
+    other == dock or @docks.get(other) == (old @docks).get(other)
+  }
+
+  claim every other in 0..van_count { other == van or @loads[other] == (old @loads)[other] }
+  claim @ridden == old @ridden
+
+  bikes = @docks.get(dock) else return
+  level = loading.best_level(bikes, @loads[van], changes)
+  @loads[van] += bikes - level
+  @docks[dock] = level
+}
+
+// A new dock is empty, until a rider or a van brings it a bike.
+pub fn Fleet.open_dock(edit self, corner: Int) {
+  claim succeeds == (not (old @docks).has(corner) and old @docks.size < most_docks)
+  claim if fails { identical(self, old self) } else { @docks.get(corner) == 0 }
+  claim @ridden == old @ridden
+
+  if @docks.has(corner) { fail Refusal.already_there }
+  if @docks.size >= most_docks { fail Refusal.too_many_docks }
+  @docks[corner] = 0
+}
+
+// The dock's bikes are ridden away, and this returns how many there were.
+pub fn Fleet.close_dock(edit self, dock: Int) -> DockLevel {
+  claim succeeds == ((old @docks).has(dock) and old @docks.size > fewest_docks)
+  claim if fails { identical(self, old self) }
+  claim if succeeds { not @docks.has(dock) and @ridden == old @ridden + result }
+
+  bikes = @docks.get(dock) else fail Refusal.no_dock
+  if @docks.size <= fewest_docks { fail Refusal.too_few_docks }
+  _ = @docks.swap_remove(dock)
+  @ridden += bikes
+  bikes
+}
+
+// Nobody is left with a bike that there's nowhere to put.
+pub proof fn a_rider_can_always_park(fleet: Fleet) {
+  claim if fleet.ridden > 0 {
+    any bikes in fleet.docks.values() { bikes < dock_capacity }
+  }
+}
