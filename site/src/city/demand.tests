@@ -1,0 +1,31 @@
+import ./streets { corner_id }
+
+fn wishes_between(first_hour: Int, last_hour: Int) -> List<Wish> {
+  var rng = random.new(1), all = List<Wish>()
+  for tick in first_hour * clock.ticks_per_hour..last_hour * clock.ticks_per_hour {
+    all.append(wishes(edit rng, tick))
+  }
+
+  all
+}
+
+test "everyone will coast down, and few will climb back" {
+  (summit, quay) = (corner_id(12, 2), corner_id(12, 8))
+  expect willingness(summit, quay) == 1.0
+  expect 0.0 < willingness(quay, summit) < 0.05
+}
+
+test "nobody wants a bike to go round the corner" {
+  expect willingness(corner_id(4, 8), corner_id(5, 8)) == 0.0
+}
+
+test "over a day, far more people want to ride down than up" {
+  day = wishes_between(0, 24)
+  down = day.count(wish => streets.climb(wish.from, wish.to) < -20)
+  up = day.count(wish => streets.climb(wish.from, wish.to) > 20)
+  expect up > 20 and down > 3 * up
+}
+
+test "the morning is busy, and the small hours are quiet" {
+  expect wishes_between(7, 9).size > 20 * wishes_between(3, 5).size
+}
