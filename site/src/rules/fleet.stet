@@ -24,6 +24,8 @@ pub type Fleet {
 
 // Shares the bikes between docks on these corners. It's none unless they go round evenly, and fit.
 pub fn Fleet.shared_between(corners: [Int]) -> Fleet? {
+  claim if result is some(fleet) { fleet.ridden == 0 }
+
   if corners.is_empty() { return none }
   share = try DockLevel.of(fleet_size / corners.size)
   docks = Map.of(corners, corner => (corner, share))

@@ -38,6 +38,7 @@ fn Forecast.flows_of(self, rush: Rush) -> List<Flow> {
     start = @dock_for(from) else continue
     for to, to_share in rush.to.shares() {
       end = @dock_for(to) else continue
+      if end == start { continue }
       share = from_share * to_share * demand.willingness(from, to)
       flows[start].out += share
       flows[end].back += share

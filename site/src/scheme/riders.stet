@@ -1,0 +1,35 @@
+// People on bikes. They coast down, toil up, and ride on to another dock when theirs is full.
+import shading { clamp, mix }
+import ../city/journey { Journey }
+import ../city/streets
+import ../rules/fleet { Fleet }
+
+// A rider goes this many units out of the way to save a meter of climbing.
+const climb_cost: F32 = 0.8
+
+// In units for each tick.
+pub const level_speed: F32 = 0.14
+
+// A rider is diverted once their own dock has turned them away.
+pub data Rider { journey: Journey, look: F32, speed: F32 = 0, is_diverted: Bool = false }
+
+pub fn Rider.new(from: Int, to: Int, look: F32) -> Rider {
+  Rider { journey: Journey(from, to, climb_cost: climb_cost), look }
+}
+
+pub fn Rider.pedal(edit self) {
+  wanted = level_speed * clamp(1 - @journey.grade() * 0.35, 0.45, 1.9)
+  @speed = mix(@speed, wanted, 0.06)
+  @journey.advance(@speed)
+}
+
+// Heads for the nearest dock that has room now, though it may have none on arrival.
+pub fn Rider.ride_on(edit self, fleet: Fleet) {
+  here = @journey.destination()
+  next = fleet.docks.keys()
+      .filter(dock => fleet.has_room(dock))
+      .min_by(dock => streets.distance(here, dock))
+    else panic("the docks have a slot for every bike")
+  @journey = Journey(here, next, climb_cost: climb_cost)
+  @is_diverted = true
+}

@@ -1,0 +1,79 @@
+// A bike-share scheme at work: its docks, its riders, and the people whom it lets down.
+import ../city/clock { Tick }
+import ../city/demand { Wish }
+import ../city/journey { Journey }
+import ../rules/fleet { Fleet, fleet_size }
+import ./footprints { Footprints }
+import ./forecast { Forecast }
+import ./riders { Rider }
+
+const walking_speed: F32 = 0.06
+
+pub data Walker { journey: Journey, look: F32 }
+
+pub type Outcome = hired | parked | found_empty | found_full | found_no_dock
+
+// Something that has just happened to a person on a corner.
+pub data Event { outcome: Outcome, corner: Int, tick: Tick }
+
+pub type Scheme {
+  pub readonly fleet: Fleet,
+  pub readonly forecast: Forecast,
+  pub readonly riders: List<Rider> = [],
+  pub readonly walkers: List<Walker> = [],
+  pub readonly footprints: Footprints = Footprints(),
+}
+  // This counts the riders who are really on the streets, and not just the fleet's record of them.
+  claim @fleet.docks.values().sum() + @riders.size + @fleet.loads.sum() == fleet_size
+
+pub fn Scheme.new(docks: [Int]) -> Scheme {
+  fleet = Fleet.shared_between(docks) else panic("the bikes don't fit evenly in the first docks")
+  Scheme { fleet, forecast: Forecast(docks) }
+}
+
+// Someone sets out, on a bike if they can get one and on foot if they can't.
+pub fn Scheme.set_out(edit self, wish: Wish, tick: Tick) -> Event {
+  (outcome, corner) = @offer_bike(wish)
+  if outcome != :hired {
+    start = if outcome == :found_empty { corner } else { wish.from }
+    @walkers.push(Walker { journey: Journey(start, wish.to), look: wish.look })
+  }
+
+  Event { outcome, corner, tick }
+}
+
+// Returns what happened, and on which corner.
+fn Scheme.offer_bike(edit self, wish: Wish) -> (Outcome, Int) {
+  start = @forecast.dock_for(wish.from) else return (:found_no_dock, wish.from)
+  end = @forecast.dock_for(wish.to) else return (:found_no_dock, wish.to)
+  if end == start { return (:found_no_dock, wish.to) }
+  if not @fleet.hire(start) { return (:found_empty, start) }
+  @riders.push(Rider(start, end, wish.look))
+  (:hired, start)
+}
+
+// Moves everyone on by one tick.
+pub fn Scheme.step(edit self, tick: Tick) -> List<Event> {
+  for edit walker in @walkers { @footprints.walk(edit walker.journey, walking_speed, tick) }
+  @walkers.retain(walker => not walker.journey.has_arrived())
+
+  var events = List<Event>()
+  for index in reverse 0..@riders.size {
+    @riders[index].pedal()
+    if @riders[index].journey.has_arrived() { events.push(@arrive(index, tick)) }
+  }
+
+  events
+}
+
+// A rider parks if there's room, and otherwise rides on.
+fn Scheme.arrive(edit self, rider: Int, tick: Tick) -> Event {
+  corner = @riders[rider].journey.destination()
+  if @fleet.park(corner) {
+    _ = @riders.remove(rider)
+    return Event { outcome: :parked, corner, tick }
+  }
+
+  @riders[rider].ride_on(@fleet)
+  Event { outcome: :found_full, corner, tick }
+}
