@@ -78,3 +78,10 @@ pub fn Journey.advance(edit self, distance: F32) {
 
   @along = 0
 }
+
+// Goes on to the next corner, and from there takes the shortest way to somewhere else.
+pub fn Journey.divert(edit self, to: Int) {
+  (behind, ahead) = @street()
+  @way = if @along == 0 { route(behind, to) } else { [behind] + route(ahead, to) }
+  @leg = 0
+}

@@ -1,11 +1,14 @@
-// A bike-share scheme at work: its docks, its riders, and the people whom it lets down.
+// A bike-share scheme at work: its docks, riders and vans, and the people whom it lets down.
 import ../city/clock { Tick }
 import ../city/demand { Wish }
 import ../city/journey { Journey }
-import ../rules/fleet { Fleet, fleet_size }
+import ../city/streets
+import ../rules/fleet { Fleet, VanId, fleet_size, van_count }
+import ../rules/loading
 import ./footprints { Footprints }
 import ./forecast { Forecast }
 import ./riders { Rider }
+import ./vans { Van, Visit }
 
 const walking_speed: F32 = 0.06
 
@@ -19,6 +22,7 @@ pub data Event { outcome: Outcome, corner: Int, tick: Tick }
 pub type Scheme {
   pub readonly fleet: Fleet,
   pub readonly forecast: Forecast,
+  pub readonly vans: List<Van>,
   pub readonly riders: List<Rider> = [],
   pub readonly walkers: List<Walker> = [],
   pub readonly footprints: Footprints = Footprints(),
@@ -28,7 +32,26 @@ pub type Scheme {
 
 pub fn Scheme.new(docks: [Int]) -> Scheme {
   fleet = Fleet.shared_between(docks) else panic("the bikes don't fit evenly in the first docks")
-  Scheme { fleet, forecast: Forecast(docks) }
+  on_the_quay = List.filled_by(van_count, van => Van(streets.corner_id(3 + van, streets.rows - 1)))
+  Scheme { fleet, forecast: Forecast(docks), vans: on_the_quay }
+}
+
+pub fn Scheme.open_dock(edit self, corner: Int) {
+  @fleet.open_dock(corner)
+  @forecast = Forecast(@fleet.docks.keys())
+}
+
+// The scheme's staff ride the dock's bikes to others, and the vans stop calling there.
+pub fn Scheme.close_dock(edit self, dock: Int) {
+  bikes = @fleet.close_dock(dock)
+  @riders.append(List.filled_by(bikes, place => Rider.of_staff(dock, place)))
+  @forecast = Forecast(@fleet.docks.keys())
+  for edit van in @vans { van.set_round(van.round.filter(stop => stop != dock)) }
+}
+
+// Corners that have no dock are left out of the round.
+pub fn Scheme.set_round(edit self, van: VanId, stops: [Int]) {
+  @vans[van].set_round(stops.filter(stop => @fleet.docks.has(stop)))
 }
 
 // Someone sets out, on a bike if they can get one and on foot if they can't.
@@ -54,20 +77,24 @@ fn Scheme.offer_bike(edit self, wish: Wish) -> (Outcome, Int) {
 
 // Moves everyone on by one tick.
 pub fn Scheme.step(edit self, tick: Tick) -> List<Event> {
+  for van in 0..van_count {
+    if @vans[van].drive(tick) is some(dock) { @call_at(van, dock, tick) }
+  }
+
   for edit walker in @walkers { @footprints.walk(edit walker.journey, walking_speed, tick) }
   @walkers.retain(walker => not walker.journey.has_arrived())
 
   var events = List<Event>()
   for index in reverse 0..@riders.size {
     @riders[index].pedal()
-    if @riders[index].journey.has_arrived() { events.push(@arrive(index, tick)) }
+    if @riders[index].has_arrived() and @arrive(index, tick) is some(event) { events.push(event) }
   }
 
   events
 }
 
 // A rider parks if there's room, and otherwise rides on.
-fn Scheme.arrive(edit self, rider: Int, tick: Tick) -> Event {
+fn Scheme.arrive(edit self, rider: Int, tick: Tick) -> Event? {
   corner = @riders[rider].journey.destination()
   if @fleet.park(corner) {
     _ = @riders.remove(rider)
@@ -75,5 +102,18 @@ fn Scheme.arrive(edit self, rider: Int, tick: Tick) -> Event {
   }
 
   @riders[rider].ride_on(@fleet)
-  Event { outcome: :found_full, corner, tick }
+  if @fleet.docks.has(corner) { Event { outcome: :found_full, corner, tick } } else { none }
+}
+
+fn Scheme.call_at(edit self, van: VanId, dock: Int, tick: Tick) {
+  changes = @forecast.changes(dock, tick)
+  found = @bikes_at(dock)
+  @fleet.serve(van, dock, changes)
+  level = @bikes_at(dock)
+  (before, after) = (loading.outlook(found, changes), loading.outlook(level, changes))
+  @vans[van].finish_stop(Visit { dock, tick, left: level - found, before, after })
+}
+
+pub fn Scheme.bikes_at(self, dock: Int) -> loading.DockLevel {
+  @fleet.docks.get(dock) else panic("there's no dock on this corner")
 }

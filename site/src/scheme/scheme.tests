@@ -74,3 +74,55 @@ test "someone with no dock near either end of their trip walks" {
   expect scheme.walkers[0].journey.position() == corners[wish.from].at
   expect scheme.riders.is_empty()
 }
+
+test "a van carries bikes from the quay up to the summit, and comes round again" {
+  var scheme = small_scheme()
+  send(edit scheme, 12, summit, quay)
+  _ = run(edit scheme, 1000)
+  scheme.set_round(0, [quay, corner_id(5, 5), summit])
+  expect scheme.vans[0].round == [quay, summit]
+
+  var visits = List<(Int, Int)>()
+  for tick in 0..1200 {
+    _ = scheme.step(tick)
+    if scheme.vans[0].last_visit is some(visit) and visit.tick == tick {
+      visits.push((visit.dock, visit.left))
+    }
+  }
+
+  expect visits[..3] == [(quay, -12), (summit, 12), (quay, 0)]
+}
+
+test "a van stocks a hilltop beyond half full before the morning rush, but not at night" {
+  (hour, is_rush_coming) = each((6, true), (22, false))
+  var scheme = small_scheme()
+  for column in [3, 6, 9] { scheme.open_dock(corner_id(column, 7)) }
+  send(edit scheme, 12, corner_id(14, 0), quay)
+  _ = run(edit scheme, 1500)
+  scheme.set_round(0, [quay, summit])
+  for tick in 0..750 { _ = scheme.step(hour * clock.ticks_per_hour + tick) }
+  expect scheme.vans[0].last_visit?.dock == summit
+  expect (scheme.bikes_at(summit) > 12) == is_rush_coming
+}
+
+test "a van whose round is changed finishes its street, and one with no round parks" {
+  var scheme = small_scheme()
+  scheme.set_round(0, [summit])
+  _ = run(edit scheme, 50)
+  before = scheme.vans[0].journey.position()
+  scheme.set_round(0, [])
+  expect scheme.vans[0].journey.position() == before
+  _ = run(edit scheme, 500)
+  expect (scheme.vans[0].journey.position() - before).length() < 10
+}
+
+test "when a dock closes, its bikes and those bound for it go to others, and vans skip it" {
+  var scheme = small_scheme()
+  scheme.set_round(2, [quay, summit])
+  send(edit scheme, 3, corner_id(0, 0), quay)
+  scheme.close_dock(quay)
+  expect scheme.riders.size == 15 and scheme.vans[2].round == [summit]
+  expect scheme.forecast.dock_for(quay) == by_the_quay
+  _ = run(edit scheme, 4000)
+  expect scheme.riders.is_empty() and scheme.bikes_at(by_the_quay) == 24
+}

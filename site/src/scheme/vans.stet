@@ -1,0 +1,50 @@
+// A van, and the round of docks that it drives.
+import ../city/clock { Tick }
+import ../city/journey { Journey }
+import ../rules/loading { Outlook }
+
+// In units for each tick. A van doesn't mind the hills.
+const speed: F32 = 0.27
+
+// A stop takes some time to pull in, and some more for each bike.
+const ticks_to_stop = 14
+pub const ticks_per_bike = 4
+
+// What a van did at a stop. `left` is negative if it picked bikes up. The outlooks are the dock's,
+// as the van found it and as it left it.
+pub data Visit { dock: Int, tick: Tick, left: Int, before: Outlook, after: Outlook }
+
+pub fn Visit.ends(self) -> Tick { @tick + ticks_to_stop + @left.abs() * ticks_per_bike }
+
+// The van is on its way to `round[next]`, and goes back to the first stop after the last.
+pub type Van {
+  pub readonly round: List<Int> = [],
+  next: Int = 0,
+  pub readonly journey: Journey,
+  pub readonly last_visit: Visit? = none,
+}
+
+pub fn Van.new(corner: Int) -> Van { Van { journey: Journey(corner, corner) } }
+
+// The van keeps going to the same dock if that's still on its round. With no round, it parks at
+// the next corner.
+pub fn Van.set_round(edit self, take round: List<Int>) {
+  @next = round.find(@journey.destination()) else 0
+  @journey.divert(round.get(@next) else @journey.street().1)
+  @round = round
+}
+
+pub fn Van.is_loading(self, now: Tick) -> Bool { @last_visit is some(visit) and now < visit.ends() }
+
+// Drives for one tick, and returns the dock that it has reached, if any.
+pub fn Van.drive(edit self, now: Tick) -> Int? {
+  if @is_loading(now) { return none }
+  @journey.advance(speed)
+  if @journey.has_arrived() { @round.get(@next) } else { none }
+}
+
+pub fn Van.finish_stop(edit self, take visit: Visit) {
+  @next = (@next + 1) % @round.size
+  @journey = Journey(visit.dock, @round[@next])
+  @last_visit = visit
+}
