@@ -46,7 +46,7 @@ pub fn Rush.rate(self, tick: Tick) -> F64 {
 const halving_climb = 22.0
 
 // Nobody wants a bike for a trip that's shorter than this.
-const shortest_ride = 18
+const shortest_ride = 22
 
 // The chance that someone who makes this trip wants a bike for it.
 pub fn willingness(from: Int, to: Int) -> F64 {

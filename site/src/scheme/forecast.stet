@@ -4,7 +4,7 @@ import ../city/demand { Rush }
 import ../city/streets { corner_count }
 
 // Nobody walks farther than this to a dock, or from one.
-pub const reach: F32 = 17
+pub const reach: F32 = 18
 
 // A bike that arrives now set out about this long ago.
 const usual_ride = ticks_per_hour / 2

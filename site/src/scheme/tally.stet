@@ -1,0 +1,18 @@
+// A count of what became of the people who wanted bikes.
+import ./scheme { Event }
+
+pub data Tally { rode: Int = 0, found_empty: Int = 0, found_no_dock: Int = 0, found_full: Int = 0 }
+
+pub fn Tally.walked(self) -> Int { @found_empty + @found_no_dock }
+
+pub fn Tally.count(edit self, events: [Event]) {
+  for event in events {
+    match event.outcome {
+      :hired => @rode += 1
+      :found_empty => @found_empty += 1
+      :found_no_dock => @found_no_dock += 1
+      :found_full => @found_full += 1
+      :parked => {}
+    }
+  }
+}

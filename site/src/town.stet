@@ -1,0 +1,83 @@
+// The whole simulation. It runs the scheme twice, with the same people and the same docks, and
+// gives only one of them vans. The difference between the two is the good that the vans do.
+import random { Rng }
+import ./city/clock { Tick, ticks_per_hour }
+import ./city/demand { Wish }
+import ./city/streets { corner_id }
+import ./rules/fleet { VanId }
+import ./scheme/scheme { Event, Scheme }
+import ./scheme/tally { Tally }
+
+// As columns and rows, from the hills down to the water.
+const first_docks: List<(Int, Int)> = [
+  (2, 2), (4, 1), (7, 1), (10, 1), (12, 2), (11, 4),
+  (1, 4), (4, 4), (8, 3), (14, 4), (6, 5), (9, 5),
+  (1, 7), (4, 7), (6, 8), (8, 8), (10, 7), (13, 7),
+]
+
+// One van starts with a round, as an example.
+const first_round = [corner_id(6, 8), corner_id(4, 7), corner_id(2, 2), corner_id(4, 1)]
+
+// The docks are all half full at dawn, and the page opens once the morning rush is under way.
+pub const dawn: Tick = 5 * ticks_per_hour
+const opening_time: Tick = 8 * ticks_per_hour
+
+pub const hours_remembered = 24
+pub const event_ticks = 70
+
+// What became of the people who wanted bikes during one hour.
+pub data Hour { with_vans: Tally = Tally {}, without_vans: Tally = Tally {} }
+
+// `hours` ends with the hour that's under way, and `events` has those of the last `event_ticks`.
+pub type Town {
+  pub readonly now: Tick = dawn,
+  pub readonly scheme: Scheme,
+  pub readonly hours: List<Hour> = [Hour {}],
+  pub readonly events: List<Event> = [],
+  vanless: Scheme,
+  rng: Rng,
+}
+
+pub fn Town.at_dawn(seed: Int) -> Town {
+  scheme = Scheme(first_docks.map(((column, row)) => corner_id(column, row)))
+  Town { scheme, vanless: scheme, rng: random.new(seed) }
+}
+
+pub fn Town.at_opening_time(seed: Int) -> Town {
+  var town = Town.at_dawn(seed)
+  town.set_round(0, first_round)
+  while town.now < opening_time { town.step() }
+  town
+}
+
+pub fn Town.open_dock(edit self, corner: Int) {
+  @scheme.open_dock(corner)
+  @vanless.open_dock(corner)
+}
+
+pub fn Town.close_dock(edit self, dock: Int) {
+  @scheme.close_dock(dock)
+  @vanless.close_dock(dock)
+}
+
+pub fn Town.set_round(edit self, van: VanId, stops: [Int]) { @scheme.set_round(van, stops) }
+
+pub fn Town.step(edit self) {
+  wishes = demand.wishes(edit @rng, @now)
+  events = play_tick(edit @scheme, wishes, @now)
+  edit hour = @hours[@hours.size - 1]
+  hour.with_vans.count(events)
+  hour.without_vans.count(play_tick(edit @vanless, wishes, @now))
+
+  @now += 1
+  @events.append(events)
+  @events.retain(event => @now - event.tick < event_ticks)
+  if @now % ticks_per_hour == 0 { @hours.push(Hour {}) }
+  if @hours.size > hours_remembered { _ = @hours.remove(0) }
+}
+
+fn play_tick(edit scheme: Scheme, wishes: [Wish], now: Tick) -> List<Event> {
+  var events = scheme.step(now)
+  for wish in wishes { events.push(scheme.set_out(wish, now)) }
+  events
+}

@@ -1,0 +1,65 @@
+import ./city/streets { corner_count, corners }
+
+fn run(edit town: Town, hours: Int) {
+  for _ in 0..hours * ticks_per_hour { town.step() }
+}
+
+fn give_every_hill_a_van(edit town: Town) {
+  town.set_round(0, first_round)
+  town.set_round(1, [corner_id(8, 8), corner_id(6, 5), corner_id(7, 1), corner_id(10, 1)])
+  town.set_round(2, [corner_id(10, 7), corner_id(13, 7), corner_id(12, 2), corner_id(11, 4)])
+}
+
+fn mean_bikes_between(town: Town, lowest: F32, highest: F32) -> Int {
+  docks = town.scheme.fleet.docks.keys().filter(dock => lowest <= corners[dock].height < highest)
+  docks.sum(dock => town.scheme.bikes_at(dock)) / docks.size
+}
+
+test "with no vans, bikes drain from the hilltops and choke the waterfront" {
+  var town = Town.at_dawn(each(1..=3))
+  run(edit town, 23)
+  expect mean_bikes_between(town, 55, 200) <= 4
+  expect mean_bikes_between(town, 0, 5) >= 18
+  expect town.hours.all(hour => hour.with_vans == hour.without_vans)
+}
+
+test "three good rounds spare most of the people who would find a dock empty" {
+  var town = Town.at_dawn(each(1..=3))
+  give_every_hill_a_van(edit town)
+  run(edit town, 47)
+  expect town.hours.size == 24
+  with_vans = town.hours.sum(hour => hour.with_vans.found_empty)
+  expect 2 * with_vans < town.hours.sum(hour => hour.without_vans.found_empty)
+
+  // The comparison is fair only if both schemes met the same people.
+  for hour in town.hours {
+    expect hour.with_vans.rode + hour.with_vans.walked()
+      == hour.without_vans.rode + hour.without_vans.walked()
+  }
+}
+
+type CornerId = Int where 0 <= it < corner_count
+type Meddling = open(CornerId) | close(u8) | draw(VanId, List<u8>) | wait(u8)
+
+fn meddle(edit town: Town, meddling: Meddling) {
+  docks = town.scheme.fleet.docks.keys()
+  match meddling {
+    :open(corner) => town.open_dock(corner) catch _ {}
+    :close(pick) => town.close_dock(docks[pick % docks.size]) catch _ {}
+    :draw(van, picks) => town.set_round(van, picks.map(pick => docks[pick % docks.size]))
+    :wait(ticks) => for _ in 0..ticks { town.step() }
+  }
+}
+
+test "whatever the user does, the bikes add up and vans only call at docks" (
+  steps: List<Meddling>,
+) {
+  var town = Town { ..Town.at_dawn(1), now: 8 * ticks_per_hour }
+  for meddling in steps {
+    meddle(edit town, meddling)
+    fleet = town.scheme.fleet
+    expect fleet.docks.values().sum() + town.scheme.riders.size + fleet.loads.sum() == 216
+    expect town.scheme.vans.all(van => van.round.all(stop => fleet.docks.has(stop)))
+    expect town.vanless.fleet.docks.keys() == fleet.docks.keys()
+  }
+}
