@@ -43,6 +43,6 @@ fn footfall(journey: Journey) -> (Int, Int, Int) {
 
 // Walkers keep to the right, and their feet fall on either side of their line.
 fn untrodden(corner: Vec2, heading: Vec2, number: Int) -> Print {
-  aside: F32 = if number % 2 == 0 { 0.24 } else { 0.76 }
+  aside: F32 = if number % 2 == 0 { 0.2 } else { 0.66 }
   Print { at: corner + heading * (F32(number) * stride) + heading.perpendicular() * aside, heading }
 }

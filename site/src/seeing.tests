@@ -1,0 +1,40 @@
+// Helpers for the tests that open the page and look at its picture.
+import shading { Vec2 }
+import test_tabs { BrowserTab, TestColor, css, open_blank_tab, wait }
+import ./page/viewport { Viewport }
+
+// The GPU is slow in a test, so it only draws when `redraw` asks it to.
+pub fn open_city() -> BrowserTab {
+  tab = open_blank_tab()
+  tab.add_gpu()
+  tab.resize(1100, 620)
+  tab.set_frame_rate(10)
+  tab.visit("/")
+  redraw(tab)
+  tab
+}
+
+pub fn redraw(tab: BrowserTab) {
+  tab.set_gpu_drawing(true)
+  wait(200ms)
+  tab.set_gpu_drawing(false)
+}
+
+// Where a place in the picture is on the canvas, while the map is zoomed right out.
+pub fn pixel_of(tab: BrowserTab, place: Vec2) -> (F64, F64) {
+  canvas = tab.bounding_box(css("canvas"))
+  camera = Viewport { width: canvas.width, height: canvas.height }.camera()
+  share = ((place - camera.top_left) / camera.size).to_f64()
+  (share.x * canvas.width, share.y * canvas.height)
+}
+
+pub fn color_of(tab: BrowserTab, place: Vec2) -> TestColor {
+  (x, y) = pixel_of(tab, place)
+  tab.color_at(css("canvas"), x, y)
+}
+
+// Whether a color is close to one that's written as in CSS. The light tints everything a little.
+pub fn is_like(color: TestColor, hex: Int) -> Bool {
+  differences = [color.r - (hex >> 16), color.g - ((hex >> 8) & 255), color.b - (hex & 255)]
+  differences.all(difference => difference.abs() <= 24)
+}
