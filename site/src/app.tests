@@ -1,8 +1,9 @@
 import shading { vec2 }
 import test_tabs { css, open_tab, wait }
 import ./city/streets { corner_id }
+import ./draw/plots
 import ./draw/stage { corner_in_picture }
-import ./seeing { color_of, is_like, open_city, redraw }
+import ./seeing { color_of, is_like, let_time_pass, open_city, redraw }
 
 with test_tabs
 
@@ -11,7 +12,28 @@ test "the picture has the sea, the beach, the hills and the streets" {
   expect is_like(color_of(tab, vec2(72, 108)), 0x2f86ab)
   expect is_like(color_of(tab, vec2(2, 96)), 0xf4e3b8)
   expect is_like(color_of(tab, corner_in_picture(corner_id(0, 0))), 0xfdf6e4)
-  expect is_like(color_of(tab, vec2(23, 33)), 0xe3cd74)
+  expect is_like(color_of(tab, vec2(112, 32)), 0xe3cd74)
+}
+
+test "houses, trees and landmarks stand on the ground" {
+  tab = open_city()
+  in_front = plots.all().filter(plot => 5 < plot.foot.x < 135)
+  house = in_front.last_where(plot => plot.kind == :house) else panic("there's no house")
+  tree = in_front.last_where(plot => plot.kind == :cypress) else panic("there's no cypress")
+  expect is_like(color_of(tab, house.foot - vec2(0, house.size.y - 0.6)), 0xc98160)
+  expect is_like(color_of(tab, tree.foot - vec2(0, 1.4)), 0x35775a)
+
+  castle_gate = vec2(23.6, 35)
+  expect is_like(color_of(tab, castle_gate), 0x6b4a35)
+}
+
+test "night darkens the land, and lights the lamps" {
+  tab = open_city()
+  let_time_pass(tab, 150s)
+  redraw(tab)
+  (hill, lamp) = (color_of(tab, vec2(112, 32)), color_of(tab, corner_in_picture(corner_id(0, 8))))
+  expect hill.r < 70 and hill.b > hill.g
+  expect lamp.r > 130 and lamp.r > lamp.b
 }
 
 test "a browser with no GPU is told what's missing" {

@@ -20,6 +20,13 @@ pub fn redraw(tab: BrowserTab) {
   tab.set_gpu_drawing(false)
 }
 
+pub fn let_time_pass(tab: BrowserTab, time: Duration) {
+  tab.set_frame_rate(4)
+  wait(time)
+  tab.set_frame_rate(10)
+  wait(300ms)
+}
+
 // Where a place in the picture is on the canvas, while the map is zoomed right out.
 pub fn pixel_of(tab: BrowserTab, place: Vec2) -> (F64, F64) {
   canvas = tab.bounding_box(css("canvas"))

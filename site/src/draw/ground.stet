@@ -1,6 +1,6 @@
 // The land, drawn in terraces like a relief map, and the sea.
 import graphics as g
-import shading { Rgb, Vec2, abs, floor, fract, noise, saturate, sin, smoothstep, srgb, vec2, white }
+import shading { Rgb, Vec2, abs, floor, fract, noise, rgb, saturate, sin, smoothstep, srgb, vec2, white }
 import ../city/terrain
 import ./stage { Stage, in_picture }
 
@@ -68,7 +68,10 @@ fn land_color(spot: Spot, stage: Stage) -> Rgb {
   shadow = (smoothstep(1.4, 0, to_wall) * 0.12 + wall * 0.2) * smoothstep(0, stage.pixel, to_wall)
   rim = smoothstep(0.15 + stage.pixel, 0.1, from_rim)
   sunlight = 1 - spot.slope.dot(stage.sun) * 0.05
-  color * (sunlight - shadow + rim * 0.1)
+
+  // Moonlight would turn greens and golds muddy, so at night the terraces just grow paler upward.
+  moonlit = rgb(0.14, 0.26, 0.3) * (0.8 + terrace * 0.16)
+  color.mix(moonlit, stage.night) * (sunlight - shadow + rim * 0.1)
 }
 
 fn sea_color(at: Vec2, offshore: F32, stage: Stage) -> Rgb {

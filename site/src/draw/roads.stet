@@ -7,7 +7,7 @@ import ./paint { Paint, line }
 import ./stage { Stage, in_picture, lamplight }
 
 const half_width: F32 = 0.9
-const paving = srgb(0xfdf6e4)
+const flagstones = srgb(0xfdf6e4)
 const curb = srgb(0xb9b08c)
 
 // A straight piece of a line, with round ends.
@@ -45,12 +45,12 @@ pub type Roads { strokes: gpu.Buffer<Stroke>, lamps: gpu.Buffer<Vec2> }
 // All of the curbs are drawn first, so that the paving joins up at the corners.
 pub fn Roads.new() -> Roads {
   Roads {
-    strokes: gpu.Buffer.of(
-      every_street(half_width + 0.16, curb) + every_street(half_width, paving)
-    ),
+    strokes: gpu.Buffer.of(every_street(half_width + 0.16, curb) + paving()),
     lamps: gpu.Buffer.of(corners.map(corner => in_picture(corner.at))),
   }
 }
+
+pub fn paving() -> List<Stroke> { every_street(half_width, flagstones) }
 
 fn every_street(radius: F32, color: Rgb) -> List<Stroke> {
   var strokes = List<Stroke>()

@@ -1,16 +1,20 @@
 // Draws the town, a layer at a time from the ground up.
 import browser
+import gpu
 import graphics as g
 import shading { Camera2d, black }
 import ../town { Town }
+import ./buildings
 import ./ground
+import ./landmarks
+import ./plots { Plot }
 import ./roads { Roads }
 import ./stage { Stage }
 
 // The parts of the picture that never change, which stay on the GPU.
-pub type Scene { roads: Roads }
+pub type Scene { roads: Roads, plots: gpu.Buffer<Plot> }
 
-pub fn Scene.new() -> Scene { Scene { roads: Roads() } }
+pub fn Scene.new() -> Scene { Scene { roads: Roads(), plots: gpu.Buffer.of(plots.all()) } }
 
 pub fn Scene.draw(self, canvas: HTMLCanvasElement, camera: Camera2d, town: Town) {
   frame = g.Frame.new(canvas)
@@ -19,5 +23,7 @@ pub fn Scene.draw(self, canvas: HTMLCanvasElement, camera: Camera2d, town: Town)
     pass.camera = camera
     ground.draw(edit pass, stage)
     @roads.draw(edit pass, stage)
+    buildings.draw(edit pass, @plots, stage)
+    landmarks.draw(edit pass, stage)
   })
 }

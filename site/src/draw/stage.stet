@@ -29,7 +29,7 @@ pub fn Stage.new(camera: Camera2d, pixel: F32, now: Tick) -> Stage {
     pixel,
     // An F32 can't count seconds finely for ever, so the scenery's motion repeats every ten days.
     seconds: F32(now % (10 * clock.ticks_per_day)) / 60,
-    tint: daylight.mix(rgb(0.085, 0.125, 0.31), night),
+    tint: daylight.mix(rgb(0.07, 0.11, 0.3), night),
     sun: vec2(-sin(turn), 0.35),
     night,
   }
