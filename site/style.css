@@ -1,5 +1,31 @@
 @import "stet/look";
 @palette { color: #00807c; gray: warm }
 
+:root {
+  --font-size: 14px;
+  --font-heading: "Iowan Old Style", Palatino, Georgia, serif;
+  --paper: #fffaf0;
+}
+
 html, body { margin: 0; height: 100%; overflow: hidden; }
-main { display: grid; height: 100dvh; }
+main { display: grid; grid-template: minmax(0, 1fr) / 340px minmax(0, 1fr); height: 100dvh; }
+
+aside {
+  z-index: 1;
+  display: flex;
+  flex-direction: column;
+  gap: 14px;
+  padding: 16px 18px;
+  overflow-y: auto;
+  background: var(--paper);
+  box-shadow: 0 0 14px #0004;
+}
+
+h1 { margin: 0; font-size: 21px; line-height: 1.15; }
+h2 { margin: 0 0 4px; font-size: 15px; }
+aside p { margin: 0; }
+
+@media (max-width: 760px) {
+  main { grid-template: min(112vw, 62dvh) minmax(0, 1fr) / minmax(0, 1fr); }
+  aside { order: 1; }
+}

@@ -1,8 +1,15 @@
-// The page: a map of the city.
+// The page: a map of the city, beside a panel that explains it.
+import widgets/tooltips
 import ./page/map { CityMap }
+import ./page/time_bar { TimeBar }
 
 view Page() {
-  <main>
+  <main class="light">
+    <aside>
+      <h1>"All the Bikes Roll Downhill"</h1>
+      <TimeBar/>
+    </aside>
     <CityMap/>
+    <tooltips.Tooltips/>
   </main>
 }

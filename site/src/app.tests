@@ -29,11 +29,39 @@ test "houses, trees and landmarks stand on the ground" {
 
 test "night darkens the land, and lights the lamps" {
   tab = open_city()
-  let_time_pass(tab, 150s)
+  tab.click("A day in 15 seconds")
+  let_time_pass(tab, 10s)
   redraw(tab)
   (hill, lamp) = (color_of(tab, vec2(112, 32)), color_of(tab, corner_in_picture(corner_id(0, 8))))
   expect hill.r < 70 and hill.b > hill.g
   expect lamp.r > 130 and lamp.r > lamp.b
+}
+
+test "the clock runs at the chosen pace, and stops for a pause" {
+  tab = open_city()
+  tab.click("Pause")
+  stopped_at = tab.texts(css(".clock"))
+  expect stopped_at[0].starts_with("08:0") and stopped_at[0].ends_with("Day 1")
+  let_time_pass(tab, 3s)
+  expect tab.texts(css(".clock")) == stopped_at
+
+  tab.click("A day in 15 seconds")
+  let_time_pass(tab, 15s)
+  later = tab.texts(css(".clock"))
+  expect later[0].starts_with("08:") and later[0].ends_with("Day 2")
+}
+
+test "the town carries on from where it was when the GPU is lost and found again" {
+  tab = open_city()
+  tab.click("A day in 15 seconds")
+  let_time_pass(tab, 2s)
+  tab.click("Pause")
+  before = tab.texts(css(".clock"))
+  tab.lose_gpu(missing_for: 1s)
+  wait(5s)
+  redraw(tab)
+  expect tab.texts(css(".clock")) == before
+  expect is_like(color_of(tab, vec2(72, 108)), 0x2f86ab)
 }
 
 test "a browser with no GPU is told what's missing" {

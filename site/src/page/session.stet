@@ -2,15 +2,23 @@
 // so that it survives if the browser takes the GPU away.
 import ../town { Town }
 
-const ticks_per_second = 60.0
+pub table Pace | label: Str | ticks_per_second: F64 {
+  paused | "Pause" | 0.0
+  normal | "Play" | 60.0
+  fast | "A day a minute" | 240.0
+  fastest | "A day in 15 seconds" | 960.0
+}
 
 pub var town = Town.at_opening_time(1)
+pub var pace = Pace.normal
 
 // Starting between two ticks keeps a frame that's a hair early or late from running none or two.
 var unspent_ticks = 0.5
 
+pub fn set_pace(chosen: Pace) { @pace = chosen }
+
 pub fn pass_time(seconds: F64) {
-  @unspent_ticks += seconds * ticks_per_second
+  @unspent_ticks += seconds * @pace.ticks_per_second
   while @unspent_ticks >= 1.0 {
     @town.step()
     @unspent_ticks -= 1.0
