@@ -1,14 +1,17 @@
-import shading { vec2 }
+import shading { Vec2, vec2 }
 import test_tabs { css, open_tab, wait }
+import ./city/journey { Journey }
 import ./city/streets { corner_id }
 import ./draw/plots
-import ./draw/stage { corner_in_picture }
-import ./seeing { color_of, is_like, let_time_pass, open_city, redraw }
+import ./draw/stage { corner_in_picture, in_picture }
+import ./seeing { color_of, is_like, let_time_pass, mostly_shows, open_city, pause_after, redraw }
 
 with test_tabs
 
 test "the picture has the sea, the beach, the hills and the streets" {
+  set_time_limit(3m)
   tab = open_city()
+  redraw(tab)
   expect is_like(color_of(tab, vec2(72, 108)), 0x2f86ab)
   expect is_like(color_of(tab, vec2(2, 96)), 0xf4e3b8)
   expect is_like(color_of(tab, corner_in_picture(corner_id(0, 0))), 0xfdf6e4)
@@ -16,7 +19,9 @@ test "the picture has the sea, the beach, the hills and the streets" {
 }
 
 test "houses, trees and landmarks stand on the ground" {
+  set_time_limit(3m)
   tab = open_city()
+  redraw(tab)
   in_front = plots.all().filter(plot => 5 < plot.foot.x < 135)
   house = in_front.last_where(plot => plot.kind == :house) else panic("there's no house")
   tree = in_front.last_where(plot => plot.kind == :cypress) else panic("there's no cypress")
@@ -27,7 +32,38 @@ test "houses, trees and landmarks stand on the ground" {
   expect is_like(color_of(tab, castle_gate), 0x6b4a35)
 }
 
+test "riders are teal, those turned away are orange, and walkers are red" {
+  set_time_limit(3m)
+  tab = open_city()
+  scheme = pause_after(tab, 2).scheme
+  on_the_level = scheme.riders.filter(rider => rider.journey.grade().abs() < 0.5)
+  for is_diverted in [false, true] {
+    riders = on_the_level.filter(rider => rider.is_diverted == is_diverted)
+    shirts = riders.map(rider => shirt_of(rider.journey, 1.95))
+    expect mostly_shows(tab, shirts, if is_diverted { 0xf57c00 } else { 0x008f8a })
+  }
+
+  expect mostly_shows(tab, scheme.walkers.map(walker => shirt_of(walker.journey, 1.4)), 0xe0244a)
+}
+
+// People keep a little to the right of the middle of the street.
+fn shirt_of(journey: Journey, height: F32) -> Vec2 {
+  in_picture(journey.position() + journey.heading().perpendicular() * 0.3) - vec2(0, height - 0.4)
+}
+
+test "footprints are red where people have just walked, and leave a stain where they once did" {
+  set_time_limit(3m)
+  tab = open_city()
+  town = pause_after(tab, 28)
+  prints = town.scheme.footprints.prints.values()
+  fresh = prints.filter(print => print.freshness(town.now) > 8)
+  expect mostly_shows(tab, fresh.map(print => in_picture(print.at)), 0xe0244a)
+  dry = prints.filter(print => print.freshness(town.now) < 0.1)
+  expect mostly_shows(tab, dry.map(print => in_picture(print.at)), 0xe2d0c0)
+}
+
 test "night darkens the land, and lights the lamps" {
+  set_time_limit(3m)
   tab = open_city()
   tab.click("A day in 15 seconds")
   let_time_pass(tab, 10s)
@@ -38,6 +74,7 @@ test "night darkens the land, and lights the lamps" {
 }
 
 test "the clock runs at the chosen pace, and stops for a pause" {
+  set_time_limit(3m)
   tab = open_city()
   tab.click("Pause")
   stopped_at = tab.texts(css(".clock"))
@@ -52,6 +89,7 @@ test "the clock runs at the chosen pace, and stops for a pause" {
 }
 
 test "the town carries on from where it was when the GPU is lost and found again" {
+  set_time_limit(3m)
   tab = open_city()
   tab.click("A day in 15 seconds")
   let_time_pass(tab, 2s)

@@ -2,6 +2,7 @@
 import shading { Vec2 }
 import test_tabs { BrowserTab, TestColor, css, open_blank_tab, wait }
 import ./page/viewport { Viewport }
+import ./town { Town }
 
 // The GPU is slow in a test, so it only draws when `redraw` asks it to.
 pub fn open_city() -> BrowserTab {
@@ -10,7 +11,8 @@ pub fn open_city() -> BrowserTab {
   tab.resize(1100, 620)
   tab.set_frame_rate(10)
   tab.visit("/")
-  redraw(tab)
+  tab.set_gpu_drawing(false)
+  wait(200ms)
   tab
 }
 
@@ -25,6 +27,26 @@ pub fn let_time_pass(tab: BrowserTab, time: Duration) {
   wait(time)
   tab.set_frame_rate(10)
   wait(300ms)
+}
+
+// Runs the page for some hours and pauses it. Returns a town that has been run as far, which says
+// where to look for things, as long as the test hasn't changed the page's own.
+pub fn pause_after(tab: BrowserTab, hours: Int) -> Town {
+  tab.click("A day in 15 seconds")
+  let_time_pass(tab, 625ms * hours)
+  tab.click("Pause")
+  redraw(tab)
+
+  now = tab.attribute(css(".clock"), "data-tick")?.to_int() else panic("the page has no clock")
+  var town = Town.at_opening_time(1)
+  while town.now < now { town.step() }
+  town
+}
+
+// Things in the picture may hide each other, so this asks only that most of them can be seen.
+pub fn mostly_shows(tab: BrowserTab, places: [Vec2], hex: Int) -> Bool {
+  sample = places[..min(places.size, 10)]
+  2 * sample.count(place => is_like(color_of(tab, place), hex)) > sample.size
 }
 
 // Where a place in the picture is on the canvas, while the map is zoomed right out.

@@ -7,7 +7,9 @@ import ../town { Town }
 import ./buildings
 import ./ground
 import ./landmarks
+import ./people
 import ./plots { Plot }
+import ./prints
 import ./roads { Roads }
 import ./stage { Stage }
 
@@ -23,7 +25,10 @@ pub fn Scene.draw(self, canvas: HTMLCanvasElement, camera: Camera2d, town: Town)
     pass.camera = camera
     ground.draw(edit pass, stage)
     @roads.draw(edit pass, stage)
+    prints.draw(edit pass, town.scheme.footprints, town.now, stage)
     buildings.draw(edit pass, @plots, stage)
     landmarks.draw(edit pass, stage)
+    people.draw_walkers(edit pass, town.scheme.walkers, stage)
+    people.draw_riders(edit pass, town.scheme.riders, stage)
   })
 }

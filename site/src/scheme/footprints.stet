@@ -12,9 +12,9 @@ const half_life = 5 * ticks_per_hour
 // ones fading from it, as it stood at `last_trodden`.
 pub data Print { at: Vec2, heading: Vec2, treads: Int = 0, recent: F32 = 0, last_trodden: Tick = 0 }
 
-pub fn Print.freshness(self, now: Tick) -> F32 {
-  @recent * F32(0.5).pow(F32(now - @last_trodden) / F32(half_life))
-}
+pub fn Print.freshness(self, now: Tick) -> F32 { fade(@recent, F32(now - @last_trodden)) }
+
+pub fn fade(amount: F32, ticks: F32) -> F32 { amount * F32(0.5).pow(ticks / F32(half_life)) }
 
 // A print is known by the corners behind it and ahead of it, and its number along that street.
 pub type Footprints { pub readonly prints: Map<(Int, Int, Int), Print> = Map() }
