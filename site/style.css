@@ -5,6 +5,12 @@
   --font-size: 14px;
   --font-heading: "Iowan Old Style", Palatino, Georgia, serif;
   --paper: #fffaf0;
+
+  /* These match src/draw/inks.stet. */
+  --bike: #008f8a;
+  --walker: #e0244a;
+  --overflow: #f57c00;
+  --outline: #22304a;
 }
 
 html, body { margin: 0; height: 100%; overflow: hidden; }

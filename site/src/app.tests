@@ -46,6 +46,22 @@ test "riders are teal, those turned away are orange, and walkers are red" {
   expect mostly_shows(tab, scheme.walkers.map(walker => shirt_of(walker.journey, 1.4)), 0xe0244a)
 }
 
+test "each dock's dial and number show the bikes in it, and whether it's empty or full" {
+  set_time_limit(3m)
+  tab = open_city()
+  docks = pause_after(tab, 2).scheme.fleet.docks
+  expect tab.texts(css("text.count")) == docks.values().map(bikes => "{bikes}")
+  expect docks.values().has(0) and docks.values().has(24)
+  for dock, bikes in docks {
+    center = corner_in_picture(dock) - vec2(0, 4.9)
+    seventh_notch = center + vec2(-1.95, -0.26)
+    expect (color_of(tab, seventh_notch).r < 190) == (bikes >= 7)
+    post = color_of(tab, center + vec2(0, 3.3))
+    expect is_like(post, 0xe0244a) == (bikes == 0)
+    expect is_like(post, 0xf57c00) == (bikes == 24)
+  }
+}
+
 // People keep a little to the right of the middle of the street.
 fn shirt_of(journey: Journey, height: F32) -> Vec2 {
   in_picture(journey.position() + journey.heading().perpendicular() * 0.3) - vec2(0, height - 0.4)

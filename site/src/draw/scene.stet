@@ -5,6 +5,7 @@ import graphics as g
 import shading { Camera2d, black }
 import ../town { Town }
 import ./buildings
+import ./docks { Dial }
 import ./ground
 import ./landmarks
 import ./people
@@ -28,7 +29,9 @@ pub fn Scene.draw(self, canvas: HTMLCanvasElement, camera: Camera2d, town: Town)
     prints.draw(edit pass, town.scheme.footprints, town.now, stage)
     buildings.draw(edit pass, @plots, stage)
     landmarks.draw(edit pass, stage)
+    docks.draw_ripples(edit pass, town, stage)
     people.draw_walkers(edit pass, town.scheme.walkers, stage)
     people.draw_riders(edit pass, town.scheme.riders, stage)
+    docks.draw_dials(edit pass, town.scheme.fleet.docks.map(Dial.of), stage)
   })
 }

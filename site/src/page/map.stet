@@ -3,6 +3,7 @@ import browser
 import gpu
 import graphics
 import ../draw/scene { Scene }
+import ./lettering { Lettering }
 import ./session
 import ./viewport { Viewport }
 
@@ -49,6 +50,7 @@ pub view CityMap() {
       aria-label="A city on three hills above a bay, with its bike docks, riders, walkers and vans."
       on.mount={@screen = element}
     ></canvas>
+    if @has_gpu == true { <Lettering camera={@viewport.camera()}/> }
     if @has_gpu == false { <p class="alert" role="alert">"This page needs WebGPU."</p> }
   </div>
 }

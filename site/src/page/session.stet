@@ -12,6 +12,9 @@ pub table Pace | label: Str | ticks_per_second: F64 {
 pub var town = Town.at_opening_time(1)
 pub var pace = Pace.normal
 
+// The town changes on every frame, so views that follow just the bikes read this.
+pub live fleet = @town.scheme.fleet
+
 // Starting between two ticks keeps a frame that's a hair early or late from running none or two.
 var unspent_ticks = 0.5
 

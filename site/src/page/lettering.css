@@ -1,0 +1,13 @@
+svg { position: absolute; inset: 0; width: 100%; height: 100%; pointer-events: none; user-select: none; }
+text { text-anchor: middle; dominant-baseline: central; text-rendering: geometricPrecision; }
+.count { font-size: 1.9px; font-weight: 700; fill: var(--outline); }
+.stuck { fill: white; }
+
+.district {
+  font: italic 700 2.5px var(--font-heading);
+  fill: var(--paper);
+  stroke: #22304ab0;
+  stroke-width: 0.45px;
+  stroke-linejoin: round;
+  paint-order: stroke;
+}

@@ -1,0 +1,29 @@
+// The words and numbers on the map. They're laid over the canvas, in the same units as its picture.
+import shading { Camera2d }
+import ../draw/docks { dial_center }
+import ../rules/loading { dock_capacity }
+import ./session
+
+table District | label: Str | x: Int | y: Int {
+  castle | "Castle Hill" | 22 | 11
+  observatory | "Observatory Rise" | 52 | 6
+  windmill | "Windmill Heights" | 119 | 9
+  harbor | "The Harbor" | 72 | 90
+}
+
+pub view Lettering(camera: Camera2d) {
+  <svg viewBox="{camera.top_left.x} {camera.top_left.y} {camera.size.x} {camera.size.y}" aria-hidden="true">
+    for district in District.all {
+      <text class="district" x={district.x} y={district.y}>{district.label}</text>
+    }
+    for dock, bikes in session.fleet.docks {
+      <DockCount dock={dock} bikes={bikes}/>
+    }
+  </svg>
+}
+
+view DockCount(dock: Int, bikes: Int) {
+  live center = dial_center(dock).to_f64()
+
+  <text class="count" class.stuck={bikes == 0 or bikes == dock_capacity} x={@center.x} y={@center.y}>"{bikes}"</text>
+}
