@@ -1,7 +1,8 @@
-import shading { Vec2, vec2 }
+import shading { Vec2, direction, vec2 }
 import test_tabs { css, open_tab, wait }
 import ./city/journey { Journey }
-import ./city/streets { corner_id }
+import ./city/streets { corner_id, corners }
+import ./draw/people { Pose }
 import ./draw/plots
 import ./draw/stage { corner_in_picture, in_picture }
 import ./seeing { color_of, is_like, let_time_pass, mostly_shows, open_city, pause_after, redraw }
@@ -60,6 +61,27 @@ test "each dock's dial and number show the bikes in it, and whether it's empty o
     expect is_like(post, 0xe0244a) == (bikes == 0)
     expect is_like(post, 0xf57c00) == (bikes == 24)
   }
+}
+
+test "each van is drawn in its color, with its load and its round" {
+  set_time_limit(3m)
+  tab = open_city()
+  var scheme = pause_after(tab, 0).scheme
+  while scheme.fleet.loads[0] == 0 { scheme = pause_after(tab, 0).scheme }
+  for id, color in [0x8a3fd1, 0x1f66e0, 0xe0a800] {
+    pose = Pose.of(scheme.vans[id].journey)
+    expect (pose.foot - in_picture(scheme.vans[id].journey.position())).length() < 1
+    expect is_like(color_of(tab, on_van(pose, vec2(1.5, 1.5))), color)
+    first_spot = color_of(tab, on_van(pose, vec2(-1.94, 1.56)))
+    expect (first_spot.r < 150) == (scheme.fleet.loads[id] > 0)
+  }
+
+  round = scheme.vans[0].circuit.map(corner => in_picture(corners[corner].at - 0.6))
+  expect mostly_shows(tab, round, 0x8a3fd1)
+}
+
+fn on_van(pose: Pose, part: Vec2) -> Vec2 {
+  pose.foot + part.rotate(direction(pose.tilt)) * vec2(pose.facing, -1)
 }
 
 // People keep a little to the right of the middle of the street.

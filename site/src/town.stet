@@ -16,7 +16,7 @@ const first_docks: List<(Int, Int)> = [
 ]
 
 // One van starts with a round, as an example.
-const first_round = [corner_id(6, 8), corner_id(4, 7), corner_id(2, 2), corner_id(4, 1)]
+const first_round = [corner_id(8, 8), corner_id(6, 8), corner_id(2, 2), corner_id(4, 1)]
 
 // The docks are all half full at dawn, and the page opens once the morning rush is under way.
 pub const dawn: Tick = 5 * ticks_per_hour

@@ -11,8 +11,9 @@ import ./landmarks
 import ./people
 import ./plots { Plot }
 import ./prints
-import ./roads { Roads }
+import ./roads { Roads, Stroke }
 import ./stage { Stage }
+import ./vans
 
 // The parts of the picture that never change, which stay on the GPU.
 pub type Scene { roads: Roads, plots: gpu.Buffer<Plot> }
@@ -27,11 +28,20 @@ pub fn Scene.draw(self, canvas: HTMLCanvasElement, camera: Camera2d, town: Town)
     ground.draw(edit pass, stage)
     @roads.draw(edit pass, stage)
     prints.draw(edit pass, town.scheme.footprints, town.now, stage)
+    roads.draw_strokes(edit pass, gpu.Buffer.of(round_lines(town)), stage, stage.spotlight())
     buildings.draw(edit pass, @plots, stage)
     landmarks.draw(edit pass, stage)
     docks.draw_ripples(edit pass, town, stage)
     people.draw_walkers(edit pass, town.scheme.walkers, stage)
     people.draw_riders(edit pass, town.scheme.riders, stage)
+    vans.draw_loading(edit pass, town.scheme, town.now, stage)
+    vans.draw(edit pass, town.scheme, stage)
     docks.draw_dials(edit pass, town.scheme.fleet.docks.map(Dial.of), stage)
   })
+}
+
+fn round_lines(town: Town) -> List<Stroke> {
+  var strokes = List<Stroke>()
+  for id, van in town.scheme.vans { strokes.append(vans.round_line(id, van, 0.27)) }
+  strokes
 }

@@ -23,7 +23,7 @@ pub fn Stage.new(camera: Camera2d, pixel: F32, now: Tick) -> Stage {
   turn = F32((clock.hour_of_day(now) - 13.2) / 24.0 * tau)
   elevation = cos(turn) + 0.42
   night = smoothstep(0.12, -0.22, elevation)
-  daylight = rgb(1, 0.62, 0.46).mix(white, smoothstep(0.05, 0.7, elevation))
+  daylight = rgb(1, 0.72, 0.72).mix(white, smoothstep(0.05, 0.7, elevation))
   Stage {
     camera,
     pixel,

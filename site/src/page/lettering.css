@@ -1,5 +1,5 @@
 svg { position: absolute; inset: 0; width: 100%; height: 100%; pointer-events: none; user-select: none; }
-text { text-anchor: middle; dominant-baseline: central; text-rendering: geometricPrecision; }
+text { text-anchor: middle; text-rendering: geometricPrecision; }
 .count { font-size: 1.9px; font-weight: 700; fill: var(--outline); }
 .stuck { fill: white; }
 

@@ -8,7 +8,7 @@ table District | label: Str | x: Int | y: Int {
   castle | "Castle Hill" | 22 | 11
   observatory | "Observatory Rise" | 52 | 6
   windmill | "Windmill Heights" | 119 | 9
-  harbor | "The Harbor" | 72 | 90
+  harbor | "The Harbor" | 72 | 88
 }
 
 pub view Lettering(camera: Camera2d) {
@@ -25,5 +25,5 @@ pub view Lettering(camera: Camera2d) {
 view DockCount(dock: Int, bikes: Int) {
   live center = dial_center(dock).to_f64()
 
-  <text class="count" class.stuck={bikes == 0 or bikes == dock_capacity} x={@center.x} y={@center.y}>"{bikes}"</text>
+  <text class="count" class.stuck={bikes == 0 or bikes == dock_capacity} x={@center.x} y={@center.y + 0.68}>"{bikes}"</text>
 }

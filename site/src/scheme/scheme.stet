@@ -32,7 +32,8 @@ pub type Scheme {
 
 pub fn Scheme.new(docks: [Int]) -> Scheme {
   fleet = Fleet.shared_between(docks) else panic("the bikes don't fit evenly in the first docks")
-  on_the_quay = List.filled_by(van_count, van => Van(streets.corner_id(3 + van, streets.rows - 1)))
+  on_the_quay =
+    List.filled_by(van_count, van => Van(streets.corner_id(8 + 2 * van, streets.rows - 1)))
   Scheme { fleet, forecast: Forecast(docks), vans: on_the_quay }
 }
 

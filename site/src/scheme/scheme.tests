@@ -100,7 +100,11 @@ test "a van stocks a hilltop beyond half full before the morning rush, but not a
   send(edit scheme, 12, corner_id(14, 0), quay)
   _ = run(edit scheme, 1500)
   scheme.set_round(0, [quay, summit])
-  for tick in 0..750 { _ = scheme.step(hour * clock.ticks_per_hour + tick) }
+  for tick in 0..750 {
+    _ = scheme.step(hour * clock.ticks_per_hour + tick)
+    if scheme.vans[0].last_visit?.dock == summit { break }
+  }
+
   expect scheme.vans[0].last_visit?.dock == summit
   expect (scheme.bikes_at(summit) > 12) == is_rush_coming
 }

@@ -1,6 +1,6 @@
 // A van, and the round of docks that it drives.
 import ../city/clock { Tick }
-import ../city/journey { Journey }
+import ../city/journey { Journey, route }
 import ../rules/loading { Outlook }
 
 // In units for each tick. A van doesn't mind the hills.
@@ -17,8 +17,10 @@ pub data Visit { dock: Int, tick: Tick, left: Int, before: Outlook, after: Outlo
 pub fn Visit.ends(self) -> Tick { @tick + ticks_to_stop + @left.abs() * ticks_per_bike }
 
 // The van is on its way to `round[next]`, and goes back to the first stop after the last.
+// `circuit` has every corner that it passes on the way round.
 pub type Van {
   pub readonly round: List<Int> = [],
+  pub readonly circuit: List<Int> = [],
   next: Int = 0,
   pub readonly journey: Journey,
   pub readonly last_visit: Visit? = none,
@@ -31,7 +33,14 @@ pub fn Van.new(corner: Int) -> Van { Van { journey: Journey(corner, corner) } }
 pub fn Van.set_round(edit self, take round: List<Int>) {
   @next = round.find(@journey.destination()) else 0
   @journey.divert(round.get(@next) else @journey.street().1)
+  @circuit = circuit_through(round)
   @round = round
+}
+
+fn circuit_through(stops: [Int]) -> List<Int> {
+  var circuit: List<Int> = [stops.first() else return []]
+  for k, stop in stops { circuit.extend(route(stop, stops[(k + 1) % stops.size])[1..]) }
+  circuit
 }
 
 pub fn Van.is_loading(self, now: Tick) -> Bool { @last_visit is some(visit) and now < visit.ends() }
