@@ -1,4 +1,5 @@
 // The page: a map of the city, beside a panel that explains it.
+import widgets/toasts
 import widgets/tooltips
 import ./page/map { CityMap }
 import ./page/time_bar { TimeBar }
@@ -10,6 +11,7 @@ view Page() {
       <TimeBar/>
     </aside>
     <CityMap/>
+    <toasts.ToastList/>
     <tooltips.Tooltips/>
   </main>
 }

@@ -67,3 +67,14 @@ pub fn is_like(color: TestColor, hex: Int) -> Bool {
   differences = [color.r - (hex >> 16), color.g - ((hex >> 8) & 255), color.b - (hex & 255)]
   differences.all(difference => difference.abs() <= 24)
 }
+
+pub fn point_to(tab: BrowserTab, place: Vec2) {
+  (x, y) = pixel_of(tab, place)
+  tab.point_at(css("canvas"), x, y)
+}
+
+pub fn click_on(tab: BrowserTab, place: Vec2) {
+  point_to(tab, place)
+  tab.pointer_down()
+  tab.pointer_up()
+}

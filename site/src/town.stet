@@ -8,11 +8,11 @@ import ./rules/fleet { VanId }
 import ./scheme/scheme { Event, Scheme }
 import ./scheme/tally { Tally }
 
-// As columns and rows, from the hills down to the water.
-const first_docks: List<(Int, Int)> = [
-  (2, 2), (4, 1), (7, 1), (10, 1), (12, 2), (11, 4),
-  (1, 4), (4, 4), (8, 3), (14, 4), (6, 5), (9, 5),
-  (1, 7), (4, 7), (6, 8), (8, 8), (10, 7), (13, 7),
+// From the hills down to the water.
+pub const first_docks: List<Int> = [
+  corner_id(2, 2), corner_id(4, 1), corner_id(7, 1), corner_id(10, 1), corner_id(12, 2), corner_id(11, 4),
+  corner_id(1, 4), corner_id(4, 4), corner_id(8, 3), corner_id(14, 4), corner_id(6, 5), corner_id(9, 5),
+  corner_id(1, 7), corner_id(4, 7), corner_id(6, 8), corner_id(8, 8), corner_id(10, 7), corner_id(13, 7),
 ]
 
 // One van starts with a round, as an example.
@@ -39,7 +39,7 @@ pub type Town {
 }
 
 pub fn Town.at_dawn(seed: Int) -> Town {
-  scheme = Scheme(first_docks.map(((column, row)) => corner_id(column, row)))
+  scheme = Scheme(first_docks)
   Town { scheme, vanless: scheme, rng: random.new(seed) }
 }
 

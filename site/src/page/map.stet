@@ -1,11 +1,15 @@
 // The canvas, and the loop that runs the town and draws it.
 import browser
+import extra/gestures
+import extra/zoomable/buttons { Buttons }
 import gpu
 import graphics
 import ../draw/scene { Scene }
 import ./lettering { Lettering }
 import ./session
-import ./viewport { Viewport }
+import ./toolbar { Toolbar }
+import ./tools
+import ./viewport { Viewport, closest_zoom }
 
 // A hidden tab gets no frames, and the town doesn't make up the time that it missed.
 const longest_frame_seconds = 0.25
@@ -13,6 +17,7 @@ const longest_frame_seconds = 0.25
 var screen: HTMLCanvasElement? = none
 var has_gpu: Bool? = none
 var viewport = Viewport {}
+var pointers = gestures.Pointers.new()
 
 // A browser may take its GPU away, as after a long sleep, and then have none for a while.
 task find_gpu {
@@ -39,8 +44,25 @@ task play {
     graphics.resize_to_display(canvas)
     @viewport.width = F64(max(canvas.client_width, 1))
     @viewport.height = F64(max(canvas.client_height, 1))
-    scene.draw(canvas, @viewport.camera(), session.town)
+    scene.draw(canvas, @viewport.camera(), session.town, tools.current_guides())
   }
+}
+
+fn press(event: PointerEvent) {
+  if event.button == 0 { @pointers.press(event) }
+}
+
+fn move(event: PointerEvent) {
+  if @pointers.move(event) is some(motion) { @viewport.follow(motion) }
+  tools.point_at(@viewport.place_at(event.x, event.y))
+}
+
+fn lift(event: PointerEvent) {
+  if @pointers.lift(event) { tools.tap(@viewport.place_at(event.x, event.y)) }
+}
+
+fn zoom_by(scale: F64) {
+  @viewport.follow(gestures.Motion { x: @viewport.width / 2.0, y: @viewport.height / 2.0, scale })
 }
 
 pub view CityMap() {
@@ -48,9 +70,21 @@ pub view CityMap() {
     <canvas
       role="img"
       aria-label="A city on three hills above a bay, with its bike docks, riders, walkers and vans."
+      class.over-dock={tools.hovered_dock is not none}
       on.mount={@screen = element}
+      on.pointerdown={press(event)}
+      on.pointermove={move(event)}
+      on.pointerup={lift(event)}
+      on.pointercancel={@pointers.cancel(event)}
+      on.pointerleave={tools.point_at(none)}
+      on.wheel.prevent={@viewport.follow(gestures.wheel(event, always_zooms: true))}
     ></canvas>
     if @has_gpu == true { <Lettering camera={@viewport.camera()}/> }
+    <div class="zoom">
+      scale = @viewport.zoom.scale
+      <Buttons can_zoom_in={scale < closest_zoom} can_zoom_out={scale > 1.0} on.zoom={zoom_by(value)}/>
+    </div>
+    <Toolbar/>
     if @has_gpu == false { <p class="alert" role="alert">"This page needs WebGPU."</p> }
   </div>
 }

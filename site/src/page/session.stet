@@ -20,6 +20,9 @@ var unspent_ticks = 0.5
 
 pub fn set_pace(chosen: Pace) { @pace = chosen }
 
+pub fn open_dock(corner: Int) { @town.open_dock(corner) }
+pub fn close_dock(dock: Int) { @town.close_dock(dock) }
+
 pub fn pass_time(seconds: F64) {
   @unspent_ticks += seconds * @pace.ticks_per_second
   while @unspent_ticks >= 1.0 {

@@ -4,12 +4,17 @@ import ../city/demand { Rush }
 import ../city/streets { corner_count }
 
 // Nobody walks farther than this to a dock, or from one.
-pub const reach: F32 = 18
+const reach: F32 = 18
 
 // A bike that arrives now set out about this long ago.
 const usual_ride = ticks_per_hour / 2
 
 pub const hours_ahead = 6
+
+pub fn nearest_dock(corner: Int, docks: [Int]) -> Int? {
+  nearest = try docks.min_by(dock => streets.distance(corner, dock))
+  if streets.distance(corner, nearest) <= reach { nearest } else { none }
+}
 
 // The shares of a rush's people who want a bike from one dock, and who want to bring one to it.
 data Flow { out: F64 = 0.0, back: F64 = 0.0 }
@@ -18,12 +23,7 @@ data Flow { out: F64 = 0.0, back: F64 = 0.0 }
 pub type Forecast { nearest_docks: List<Int?>, flows: List<List<Flow>> }
 
 pub fn Forecast.new(docks: [Int]) -> Forecast {
-  nearest_docks = List.filled_by(corner_count, corner => {
-    docks
-      .filter(dock => streets.distance(corner, dock) <= reach)
-      .min_by(dock => streets.distance(corner, dock))
-  })
-
+  nearest_docks = List.filled_by(corner_count, corner => nearest_dock(corner, docks))
   var forecast = Forecast { nearest_docks, flows: [] }
   forecast.flows = Rush.all.map(rush => forecast.flows_of(rush))
   forecast

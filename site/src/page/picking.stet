@@ -1,0 +1,24 @@
+// What's under the pointer.
+import shading { Vec2, vec2 }
+import ../city/streets { corner_count }
+import ../draw/docks { dial_center, dial_radius }
+import ../draw/paint { line }
+import ../draw/stage { corner_in_picture }
+import ../rules/fleet { Fleet }
+
+// A dock can be picked by its dial or by its post.
+pub fn dock_at(place: Vec2, fleet: Fleet) -> Int? {
+  nearest = try fleet.docks.keys().min_by(dock => distance_to_dock(place, dock))
+  if distance_to_dock(place, nearest) < dial_radius + 0.5 { nearest } else { none }
+}
+
+fn distance_to_dock(place: Vec2, dock: Int) -> F32 {
+  line(place, dial_center(dock), corner_in_picture(dock) - vec2(0, 1), 0)
+}
+
+// It's none out at sea, or in the country.
+pub fn corner_at(place: Vec2) -> Int? {
+  distances = List.filled_by(corner_count, corner => (corner_in_picture(corner) - place).length())
+  least = try distances.min_by(distance => distance)
+  if least < 8 { distances.find(least) } else { none }
+}

@@ -1,0 +1,30 @@
+.toolbar {
+  position: absolute;
+  inset: auto 8px 10px;
+  display: grid;
+  justify-items: center;
+  gap: 5px;
+  pointer-events: none;
+  container-type: inline-size;
+}
+
+.hint { margin: 0; padding: 2px 12px; border-radius: 12px; text-align: center; color: white; background: #22304ad0; }
+
+.tools {
+  display: flex;
+  gap: 3px;
+  padding: 4px;
+  border-radius: 12px;
+  background: var(--paper);
+  box-shadow: 0 2px 10px #0005;
+  pointer-events: auto;
+}
+
+button { border: 0; box-shadow: none; background: none; white-space: nowrap; color: var(--ink, var(--outline)); }
+button:hover { background: #22304a18; }
+button[aria-pressed="true"] { color: white; background: var(--ink, var(--outline)); }
+
+@container (max-width: 700px) {
+  span { display: none; }
+  .hint { font-size: 12px; }
+}

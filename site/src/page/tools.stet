@@ -1,0 +1,77 @@
+// The tool in the user's hand, and what it does to the town.
+import shading { Vec2 }
+import widgets/toasts
+import ../draw/guides { Guides }
+import ../rules/fleet { Refusal, fewest_docks, most_docks }
+import ./picking
+import ./session
+
+pub type Tool = look | add_dock | remove_dock
+
+pub var tool = Tool.look
+
+// The dock that the panel describes.
+pub var chosen_dock: Int? = none
+
+// Where the pointer is in the picture.
+var pointer: Vec2? = none
+
+pub live hovered_dock = if @pointer is some(place) {
+  picking.dock_at(place, session.fleet)
+} else {
+  none
+}
+
+pub fn take_up(chosen: Tool) { @tool = chosen }
+
+pub fn choose_dock(dock: Int?) { @chosen_dock = dock }
+
+pub fn point_at(place: Vec2?) { @pointer = place }
+
+pub fn tap(place: Vec2) {
+  if @tool == :add_dock {
+    add_dock(picking.corner_at(place) else return)
+  } else if picking.dock_at(place, session.fleet) is some(dock) {
+    use_on(dock)
+  } else {
+    @chosen_dock = none
+  }
+}
+
+pub fn use_on(dock: Int) {
+  match @tool {
+    :look | :add_dock => @chosen_dock = dock
+    :remove_dock => remove_dock(dock)
+  }
+}
+
+fn add_dock(corner: Int) {
+  session.open_dock(corner) catch refusal { return toasts.show(explain(refusal)) }
+  @chosen_dock = corner
+}
+
+fn remove_dock(dock: Int) {
+  session.close_dock(dock) catch refusal { return toasts.show(explain(refusal)) }
+  if @chosen_dock == dock { @chosen_dock = none }
+}
+
+fn explain(refusal: Refusal) -> Text {
+  match refusal {
+    :already_there => "That corner has a dock already."
+    :no_dock => "There's no dock there."
+    :too_many_docks => "The city can afford only {most_docks} docks. Remove one first."
+    :too_few_docks => "The fleet needs {fewest_docks} docks, or some bikes would have no slot."
+  }
+}
+
+// What the map should show to help with the tool.
+pub fn current_guides() -> Guides {
+  match @tool {
+    :look => Guides { dock: @chosen_dock else @hovered_dock }
+    :remove_dock => Guides { dock: @hovered_dock, shows_gaps: true }
+    :add_dock => Guides {
+      site: if @pointer is some(place) { picking.corner_at(place) } else { none },
+      shows_gaps: true,
+    }
+  }
+}

@@ -1,0 +1,51 @@
+import shading { vec2 }
+import test_tabs { css, wait }
+import ../app
+import ../city/streets { corner_id }
+import ../draw/docks { dial_center }
+import ../draw/stage { corner_in_picture }
+import ../seeing { click_on, color_of, is_like, open_city, point_to, redraw }
+import ../town { first_docks }
+
+with test_tabs
+
+test "a new dock starts empty, and closes a gap that the map marks in red" {
+  set_time_limit(3m)
+  tab = open_city()
+  tab.click("Pause")
+  tab.click("Add dock")
+  (gap, site) = (corner_in_picture(corner_id(0, 0)), corner_id(1, 1))
+  redraw(tab)
+  expect is_like(color_of(tab, gap), 0xe0244a)
+
+  point_to(tab, corner_in_picture(site))
+  redraw(tab)
+  expect is_like(color_of(tab, gap), 0x22304a)
+
+  click_on(tab, corner_in_picture(site))
+  expect tab.count(css("text.count")) == 19 and tab.texts(css("text.count")).last() == "0"
+  expect tab.has_text(css(".hint"), "You have 5 left.")
+  click_on(tab, corner_in_picture(site))
+  expect tab.is_visible("That corner has a dock already.")
+  click_on(tab, vec2(72, 92))
+  expect tab.count(css("text.count")) == 19
+}
+
+test "docks can be removed until the fleet needs all that are left" {
+  set_time_limit(3m)
+  tab = open_city()
+  tab.click("Remove dock")
+  for dock in first_docks[..10] { click_on(tab, dial_center(dock)) }
+  expect tab.count(css("text.count")) == 9
+  expect tab.is_visible("The fleet needs 9 docks, or some bikes would have no slot.")
+}
+
+test "the wheel zooms in until the sea is out of sight" {
+  set_time_limit(3m)
+  tab = open_city()
+  tab.click("Pause")
+  for _ in 0..12 { tab.scroll_by(css("canvas"), 0.0, -300.0) }
+  redraw(tab)
+  expect not is_like(color_of(tab, vec2(72, 108)), 0x2f86ab)
+  expect tab.is_disabled("Zoom in")
+}
