@@ -1,6 +1,7 @@
 // Marks on the map that help the user to plan.
 import shading { Rgb, Vec2, white }
 import ../city/streets { corner_count }
+import ../rules/fleet { VanId }
 import ../scheme/forecast { nearest_dock }
 import ../scheme/scheme { Scheme }
 import ./docks { Dial }
@@ -9,10 +10,20 @@ import ./roads { Stroke }
 import ./stage { corner_in_picture }
 
 // `dock` is joined to the corners that it serves, and `site` is a corner where a new one might go.
-// The gaps are the corners that have no dock within reach.
-pub data Guides { dock: Int? = none, site: Int? = none, shows_gaps: Bool = false }
+// The gaps are the corners that have no dock within reach. `van` is the one whose round is being
+// drawn, and `thread` is the line that the drag has made so far.
+pub data Guides { dock: Int? = none, site: Int? = none, shows_gaps: Bool = false, van: VanId? = none, thread: List<Vec2> = [] }
 
 pub fn Guides.strokes(self, scheme: Scheme) -> List<Stroke> {
+  van = @van else return @coverage(scheme)
+  join_up(@thread, 0.8, white) + join_up(@thread, 0.5, inks.vans[van])
+}
+
+fn join_up(places: [Vec2], radius: F32, color: Rgb) -> List<Stroke> {
+  List.filled_by(max(places.size - 1, 0), k => Stroke { from: places[k], to: places[k + 1], radius, color })
+}
+
+fn Guides.coverage(self, scheme: Scheme) -> List<Stroke> {
   hub = if @site is none { @dock } else { @site }
   if hub is none and not @shows_gaps { return [] }
   var docks = scheme.fleet.docks.keys(), strokes = List<Stroke>()

@@ -29,7 +29,7 @@ pub fn Scene.draw(self, canvas: HTMLCanvasElement, camera: Camera2d, town: Town,
     ground.draw(edit pass, stage)
     @roads.draw(edit pass, stage)
     prints.draw(edit pass, town.scheme.footprints, town.now, stage)
-    roads.draw_strokes(edit pass, gpu.Buffer.of(round_lines(town)), stage, stage.spotlight())
+    roads.draw_strokes(edit pass, gpu.Buffer.of(round_lines(town, guides)), stage, stage.spotlight())
     buildings.draw(edit pass, @plots, stage)
     landmarks.draw(edit pass, stage)
     roads.draw_strokes(edit pass, gpu.Buffer.of(guides.strokes(town.scheme)), stage, white)
@@ -42,8 +42,11 @@ pub fn Scene.draw(self, canvas: HTMLCanvasElement, camera: Camera2d, town: Town,
   })
 }
 
-fn round_lines(town: Town) -> List<Stroke> {
+fn round_lines(town: Town, guides: Guides) -> List<Stroke> {
   var strokes = List<Stroke>()
-  for id, van in town.scheme.vans { strokes.append(vans.round_line(id, van, 0.27)) }
+  for id, van in town.scheme.vans {
+    strokes.append(vans.round_line(id, van, if guides.van == id { 0.5 } else { 0.27 }))
+  }
+
   strokes
 }

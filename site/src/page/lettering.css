@@ -11,3 +11,6 @@ text { text-anchor: middle; text-rendering: geometricPrecision; }
   stroke-linejoin: round;
   paint-order: stroke;
 }
+
+.stop circle { stroke: white; stroke-width: 0.3px; }
+.stop text { font-size: 1.9px; font-weight: 700; fill: white; }

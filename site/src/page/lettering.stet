@@ -2,7 +2,9 @@
 import shading { Camera2d }
 import ../draw/docks { dial_center }
 import ../rules/loading { dock_capacity }
+import ./liveries
 import ./session
+import ./tools
 
 table District | label: Str | x: Int | y: Int {
   castle | "Castle Hill" | 22 | 11
@@ -18,6 +20,15 @@ pub view Lettering(camera: Camera2d) {
     }
     for dock, bikes in session.fleet.docks {
       <DockCount dock={dock} bikes={bikes}/>
+    }
+    if tools.tool is :round(van) {
+      for order, stop in tools.stops key stop {
+        at = dial_center(stop).to_f64()
+        <g class="stop" transform="translate({at.x + 3.0} {at.y - 2.4})">
+          <circle r="1.6" fill={liveries.of(van).color}/>
+          <text y="0.68">"{order + 1}"</text>
+        </g>
+      }
     }
   </svg>
 }

@@ -4,6 +4,7 @@ import extra/gestures
 import extra/zoomable/buttons { Buttons }
 import gpu
 import graphics
+import shading { Vec2 }
 import ../draw/scene { Scene }
 import ./lettering { Lettering }
 import ./session
@@ -49,17 +50,29 @@ task play {
 }
 
 fn press(event: PointerEvent) {
-  if event.button == 0 { @pointers.press(event) }
+  if event.button != 0 { return }
+  @pointers.press(event)
+
+  // A second finger turns the gesture into a pinch.
+  if @pointers.count() == 1 { tools.press(place_of(event)) } else { tools.drop_sketch() }
 }
 
 fn move(event: PointerEvent) {
-  if @pointers.move(event) is some(motion) { @viewport.follow(motion) }
-  tools.point_at(@viewport.place_at(event.x, event.y))
+  if @pointers.move(event) is some(motion) and not tools.is_sketching { @viewport.follow(motion) }
+  tools.point_at(place_of(event))
 }
 
 fn lift(event: PointerEvent) {
-  if @pointers.lift(event) { tools.tap(@viewport.place_at(event.x, event.y)) }
+  tools.finish_sketch()
+  if @pointers.lift(event) { tools.tap(place_of(event)) }
 }
+
+fn cancel(event: PointerEvent) {
+  tools.drop_sketch()
+  @pointers.cancel(event)
+}
+
+fn place_of(event: PointerEvent) -> Vec2 { @viewport.place_at(event.x, event.y) }
 
 fn zoom_by(scale: F64) {
   @viewport.follow(gestures.Motion { x: @viewport.width / 2.0, y: @viewport.height / 2.0, scale })
@@ -75,7 +88,7 @@ pub view CityMap() {
       on.pointerdown={press(event)}
       on.pointermove={move(event)}
       on.pointerup={lift(event)}
-      on.pointercancel={@pointers.cancel(event)}
+      on.pointercancel={cancel(event)}
       on.pointerleave={tools.point_at(none)}
       on.wheel.prevent={@viewport.follow(gestures.wheel(event, always_zooms: true))}
     ></canvas>

@@ -1,5 +1,6 @@
 // The town that's on the page, and how fast its time runs. It's kept apart from the GPU's things,
 // so that it survives if the browser takes the GPU away.
+import ../rules/fleet { VanId }
 import ../town { Town }
 
 pub table Pace | label: Str | ticks_per_second: F64 {
@@ -22,6 +23,7 @@ pub fn set_pace(chosen: Pace) { @pace = chosen }
 
 pub fn open_dock(corner: Int) { @town.open_dock(corner) }
 pub fn close_dock(dock: Int) { @town.close_dock(dock) }
+pub fn set_round(van: VanId, stops: [Int]) { @town.set_round(van, stops) }
 
 pub fn pass_time(seconds: F64) {
   @unspent_ticks += seconds * @pace.ticks_per_second

@@ -20,9 +20,22 @@
   pointer-events: auto;
 }
 
-button { border: 0; box-shadow: none; background: none; white-space: nowrap; color: var(--ink, var(--outline)); }
-button:hover { background: #22304a18; }
-button[aria-pressed="true"] { color: white; background: var(--ink, var(--outline)); }
+.link { color: inherit; text-decoration: underline; pointer-events: auto; }
+
+.tools button { position: relative; border: 0; box-shadow: none; background: none; white-space: nowrap; color: var(--ink, var(--outline)); }
+.tools button:hover { background: #22304a18; }
+.tools button[aria-pressed="true"] { color: white; background: var(--ink, var(--outline)); }
+
+/* A van that has no round asks for one. */
+.idle::after {
+  content: "";
+  position: absolute;
+  inset: 2px 2px auto auto;
+  width: 8px;
+  height: 8px;
+  border-radius: 50%;
+  background: var(--walker);
+}
 
 @container (max-width: 700px) {
   span { display: none; }

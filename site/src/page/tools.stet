@@ -1,12 +1,13 @@
 // The tool in the user's hand, and what it does to the town.
 import shading { Vec2 }
 import widgets/toasts
+import ../draw/docks { dial_center }
 import ../draw/guides { Guides }
-import ../rules/fleet { Refusal, fewest_docks, most_docks }
+import ../rules/fleet { Refusal, VanId, fewest_docks, most_docks }
 import ./picking
 import ./session
 
-pub type Tool = look | add_dock | remove_dock
+pub type Tool = look | add_dock | remove_dock | round(VanId)
 
 pub var tool = Tool.look
 
@@ -16,17 +17,48 @@ pub var chosen_dock: Int? = none
 // Where the pointer is in the picture.
 var pointer: Vec2? = none
 
+// The docks that a drag has passed through so far, which become a round when it ends.
+var sketch: List<Int> = []
+
+pub live is_sketching = not @sketch.is_empty()
+
+// The stops of the round that's being drawn or changed.
+pub live stops = match @tool {
+  :round(_) if @sketch.size > 1 => @sketch
+  :round(van) => session.town.scheme.vans[van].round
+  else => List<Int>()
+}
+
 pub live hovered_dock = if @pointer is some(place) {
   picking.dock_at(place, session.fleet)
 } else {
   none
 }
 
-pub fn take_up(chosen: Tool) { @tool = chosen }
+pub fn take_up(chosen: Tool) {
+  @tool = chosen
+  drop_sketch()
+}
 
 pub fn choose_dock(dock: Int?) { @chosen_dock = dock }
 
-pub fn point_at(place: Vec2?) { @pointer = place }
+pub fn point_at(place: Vec2?) {
+  @pointer = place
+  if @is_sketching and @hovered_dock is some(dock) and not @sketch.has(dock) { @sketch.push(dock) }
+}
+
+// With a van in hand, a drag that starts on a dock draws its round.
+pub fn press(place: Vec2) {
+  @pointer = place
+  if @tool is :round(_) and @hovered_dock is some(dock) { @sketch = [dock] }
+}
+
+pub fn finish_sketch() {
+  if @tool is :round(van) and @sketch.size > 1 { session.set_round(van, @sketch) }
+  drop_sketch()
+}
+
+pub fn drop_sketch() { @sketch = [] }
 
 pub fn tap(place: Vec2) {
   if @tool == :add_dock {
@@ -42,6 +74,10 @@ pub fn use_on(dock: Int) {
   match @tool {
     :look | :add_dock => @chosen_dock = dock
     :remove_dock => remove_dock(dock)
+    :round(van) => session.set_round(
+      van,
+      if @stops.has(dock) { @stops.filter(stop => stop != dock) } else { @stops + [dock] },
+    )
   }
 }
 
@@ -68,6 +104,11 @@ fn explain(refusal: Refusal) -> Text {
 pub fn current_guides() -> Guides {
   match @tool {
     :look => Guides { dock: @chosen_dock else @hovered_dock }
+    :round(van) => {
+      var thread = @sketch.map(dial_center)
+      if @is_sketching and @pointer is some(place) { thread.push(place) }
+      Guides { van, thread }
+    }
     :remove_dock => Guides { dock: @hovered_dock, shows_gaps: true }
     :add_dock => Guides {
       site: if @pointer is some(place) { picking.corner_at(place) } else { none },

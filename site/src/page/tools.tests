@@ -49,3 +49,32 @@ test "the wheel zooms in until the sea is out of sight" {
   expect not is_like(color_of(tab, vec2(72, 108)), 0x2f86ab)
   expect tab.is_disabled("Zoom in")
 }
+
+const quay = corner_id(10, 7)
+const slope = corner_id(11, 4)
+const summit = corner_id(12, 2)
+
+test "a drag through docks becomes a round, and clicks add and drop its stops" {
+  set_time_limit(3m)
+  tab = open_city()
+  tab.click("Pause")
+  tab.click("Blue van")
+  expect tab.count(css(".idle")) == 2
+  point_to(tab, dial_center(quay))
+  tab.pointer_down()
+  for dock in [slope, summit, slope] { point_to(tab, dial_center(dock)) }
+  redraw(tab)
+  expect is_like(color_of(tab, dial_center(slope).mix(dial_center(summit), 0.5)), 0x1f66e0)
+  tab.pointer_up()
+  expect tab.texts(css(".stop text")) == ["1", "2", "3"]
+  expect tab.count(css(".idle")) == 1
+
+  click_on(tab, dial_center(slope))
+  expect tab.count(css(".stop")) == 2
+  click_on(tab, dial_center(corner_id(13, 7)))
+  expect tab.count(css(".stop")) == 3
+  tab.click("Clear the round")
+  expect tab.count(css(".stop")) == 0
+  tab.click("Plum van")
+  expect tab.count(css(".stop")) == 4
+}
