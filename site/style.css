@@ -27,9 +27,11 @@ aside {
   box-shadow: 0 0 14px #0004;
 }
 
+p { margin: 0; }
 h1 { margin: 0; font-size: 21px; line-height: 1.15; }
 h2 { margin: 0 0 4px; font-size: 15px; }
-aside p { margin: 0; }
+h1 + p { margin-top: -10px; }
+.axis { display: flex; justify-content: space-between; font-size: 11px; color: var(--muted-foreground); }
 
 @media (max-width: 760px) {
   main { grid-template: min(112vw, 62dvh) minmax(0, 1fr) / minmax(0, 1fr); }

@@ -2,13 +2,20 @@
 import widgets/toasts
 import widgets/tooltips
 import ./page/map { CityMap }
-import ./page/time_bar { TimeBar }
+import ./panel/hillside { Hillside }
+import ./panel/score { Score }
+import ./panel/time_bar { TimeBar }
 
 view Page() {
   <main class="light">
     <aside>
       <h1>"All the Bikes Roll Downhill"</h1>
+      <p class="muted">
+        "Why is the dock always empty? Everyone will coast down, and few will pedal back up."
+      </p>
       <TimeBar/>
+      <Hillside/>
+      <Score/>
     </aside>
     <CityMap/>
     <toasts.ToastList/>

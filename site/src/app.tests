@@ -5,6 +5,7 @@ import ./city/streets { corner_id, corners }
 import ./draw/people { Pose }
 import ./draw/plots
 import ./draw/stage { corner_in_picture, in_picture }
+import ./scheme/footprints { Print }
 import ./seeing { color_of, is_like, let_time_pass, mostly_shows, open_city, pause_after, redraw }
 
 with test_tabs
@@ -37,10 +38,9 @@ test "riders are teal, those turned away are orange, and walkers are red" {
   set_time_limit(3m)
   tab = open_city()
   scheme = pause_after(tab, 2).scheme
-  on_the_level = scheme.riders.filter(rider => rider.journey.grade().abs() < 0.5)
   for is_diverted in [false, true] {
-    riders = on_the_level.filter(rider => rider.is_diverted == is_diverted)
-    shirts = riders.map(rider => shirt_of(rider.journey, 1.95))
+    riders = scheme.riders.filter(rider => rider.is_diverted == is_diverted)
+    shirts = riders.map(rider => part_of(Pose.of(rider.journey), vec2(-0.1, 1.87)))
     expect mostly_shows(tab, shirts, if is_diverted { 0xf57c00 } else { 0x008f8a })
   }
 
@@ -80,7 +80,9 @@ test "each van is drawn in its color, with its load and its round" {
   expect mostly_shows(tab, round, 0x8a3fd1)
 }
 
-fn on_van(pose: Pose, part: Vec2) -> Vec2 {
+fn on_van(pose: Pose, part: Vec2) -> Vec2 { part_of(pose, part) + vec2(0, 1.7) }
+
+fn part_of(pose: Pose, part: Vec2) -> Vec2 {
   pose.foot + part.rotate(direction(pose.tilt)) * vec2(pose.facing, -1)
 }
 
@@ -93,12 +95,18 @@ test "footprints are red where people have just walked, and leave a stain where 
   set_time_limit(3m)
   tab = open_city()
   town = pause_after(tab, 28)
+
+  // A print is only two pixels wide in the usual window, so none of them has its full color.
+  tab.resize(1900, 1200)
+  redraw(tab)
   prints = town.scheme.footprints.prints.values()
   fresh = prints.filter(print => print.freshness(town.now) > 8)
-  expect mostly_shows(tab, fresh.map(print => in_picture(print.at)), 0xe0244a)
+  expect mostly_shows(tab, fresh.map(sole_of), 0xe0244a)
   dry = prints.filter(print => print.freshness(town.now) < 0.1)
-  expect mostly_shows(tab, dry.map(print => in_picture(print.at)), 0xe2d0c0)
+  expect mostly_shows(tab, dry.map(sole_of), 0xe2d0c0)
 }
+
+fn sole_of(print: Print) -> Vec2 { in_picture(print.at) + print.heading * 0.18 }
 
 test "night darkens the land, and lights the lamps" {
   set_time_limit(3m)

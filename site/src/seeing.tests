@@ -43,9 +43,11 @@ pub fn pause_after(tab: BrowserTab, hours: Int) -> Town {
   town
 }
 
-// Things in the picture may hide each other, so this asks only that most of them can be seen.
+// Things in the picture may hide each other, so this asks only that most of them can be seen. The
+// sample is spread over the whole list, since neighbors tend to be hidden together.
 pub fn mostly_shows(tab: BrowserTab, places: [Vec2], hex: Int) -> Bool {
-  sample = places[..min(places.size, 10)]
+  count = min(places.size, 12)
+  sample = List.filled_by(count, k => places[k * places.size / count])
   2 * sample.count(place => is_like(color_of(tab, place), hex)) > sample.size
 }
 

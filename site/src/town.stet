@@ -10,13 +10,16 @@ import ./scheme/tally { Tally }
 
 // From the hills down to the water.
 pub const first_docks: List<Int> = [
-  corner_id(2, 2), corner_id(4, 1), corner_id(7, 1), corner_id(10, 1), corner_id(12, 2), corner_id(11, 4),
-  corner_id(1, 4), corner_id(4, 4), corner_id(8, 3), corner_id(14, 4), corner_id(6, 5), corner_id(9, 5),
-  corner_id(1, 7), corner_id(4, 7), corner_id(6, 8), corner_id(8, 8), corner_id(10, 7), corner_id(13, 7),
+  corner_id(2, 2), corner_id(4, 1), corner_id(7, 1), corner_id(10, 1), corner_id(12, 2),
+  corner_id(11, 4), corner_id(1, 4), corner_id(4, 4), corner_id(8, 3), corner_id(14, 4),
+  corner_id(6, 5), corner_id(9, 5), corner_id(1, 7), corner_id(4, 7), corner_id(6, 8),
+  corner_id(8, 8), corner_id(10, 7), corner_id(13, 7),
 ]
 
 // One van starts with a round, as an example.
-const first_round = [corner_id(8, 8), corner_id(6, 8), corner_id(2, 2), corner_id(4, 1)]
+const first_round = [
+  corner_id(6, 8), corner_id(4, 7), corner_id(2, 2), corner_id(4, 1), corner_id(6, 5),
+]
 
 // The docks are all half full at dawn, and the page opens once the morning rush is under way.
 pub const dawn: Tick = 5 * ticks_per_hour
@@ -25,14 +28,14 @@ const opening_time: Tick = 8 * ticks_per_hour
 pub const hours_remembered = 24
 pub const event_ticks = 70
 
-// What became of the people who wanted bikes during one hour.
-pub data Hour { with_vans: Tally = Tally {}, without_vans: Tally = Tally {} }
+// What became of the people who wanted bikes, in the two schemes.
+pub data Comparison { with_vans: Tally = Tally {}, without_vans: Tally = Tally {} }
 
 // `hours` ends with the hour that's under way, and `events` has those of the last `event_ticks`.
 pub type Town {
   pub readonly now: Tick = dawn,
   pub readonly scheme: Scheme,
-  pub readonly hours: List<Hour> = [Hour {}],
+  pub readonly hours: List<Comparison> = [Comparison {}],
   pub readonly events: List<Event> = [],
   vanless: Scheme,
   rng: Rng,
@@ -62,6 +65,17 @@ pub fn Town.close_dock(edit self, dock: Int) {
 
 pub fn Town.set_round(edit self, van: VanId, stops: [Int]) { @scheme.set_round(van, stops) }
 
+// The totals of the hours that are remembered.
+pub fn Town.last_day(self) -> Comparison {
+  var day = Comparison {}
+  for hour in @hours {
+    day.with_vans.add(hour.with_vans)
+    day.without_vans.add(hour.without_vans)
+  }
+
+  day
+}
+
 pub fn Town.step(edit self) {
   wishes = demand.wishes(edit @rng, @now)
   events = play_tick(edit @scheme, wishes, @now)
@@ -72,7 +86,7 @@ pub fn Town.step(edit self) {
   @now += 1
   @events.append(events)
   @events.retain(event => @now - event.tick < event_ticks)
-  if @now % ticks_per_hour == 0 { @hours.push(Hour {}) }
+  if @now % ticks_per_hour == 0 { @hours.push(Comparison {}) }
   if @hours.size > hours_remembered { _ = @hours.remove(0) }
 }
 

@@ -54,7 +54,7 @@ pub fn willingness(from: Int, to: Int) -> F64 {
   0.5.pow(F64(max(streets.climb(from, to), 0)) / halving_climb)
 }
 
-// Someone who wants a bike. `look` is a random number that decides how they're drawn.
+// Someone who wants a bike. `look` is a random number that decides their looks and their fitness.
 pub data Wish { from: Int, to: Int, look: F32 = 0 }
 
 // The people who come to want a bike during one tick.

@@ -19,7 +19,14 @@ pub fn dial_center(dock: Int) -> Vec2 { corner_in_picture(dock) - vec2(0, dial_h
 pub data Dial { center: Vec2, bikes: F32, rim: Rgb, opacity: F32 = 1 }
 
 pub fn Dial.of(dock: Int, bikes: Int) -> Dial {
-  rim = if bikes == 0 { inks.walker } else if bikes == dock_capacity { inks.overflow } else { inks.outline }
+  rim = if bikes == 0 {
+    inks.walker
+  } else if bikes == dock_capacity {
+    inks.overflow
+  } else {
+    inks.outline
+  }
+
   Dial { center: dial_center(dock), bikes: F32(bikes), rim }
 }
 
@@ -35,7 +42,11 @@ pub fn draw_dials(edit pass: g.RenderPass, dials: [Dial], stage: Stage) {
 fn Dial.color_at(self, p: Vec2, stage: Stage) -> Rgba {
   var paint = Paint { pixel: stage.pixel }
   foot = vec2(0, -dial_height)
-  paint.fill(min(oval(p, foot, vec2(1, 0.45)), circle(p, vec2(0.15, -0.35), dial_radius)), black, opacity: 0.3)
+  paint.fill(
+    min(oval(p, foot, vec2(1, 0.45)), circle(p, vec2(0.15, -0.35), dial_radius)),
+    black,
+    opacity: 0.3,
+  )
   paint.fill(min(taper(p, foot, 2.6, 0.1, 1.2), p.length() - dial_radius), @rim)
   paint.fill(p.length() - dial_radius + 0.3, white)
 
@@ -52,9 +63,9 @@ data Ripple { center: Vec2, color: Rgb, radius: F32, age: F32 }
 
 table ripple_style(outcome: Outcome) -> (Rgb, F32) {
   :hired or :parked => (inks.bike, 3)
-  :found_empty => (inks.walker, 8)
-  :found_no_dock => (inks.walker, 5)
-  :found_full => (inks.overflow, 8)
+  :found_empty      => (inks.walker, 8)
+  :found_no_dock    => (inks.walker, 5)
+  :found_full       => (inks.overflow, 8)
 }
 
 fn Ripple.of(event: Event, town: Town) -> Ripple {
@@ -72,7 +83,11 @@ pub fn draw_ripples(edit pass: g.RenderPass, town: Town, stage: Stage) {
       p = (pixel.position_2d() - ripple.center) * vec2(1, 1.6)
       left = 1 - ripple.age
       var paint = Paint { pixel: stage.pixel }
-      paint.fill(ring(p, Vec2.zero(), ripple.radius * (1 - left * left), 0.28), ripple.color, opacity: left)
+      paint.fill(
+        ring(p, Vec2.zero(), ripple.radius * (1 - left * left), 0.28),
+        ripple.color,
+        opacity: left,
+      )
       paint.color
     },
   )

@@ -1,6 +1,8 @@
 // The land, drawn in terraces like a relief map, and the sea.
 import graphics as g
-import shading { Rgb, Vec2, abs, floor, fract, noise, rgb, saturate, sin, smoothstep, srgb, vec2, white }
+import shading {
+  Rgb, Vec2, abs, floor, fract, noise, rgb, saturate, sin, smoothstep, srgb, vec2, white,
+}
 import ../city/terrain
 import ./stage { Stage, in_picture }
 

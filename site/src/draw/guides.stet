@@ -12,7 +12,13 @@ import ./stage { corner_in_picture }
 // `dock` is joined to the corners that it serves, and `site` is a corner where a new one might go.
 // The gaps are the corners that have no dock within reach. `van` is the one whose round is being
 // drawn, and `thread` is the line that the drag has made so far.
-pub data Guides { dock: Int? = none, site: Int? = none, shows_gaps: Bool = false, van: VanId? = none, thread: List<Vec2> = [] }
+pub data Guides {
+  dock: Int? = none,
+  site: Int? = none,
+  shows_gaps: Bool = false,
+  van: VanId? = none,
+  thread: List<Vec2> = [],
+}
 
 pub fn Guides.strokes(self, scheme: Scheme) -> List<Stroke> {
   van = @van else return @coverage(scheme)
@@ -20,7 +26,12 @@ pub fn Guides.strokes(self, scheme: Scheme) -> List<Stroke> {
 }
 
 fn join_up(places: [Vec2], radius: F32, color: Rgb) -> List<Stroke> {
-  List.filled_by(max(places.size - 1, 0), k => Stroke { from: places[k], to: places[k + 1], radius, color })
+  List.filled_by(max(places.size - 1, 0), k => Stroke {
+    from: places[k],
+    to: places[k + 1],
+    radius,
+    color,
+  })
 }
 
 fn Guides.coverage(self, scheme: Scheme) -> List<Stroke> {
@@ -33,7 +44,13 @@ fn Guides.coverage(self, scheme: Scheme) -> List<Stroke> {
     place = corner_in_picture(corner)
     match nearest_dock(corner, docks) {
       some(dock) if dock == hub => {
-        strokes.push(Stroke { from: place, to: corner_in_picture(dock), radius: 0.14, color: inks.outline })
+        strokes.push(Stroke {
+          from: place,
+          to: corner_in_picture(dock),
+          radius: 0.14,
+          color: inks.outline,
+        })
+
         strokes.append(dot(place, 0.65, inks.outline))
       }
       none if @shows_gaps => strokes.append(dot(place, 1.2, inks.walker))

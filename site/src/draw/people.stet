@@ -1,7 +1,9 @@
 // The riders and the walkers, who are seen from the side.
 import gpu
 import graphics as g
-import shading { Quad, Rgb, Rgba, Vec2, abs, clamp, direction, fract, sin, smoothstep, srgb, vec2, white }
+import shading {
+  Quad, Rgb, Rgba, Vec2, abs, clamp, direction, fract, sin, smoothstep, srgb, vec2, white,
+}
 import ../city/journey { Journey }
 import ../scheme/riders { Rider, level_speed }
 import ../scheme/scheme { Walker }

@@ -16,7 +16,13 @@ data Mark { at: Vec2, heading: Vec2, treads: F32, recent: F32, age: F32 }
 
 fn Mark.of(print: Print, now: Tick) -> Mark {
   age = F32(now - print.last_trodden)
-  Mark { at: print.at, heading: print.heading, treads: F32(print.treads), recent: print.recent, age }
+  Mark {
+    at: print.at,
+    heading: print.heading,
+    treads: F32(print.treads),
+    recent: print.recent,
+    age,
+  }
 }
 
 pub fn draw(edit pass: g.RenderPass, trodden: Footprints, now: Tick, stage: Stage) {

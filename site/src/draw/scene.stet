@@ -29,7 +29,12 @@ pub fn Scene.draw(self, canvas: HTMLCanvasElement, camera: Camera2d, town: Town,
     ground.draw(edit pass, stage)
     @roads.draw(edit pass, stage)
     prints.draw(edit pass, town.scheme.footprints, town.now, stage)
-    roads.draw_strokes(edit pass, gpu.Buffer.of(round_lines(town, guides)), stage, stage.spotlight())
+    roads.draw_strokes(
+      edit pass,
+      gpu.Buffer.of(round_lines(town, guides)),
+      stage,
+      stage.spotlight(),
+    )
     buildings.draw(edit pass, @plots, stage)
     landmarks.draw(edit pass, stage)
     roads.draw_strokes(edit pass, gpu.Buffer.of(guides.strokes(town.scheme)), stage, white)
@@ -38,7 +43,11 @@ pub fn Scene.draw(self, canvas: HTMLCanvasElement, camera: Camera2d, town: Town,
     people.draw_riders(edit pass, town.scheme.riders, stage)
     vans.draw_loading(edit pass, town.scheme, town.now, stage)
     vans.draw(edit pass, town.scheme, stage)
-    docks.draw_dials(edit pass, town.scheme.fleet.docks.map(Dial.of) + guides.dials(town.scheme), stage)
+    docks.draw_dials(
+      edit pass,
+      town.scheme.fleet.docks.map(Dial.of) + guides.dials(town.scheme),
+      stage,
+    )
   })
 }
 

@@ -14,6 +14,9 @@ import ./people { Pose, bicycle }
 import ./roads { Stroke }
 import ./stage { Stage, corner_in_picture, lamplight }
 
+// A van is drawn low on its street, so that a dock's dial doesn't hide it at a stop.
+const sink: Vec2 = vec2(0, 1.7)
+
 const windshield = srgb(0xd7eef5)
 const empty_rack = srgb(0xe4e1d8)
 
@@ -37,17 +40,21 @@ pub fn draw(edit pass: g.RenderPass, scheme: Scheme, stage: Stage) {
     color: inks.vans[id],
     load: F32(scheme.fleet.loads[id]),
   })
+
   pass.draw_quads(
     gpu.Buffer.of(trucks),
     :premultiplied,
-    truck => Quad.square(truck.pose.foot, 9),
-    (pixel, truck) => truck.color_at(truck.pose.local(pixel.position_2d()), stage),
+    truck => Quad.square(truck.pose.foot + sink, 9),
+    (pixel, truck) => truck.color_at(truck.pose.local(pixel.position_2d() - sink), stage),
   )
 }
 
 fn Truck.color_at(self, p: Vec2, stage: Stage) -> Rgba {
   cargo = box(p, vec2(-0.8, 2.05), vec2(2, 1.5), rounding: 0.3)
-  cab = max(box(p, vec2(1.8, 1.7), vec2(1.1, 1.15), rounding: 0.3), (p - vec2(2.9, 1.7)).dot(vec2(0.87, 0.5)))
+  cab = max(
+    box(p, vec2(1.8, 1.7), vec2(1.1, 1.15), rounding: 0.3),
+    (p - vec2(2.9, 1.7)).dot(vec2(0.87, 0.5)),
+  )
   wheels = circle(vec2(abs(p.x), p.y), vec2(1.7, 0.58), 0.58)
 
   var paint = Paint { pixel: stage.pixel }
@@ -60,7 +67,10 @@ fn Truck.color_at(self, p: Vec2, stage: Stage) -> Rgba {
   (rack, spacing) = (p - vec2(-2.32, 1.24), vec2(0.76, 0.64))
   cell = (rack / spacing).map(floor).max(Vec2.zero()).min(vec2(3, 2))
   is_loaded = cell.y * 4 + cell.x < @load
-  paint.fill(circle(rack, (cell + 0.5) * spacing, 0.29), if is_loaded { inks.bike } else { empty_rack })
+  paint.fill(
+    circle(rack, (cell + 0.5) * spacing, 0.29),
+    if is_loaded { inks.bike } else { empty_rack },
+  )
   paint.fill(wheels, inks.outline)
   paint.fill(wheels + 0.36, white)
   paint.light(stage.spotlight())

@@ -6,15 +6,18 @@ import ./liveries
 import ./session
 import ./tools
 
-table District | label: Str | x: Int | y: Int {
-  castle | "Castle Hill" | 22 | 11
-  observatory | "Observatory Rise" | 52 | 6
-  windmill | "Windmill Heights" | 119 | 9
-  harbor | "The Harbor" | 72 | 88
+table District | label: Str         | x: Int | y: Int {
+  castle       | "Castle Hill"      | 22     | 11
+  observatory  | "Observatory Rise" | 52     | 6
+  windmill     | "Windmill Heights" | 119    | 9
+  harbor       | "The Harbor"       | 72     | 88
 }
 
 pub view Lettering(camera: Camera2d) {
-  <svg viewBox="{camera.top_left.x} {camera.top_left.y} {camera.size.x} {camera.size.y}" aria-hidden="true">
+  <svg
+    viewBox="{camera.top_left.x} {camera.top_left.y} {camera.size.x} {camera.size.y}"
+    aria-hidden="true"
+  >
     for district in District.all {
       <text class="district" x={district.x} y={district.y}>{district.label}</text>
     }
@@ -36,5 +39,12 @@ pub view Lettering(camera: Camera2d) {
 view DockCount(dock: Int, bikes: Int) {
   live center = dial_center(dock).to_f64()
 
-  <text class="count" class.stuck={bikes == 0 or bikes == dock_capacity} x={@center.x} y={@center.y + 0.68}>"{bikes}"</text>
+  <text
+    class="count"
+    class.stuck={bikes == 0 or bikes == dock_capacity}
+    x={@center.x}
+    y={@center.y + 0.68}
+  >
+    "{bikes}"
+  </text>
 }

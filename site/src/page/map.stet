@@ -1,10 +1,10 @@
 // The canvas, and the loop that runs the town and draws it.
 import browser
-import extra/gestures
-import extra/zoomable/buttons { Buttons }
 import gpu
 import graphics
 import shading { Vec2 }
+import extra/gestures
+import extra/zoomable/buttons { Buttons }
 import ../draw/scene { Scene }
 import ./lettering { Lettering }
 import ./session
@@ -95,7 +95,11 @@ pub view CityMap() {
     if @has_gpu == true { <Lettering camera={@viewport.camera()}/> }
     <div class="zoom">
       scale = @viewport.zoom.scale
-      <Buttons can_zoom_in={scale < closest_zoom} can_zoom_out={scale > 1.0} on.zoom={zoom_by(value)}/>
+      <Buttons
+        can_zoom_in={scale < closest_zoom}
+        can_zoom_out={scale > 1.0}
+        on.zoom={zoom_by(value)}
+      />
     </div>
     <Toolbar/>
     if @has_gpu == false { <p class="alert" role="alert">"This page needs WebGPU."</p> }

@@ -3,11 +3,11 @@
 import ../rules/fleet { VanId }
 import ../town { Town }
 
-pub table Pace | label: Str | ticks_per_second: F64 {
-  paused | "Pause" | 0.0
-  normal | "Play" | 60.0
-  fast | "A day a minute" | 240.0
-  fastest | "A day in 15 seconds" | 960.0
+pub table Pace | label: Str            | ticks_per_second: F64 {
+  paused       | "Pause"               | 0.0
+  normal       | "Play"                | 60.0
+  fast         | "A day a minute"      | 240.0
+  fastest      | "A day in 15 seconds" | 960.0
 }
 
 pub var town = Town.at_opening_time(1)

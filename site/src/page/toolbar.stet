@@ -17,7 +17,9 @@ pub view Toolbar() {
     <div class="tools" role="group" aria-label="Tools">
       <ToolButton tool={:look} label="Look"><Icon name={icons.search}/></ToolButton>
       <ToolButton tool={:add_dock} label="Add dock"><Icon name={icons.map_pin_plus}/></ToolButton>
-      <ToolButton tool={:remove_dock} label="Remove dock"><Icon name={icons.map_pin_x}/></ToolButton>
+      <ToolButton tool={:remove_dock} label="Remove dock">
+        <Icon name={icons.map_pin_x}/>
+      </ToolButton>
       for van in 0..van_count {
         livery = liveries.of(van)
         <ToolButton

@@ -1,6 +1,5 @@
 import shading { vec2 }
 import test_tabs { css, wait }
-import ../app
 import ../city/streets { corner_id }
 import ../draw/docks { dial_center }
 import ../draw/stage { corner_in_picture }
@@ -76,5 +75,5 @@ test "a drag through docks becomes a round, and clicks add and drop its stops" {
   tab.click("Clear the round")
   expect tab.count(css(".stop")) == 0
   tab.click("Plum van")
-  expect tab.count(css(".stop")) == 4
+  expect tab.count(css(".stop")) == 5
 }

@@ -1,5 +1,5 @@
 // People on bikes. They coast down, toil up, and ride on to another dock when theirs is full.
-import shading { clamp, mix }
+import shading { clamp, fract, mix }
 import ../city/journey { Journey }
 import ../city/streets
 import ../rules/fleet { Fleet }
@@ -33,7 +33,8 @@ pub fn Rider.has_arrived(self) -> Bool { @ticks_to_wait == 0 and @journey.has_ar
 
 pub fn Rider.pedal(edit self) {
   @ticks_to_wait = max(@ticks_to_wait - 1, 0)
-  wanted = level_speed * clamp(1 - @journey.grade() * 0.35, 0.45, 1.9)
+  fitness = 0.85 + fract(@look * 13) * 0.3
+  wanted = level_speed * fitness * clamp(1 - @journey.grade() * 0.35, 0.45, 1.9)
   @speed = mix(@speed, wanted, 0.06)
   @journey.advance(@speed)
 }

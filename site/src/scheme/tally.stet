@@ -5,6 +5,13 @@ pub data Tally { rode: Int = 0, found_empty: Int = 0, found_no_dock: Int = 0, fo
 
 pub fn Tally.walked(self) -> Int { @found_empty + @found_no_dock }
 
+pub fn Tally.add(edit self, other: Tally) {
+  @rode += other.rode
+  @found_empty += other.found_empty
+  @found_no_dock += other.found_no_dock
+  @found_full += other.found_full
+}
+
 pub fn Tally.count(edit self, events: [Event]) {
   for event in events {
     match event.outcome {

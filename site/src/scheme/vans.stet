@@ -39,7 +39,10 @@ pub fn Van.set_round(edit self, take round: List<Int>) {
 
 fn circuit_through(stops: [Int]) -> List<Int> {
   var circuit: List<Int> = [stops.first() else return []]
-  for k, stop in stops { circuit.extend(route(stop, stops[(k + 1) % stops.size])[1..]) }
+  for k, stop in stops {
+    circuit.extend(route(stop, stops[(k + 1) % stops.size])[1..])
+  }
+
   circuit
 }
 

@@ -1,7 +1,7 @@
 // The city's clock, and the buttons that set its pace.
 import icons { Icon }
 import ../city/clock
-import ./session { Pace }
+import ../page/session { Pace }
 
 pub view TimeBar() {
   live now = session.town.now
