@@ -2,9 +2,12 @@
 import widgets/toasts
 import widgets/tooltips
 import ./page/map { CityMap }
+import ./page/tools
+import ./panel/dock_card { DockCard }
 import ./panel/hillside { Hillside }
 import ./panel/score { Score }
 import ./panel/time_bar { TimeBar }
+import ./panel/van_reports { VanReports }
 
 view Page() {
   <main class="light">
@@ -15,7 +18,9 @@ view Page() {
       </p>
       <TimeBar/>
       <Hillside/>
+      if tools.chosen_dock is some(dock) { <DockCard dock={dock}/> }
       <Score/>
+      <VanReports/>
     </aside>
     <CityMap/>
     <toasts.ToastList/>

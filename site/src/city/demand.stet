@@ -1,5 +1,6 @@
 // Who wants to ride where, and when. As many people go up the hills as come down, but most of those
 // who face a climb take the tram. That reluctance is all that makes the bikes roll downhill.
+import math { pi }
 import random { Rng }
 import shading { vec2 }
 import ./clock { Tick }
@@ -41,6 +42,9 @@ pub fn Rush.rate(self, tick: Tick) -> F64 {
   hours_apart = (clock.hour_of_day(tick) - @peak_hour).abs()
   @peak_rate * bell(min(hours_apart, 24.0 - hours_apart) / @spread)
 }
+
+// The area under the bell curve.
+pub fn Rush.people_a_day(self) -> F64 { @peak_rate * @spread * F64(pi).sqrt() }
 
 // Everyone is happy to coast down, and each climb of this many meters puts off half of the rest.
 const halving_climb = 22.0

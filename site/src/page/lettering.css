@@ -14,3 +14,4 @@ text { text-anchor: middle; text-rendering: geometricPrecision; }
 
 .stop circle { stroke: white; stroke-width: 0.3px; }
 .stop text { font-size: 1.9px; font-weight: 700; fill: white; }
+.delivery { font-size: 3.2px; font-weight: 800; stroke: white; stroke-width: 0.7px; stroke-linejoin: round; paint-order: stroke; }

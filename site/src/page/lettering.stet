@@ -1,6 +1,7 @@
 // The words and numbers on the map. They're laid over the canvas, in the same units as its picture.
 import shading { Camera2d }
 import ../draw/docks { dial_center }
+import ../rules/fleet { VanId, van_count }
 import ../rules/loading { dock_capacity }
 import ./liveries
 import ./session
@@ -23,6 +24,9 @@ pub view Lettering(camera: Camera2d) {
     }
     for dock, bikes in session.fleet.docks {
       <DockCount dock={dock} bikes={bikes}/>
+    }
+    for van in 0..van_count {
+      <Delivery van={van}/>
     }
     if tools.tool is :round(van) {
       for order, stop in tools.stops key stop {
@@ -47,4 +51,18 @@ view DockCount(dock: Int, bikes: Int) {
   >
     "{bikes}"
   </text>
+}
+
+const delivery_ticks = 100
+
+// The number of bikes that a van has just left or taken drifts up from the dock.
+view Delivery(van: VanId) {
+  visit = session.town.scheme.vans[van].last_visit else return
+  age = F64(session.town.now - visit.tick) / F64(delivery_ticks)
+  if age < 1.0 and visit.left != 0 {
+    at = dial_center(visit.dock).to_f64()
+    <text class="delivery" x={at.x} y={at.y - 3.6 - age * 2.0} fill={liveries.of(van).color} opacity={1.0 - age.powi(4)}>
+      if visit.left > 0 { "+{visit.left}" } else { "−{-visit.left}" }
+    </text>
+  }
 }

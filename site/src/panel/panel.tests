@@ -1,7 +1,9 @@
 import test_tabs { css }
 import ../app
 import ../city/streets { corner_id, corners }
-import ../seeing { open_city, pause_after }
+import ../draw/docks { dial_center }
+import ../seeing { click_on, open_city, pause_after }
+import ./words
 
 with test_tabs
 
@@ -30,4 +32,35 @@ test "the score counts the walkers, with the vans and without" {
   expect tab.texts(css(".causes"))[0]
     .starts_with("{empty} found a dock empty, and {no_dock} had none")
   expect tab.count(css(".hours .with")) == hours.size
+}
+
+test "a click on a dock shows its forecast, until the dock is removed" {
+  set_time_limit(3m)
+  tab = open_city()
+  town = pause_after(tab, 0)
+  summit = corner_id(12, 2)
+  click_on(tab, dial_center(summit))
+  expect tab.texts(css(".dock-card h2")) == ["Belvedere & 13th"] and tab.is_visible("111 m up")
+
+  // The dock is empty and falls in every hour, so all of its fall is shortages.
+  changes = town.scheme.forecast.changes(summit, town.now)
+  expect tab.texts(css(".change"))[1..] == changes.map(change => "−{-change}")
+  expect tab.texts(css(".gauge b")) == ["0"; 7]
+  expect tab.texts(css(".verdict b")) == ["{-changes.sum()} shortages"]
+
+  tab.click("Remove dock")
+  tab.click(css(".step:first-child"))
+  expect tab.count(css(".dock-card")) == 0 and tab.count(css(".step")) == 17
+}
+
+test "each van reports its load and its last stop" {
+  set_time_limit(3m)
+  tab = open_city()
+  scheme = pause_after(tab, 0).scheme
+  visit = scheme.vans[0].last_visit else panic("the first van has made no stop")
+  expect tab.texts(css(".van-report")) == [
+    "Plum van, {scheme.fleet.loads[0]} of 12. {words.about_visit(visit)}",
+    "Blue van, 0 of 12. Parked, with no round.",
+    "Gold van, 0 of 12. Parked, with no round.",
+  ]
 }

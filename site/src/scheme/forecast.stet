@@ -16,10 +16,10 @@ pub fn nearest_dock(corner: Int, docks: [Int]) -> Int? {
   if streets.distance(corner, nearest) <= reach { nearest } else { none }
 }
 
-// The shares of a rush's people who want a bike from one dock, and who want to bring one to it.
-data Flow { out: F64 = 0.0, back: F64 = 0.0 }
+// The people who want a bike from one dock, and those who want to bring one to it.
+pub data Flow { out: F64 = 0.0, back: F64 = 0.0 }
 
-// `flows` has a list for each rush, with an item for each corner.
+// `flows` has a list for each rush, with each corner's shares of its people.
 pub type Forecast { nearest_docks: List<Int?>, flows: List<List<Flow>> }
 
 pub fn Forecast.new(docks: [Int]) -> Forecast {
@@ -49,11 +49,18 @@ fn Forecast.flows_of(self, rush: Rush) -> List<Flow> {
 }
 
 // How many more bikes an hour people want to bring to a dock than to take from it.
-pub fn Forecast.rise(self, dock: Int, tick: Tick) -> F64 {
+fn Forecast.rise(self, dock: Int, tick: Tick) -> F64 {
   Rush.all.sum(rush => {
     flow = @flows[Int(rush)][dock]
     flow.back * rush.rate(tick - usual_ride) - flow.out * rush.rate(tick)
   })
+}
+
+pub fn Forecast.daily_flow(self, dock: Int) -> Flow {
+  Flow {
+    out: Rush.all.sum(rush => @flows[Int(rush)][dock].out * rush.people_a_day()),
+    back: Rush.all.sum(rush => @flows[Int(rush)][dock].back * rush.people_a_day()),
+  }
 }
 
 // The rise or fall in each of the coming hours. It's the running total that's rounded, so that a

@@ -39,3 +39,10 @@ test "the forecast for a morning agrees with what people want over many mornings
     expect (F64(seen[dock]) / F64(mornings) - F64(forecast.changes(dock, dawn).sum())).abs() < 2.0
   }
 }
+
+test "a dock's daily flow agrees with its hourly changes" {
+  forecast = Forecast([summit, harbor])
+  day = forecast.daily_flow(summit)
+  fall = -[0, 6, 12, 18].sum(hour => forecast.changes(summit, hour * ticks_per_hour).sum())
+  expect day.out > 5.0 * day.back and (day.out - day.back - F64(fall)).abs() <= 2.0
+}
