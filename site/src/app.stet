@@ -3,6 +3,7 @@ import widgets/toasts
 import widgets/tooltips
 import ./page/map { CityMap }
 import ./page/tools
+import ./panel/advocate { Advocate }
 import ./panel/dock_card { DockCard }
 import ./panel/hillside { Hillside }
 import ./panel/score { Score }
@@ -17,6 +18,7 @@ view Page() {
         "Why is the dock always empty? Everyone will coast down, and few will pedal back up."
       </p>
       <TimeBar/>
+      <Advocate/>
       <Hillside/>
       if tools.chosen_dock is some(dock) { <DockCard dock={dock}/> }
       <Score/>

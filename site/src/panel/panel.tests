@@ -32,6 +32,10 @@ test "the score counts the walkers, with the vans and without" {
   expect tab.texts(css(".causes"))[0]
     .starts_with("{empty} found a dock empty, and {no_dock} had none")
   expect tab.count(css(".hours .with")) == hours.size
+
+  rode = hours.sum(hour => hour.with_vans.rode)
+  expect tab.texts(css(".share b")) == ["{rode * 100 / (rode + empty + no_dock)}%"]
+  expect tab.has_text(css(".advice"), "The Blue van is idle.")
 }
 
 test "a click on a dock shows its forecast, until the dock is removed" {

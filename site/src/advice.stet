@@ -1,0 +1,49 @@
+// What the cycling advocate thinks that the user should do next.
+import ./rules/fleet { VanId, van_count }
+import ./rules/loading
+import ./scheme/tally { Tally }
+import ./town { Town, hours_remembered }
+
+// The advocate wants this share of people to get a bike, over a day. It takes three sensible
+// rounds. A long search for the best ones reached only 91%.
+pub const goal_percent = 85
+
+pub type Advice =
+  | celebrate
+  | draw_round(VanId)
+  | call_at(dock: Int)
+  | fill_gaps
+  | tune_rounds
+  | wait
+
+pub fn percent_who_rode(tally: Tally) -> Int {
+  people = tally.rode + tally.walked()
+  if people == 0 { 100 } else { tally.rode * 100 / people }
+}
+
+pub fn advise(town: Town) -> Advice {
+  day = town.last_day().with_vans
+  is_on_course = percent_who_rode(day) >= goal_percent
+  if is_on_course and town.hours.size == hours_remembered { return :celebrate }
+  for van in 0..van_count {
+    if town.scheme.vans[van].round.size < 2 { return :draw_round(van) }
+  }
+
+  if is_on_course { return :wait }
+  if day.found_no_dock > day.found_empty { return :fill_gaps }
+  if neglected_dock(town) is some(dock) { :call_at(dock) } else { :tune_rounds }
+}
+
+// Of the docks that no van calls at, the one that loses the most bikes in a day, if that's many.
+fn neglected_dock(town: Town) -> Int? {
+  scheme = town.scheme
+  unserved =
+    scheme.fleet.docks.keys().filter(dock => not scheme.vans.any(van => van.round.has(dock)))
+  worst = try unserved.max_by(dock => daily_loss(town, dock))
+  if daily_loss(town, worst) > F64(loading.dock_capacity) / 2.0 { worst } else { none }
+}
+
+fn daily_loss(town: Town, dock: Int) -> F64 {
+  flow = town.scheme.forecast.daily_flow(dock)
+  flow.out - flow.back
+}
