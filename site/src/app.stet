@@ -1,17 +1,19 @@
 // The page: a map of the city, beside a panel that explains it.
 import widgets/toasts
 import widgets/tooltips
+import ./page/keys
 import ./page/map { CityMap }
 import ./page/tools
 import ./panel/advocate { Advocate }
 import ./panel/dock_card { DockCard }
 import ./panel/hillside { Hillside }
+import ./panel/legend { Legend }
 import ./panel/score { Score }
 import ./panel/time_bar { TimeBar }
 import ./panel/van_reports { VanReports }
 
 view Page() {
-  <main class="light">
+  <main class="light" on.keydown={keys.press(event)}>
     <aside>
       <h1>"All the Bikes Roll Downhill"</h1>
       <p class="muted">
@@ -23,6 +25,7 @@ view Page() {
       if tools.chosen_dock is some(dock) { <DockCard dock={dock}/> }
       <Score/>
       <VanReports/>
+      <Legend/>
     </aside>
     <CityMap/>
     <toasts.ToastList/>

@@ -1,5 +1,5 @@
 import shading { vec2 }
-import test_tabs { css, wait }
+import test_tabs { css, open_tab }
 import ../city/streets { corner_id }
 import ../draw/docks { dial_center }
 import ../draw/stage { corner_in_picture }
@@ -76,4 +76,16 @@ test "a drag through docks becomes a round, and clicks add and drop its stops" {
   expect tab.count(css(".stop")) == 0
   tab.click("Plum van")
   expect tab.count(css(".stop")) == 5
+}
+
+test "a round can be made without the map, by a key and the hillside's buttons" {
+  tab = open_tab("/")
+  tab.press("3")
+  expect tab.attribute(css("button.idle:last-child"), "aria-pressed") == "true"
+  tab.click(css(".step:last-child"))
+  tab.click(css(".step:first-child"))
+  expect tab.count(css(".step.chosen")) == 2
+  expect tab.texts(css(".van-report"))[2] == "Gold van, 0 of 12. On the way to its first stop."
+  tab.press("p")
+  expect tab.attribute("Pause", "aria-pressed") == "true"
 }
