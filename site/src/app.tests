@@ -124,14 +124,14 @@ test "the clock runs at the chosen pace, and stops for a pause" {
   tab = open_city()
   tab.click("Pause")
   stopped_at = tab.texts(css(".clock"))
-  expect stopped_at[0].starts_with("08:0") and stopped_at[0].ends_with("Day 1")
+  expect stopped_at[0].starts_with("09:0") and stopped_at[0].ends_with("Day 1")
   let_time_pass(tab, 3s)
   expect tab.texts(css(".clock")) == stopped_at
 
   tab.click("A day in 15 seconds")
   let_time_pass(tab, 15s)
   later = tab.texts(css(".clock"))
-  expect later[0].starts_with("08:") and later[0].ends_with("Day 2")
+  expect later[0].starts_with("09:") and later[0].ends_with("Day 2")
 }
 
 test "the town carries on from where it was when the GPU is lost and found again" {

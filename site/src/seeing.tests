@@ -29,11 +29,15 @@ pub fn let_time_pass(tab: BrowserTab, time: Duration) {
   wait(300ms)
 }
 
-// Runs the page for some hours and pauses it. Returns a town that has been run as far, which says
-// where to look for things, as long as the test hasn't changed the page's own.
 pub fn pause_after(tab: BrowserTab, hours: Int) -> Town {
   tab.click("A day in 15 seconds")
   let_time_pass(tab, 625ms * hours)
+  pause(tab)
+}
+
+// Returns a town that has been run as far as the page's. It says where to look for things, as long
+// as the test hasn't changed any dock or round.
+pub fn pause(tab: BrowserTab) -> Town {
   tab.click("Pause")
   redraw(tab)
 

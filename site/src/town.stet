@@ -21,9 +21,9 @@ const first_round = [
   corner_id(6, 8), corner_id(4, 7), corner_id(2, 2), corner_id(4, 1), corner_id(6, 5),
 ]
 
-// The docks are all half full at dawn, and the page opens once the morning rush is under way.
+// The docks are all half full at dawn, and the page opens once the morning rush has upset them.
 pub const dawn: Tick = 5 * ticks_per_hour
-const opening_time: Tick = 8 * ticks_per_hour
+const opening_time: Tick = 9 * ticks_per_hour
 
 pub const hours_remembered = 24
 pub const event_ticks = 70

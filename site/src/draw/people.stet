@@ -95,7 +95,7 @@ fn Figure.rider_color(self, p: Vec2, stage: Stage) -> Rgba {
   var paint = Paint { pixel: stage.pixel }
   streaks = line(vec2(p.x, abs(abs(p.y - 1.4) - 0.25)), vec2(-3.6, 0.25), vec2(-1.6, 0.25), 0.07)
   paint.fill(streaks, @shirt, opacity: @haste * smoothstep(-3.6, -1.6, p.x))
-  paint.fill(min(min(bike, leg), min(body, head)) - 0.17, white, opacity: 0.9 - stage.night * 0.4)
+  paint.fill(min(min(bike, leg), min(body, head)) - 0.17, white, opacity: 0.9)
   paint.fill(bike, @shirt)
   paint.fill(leg, inks.outline)
   paint.fill(body, @shirt)
@@ -116,7 +116,7 @@ fn Figure.walker_color(self, p: Vec2, stage: Stage) -> Rgba {
   head = circle(p, shoulder + vec2(0.16, 0.55), 0.33)
 
   var paint = Paint { pixel: stage.pixel }
-  paint.fill(min(legs, min(body, head)) - 0.17, white, opacity: 0.9 - stage.night * 0.4)
+  paint.fill(min(legs, min(body, head)) - 0.17, white, opacity: 0.9)
   paint.fill(legs, inks.outline)
   paint.fill(body, @shirt)
   paint.fill(head, @skin)

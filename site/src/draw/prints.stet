@@ -42,7 +42,7 @@ fn Mark.quad(self) -> Quad {
 fn Mark.color_at(self, p: Vec2, stage: Stage) -> Rgba {
   wetness = 1 - exp(-fade(@recent, @age) * 0.7)
   wear = 0.6 - 0.4 * exp(-@treads / 12)
-  color = (stain * stage.tint).mix(inks.walker * stage.spotlight(), min(wetness * 1.8, 1))
+  color = (stain * stage.tint).mix(inks.walker * stage.glow(), min(wetness * 1.8, 1))
   (sole, heel) = (oval(p, vec2(0.18, 0), vec2(0.33, 0.21)), circle(p, vec2(-0.36, 0), 0.16))
 
   var paint = Paint { pixel: stage.pixel }

@@ -29,12 +29,7 @@ pub fn Scene.draw(self, canvas: HTMLCanvasElement, camera: Camera2d, town: Town,
     ground.draw(edit pass, stage)
     @roads.draw(edit pass, stage)
     prints.draw(edit pass, town.scheme.footprints, town.now, stage)
-    roads.draw_strokes(
-      edit pass,
-      gpu.Buffer.of(round_lines(town, guides)),
-      stage,
-      stage.spotlight(),
-    )
+    roads.draw_strokes(edit pass, gpu.Buffer.of(round_lines(town, guides)), stage, stage.glow())
     buildings.draw(edit pass, @plots, stage)
     landmarks.draw(edit pass, stage)
     roads.draw_strokes(edit pass, gpu.Buffer.of(guides.strokes(town.scheme)), stage, white)

@@ -38,4 +38,7 @@ pub fn Stage.new(camera: Camera2d, pixel: F32, now: Tick) -> Stage {
 pub const lamplight: Rgb = rgb(1, 0.66, 0.26)
 
 // People and vans are the story, so the night dims them less than it does the scenery.
-pub fn Stage.spotlight(self) -> Rgb { @tint.mix(white, 0.75) }
+pub fn Stage.spotlight(self) -> Rgb { @tint.mix(white, 0.85) }
+
+// Marks on the streets would be lost in the dark, so they shine at night.
+pub fn Stage.glow(self) -> Rgb { white * (1 + @night * 1.6) }

@@ -83,8 +83,8 @@ fn Truck.color_at(self, p: Vec2, stage: Stage) -> Rgba {
 const flight_ticks = 16
 
 // The bikes change hands as the van arrives, and are then shown flying across one after another.
-fn bikes_in_flight(visit: Visit, now: Tick) -> List<Vec2> {
-  (van, dial) = (corner_in_picture(visit.dock), dial_center(visit.dock))
+pub fn bikes_in_flight(visit: Visit, now: Tick) -> List<Vec2> {
+  (van, dial) = (corner_in_picture(visit.dock) + sink, dial_center(visit.dock))
   var places = List<Vec2>()
   for bike in 0..visit.left.abs() {
     progress = F32(now - visit.tick - bike * ticks_per_bike) / F32(flight_ticks)

@@ -59,9 +59,16 @@ const delivery_ticks = 100
 view Delivery(van: VanId) {
   visit = session.town.scheme.vans[van].last_visit else return
   age = F64(session.town.now - visit.tick) / F64(delivery_ticks)
+
   if age < 1.0 and visit.left != 0 {
     at = dial_center(visit.dock).to_f64()
-    <text class="delivery" x={at.x} y={at.y - 3.6 - age * 2.0} fill={liveries.of(van).color} opacity={1.0 - age.powi(4)}>
+    <text
+      class="delivery"
+      x={at.x}
+      y={at.y - 3.6 - age * 2.0}
+      fill={liveries.of(van).color}
+      opacity={1.0 - age.powi(4)}
+    >
       if visit.left > 0 { "+{visit.left}" } else { "−{-visit.left}" }
     </text>
   }

@@ -17,7 +17,8 @@ pub view Advocate() {
 fn say(next_step: Advice) -> Text {
   match next_step {
     :celebrate => "A whole day on target! I'm taking this to the council. How high can you go?"
-    :draw_round(van) => "The {liveries.of(van).label} is idle. Pick it, and drag from a full dock up to an empty one."
+    :draw_round(van) =>
+      "The {liveries.of(van).label} is idle. Pick it, and drag from a full dock up to an empty one."
     :call_at(dock) => "{streets.name(dock)} loses bikes every day, and no van calls there."
     :fill_gaps => "Most walkers have no dock in reach. Add some near the red dots."
     :tune_rounds => "A van fills the first hilltop that it reaches. Try a pickup before each one."

@@ -1,6 +1,5 @@
 // One dock's forecast, which is the same one that a van would go by.
 import icons { Icon }
-import ../city/clock { ticks_per_hour }
 import ../city/streets { corners }
 import ../page/session
 import ../page/tools
@@ -25,7 +24,12 @@ pub view DockCard(dock: Int) {
       <Level label="now" bikes={@bikes} change={0} wanted={@bikes}/>
       for hour, change in @changes key hour {
         before = if hour == 0 { @bikes } else { @outlook.levels[hour - 1] }
-        <Level label="{hour + 1} h" bikes={@outlook.levels[hour]} change={change} wanted={before + change}/>
+        <Level
+          label="{hour + 1} h"
+          bikes={@outlook.levels[hour]}
+          change={change}
+          wanted={before + change}
+        />
       }
     </div>
     <p class="verdict">"Unless a van calls, expect "<b>{words.about_outlook(@outlook)}</b>"."</p>
@@ -35,8 +39,12 @@ pub view DockCard(dock: Int) {
 // `wanted` is the level that the dock would reach if it had no floor and no ceiling.
 view Level(label: Str, bikes: Int, change: Int, wanted: Int) {
   <div class="level" class.short={wanted < 0} class.over={wanted > dock_capacity}>
-    <span class="change">if change > 0 { "+{change}" } else if change < 0 { "−{-change}" }</span>
-    <div class="gauge"><div style.height="{bikes * 100 / dock_capacity}%"></div><b>"{bikes}"</b></div>
+    <span class="change">
+      if change > 0 { "+{change}" } else if change < 0 { "−{-change}" }
+    </span>
+    <div class="gauge">
+      <div style.height="{bikes * 100 / dock_capacity}%"></div><b>"{bikes}"</b>
+    </div>
     <span class="muted">{label}</span>
   </div>
 }

@@ -37,7 +37,10 @@ view Step(dock: Int, bikes: Int) {
     <span class="tube" class.drained={bikes == 0} class.choked={bikes == dock_capacity}>
       <span style.height="{bikes * 100 / dock_capacity}%"></span>
     </span>
-    <span class="ground" style.height="{5.0 + F64(corners[dock].height) * percent_per_meter}%"></span>
+    <span
+      class="ground"
+      style.height="{5.0 + F64(corners[dock].height) * percent_per_meter}%"
+    ></span>
   </button>
 }
 
