@@ -1,12 +1,15 @@
 import shading { Vec2, direction, vec2 }
-import test_tabs { css, open_tab, wait }
+import test_tabs { becomes_true, css, open_tab, wait }
 import ./city/journey { Journey }
 import ./city/streets { corner_id, corners }
 import ./draw/people { Pose }
 import ./draw/plots
 import ./draw/stage { corner_in_picture, in_picture }
+import ./draw/vans
 import ./scheme/footprints { Print }
-import ./seeing { color_of, is_like, let_time_pass, mostly_shows, open_city, pause_after, redraw }
+import ./seeing {
+  color_of, is_like, let_time_pass, mostly_shows, open_city, pause, pause_after, redraw,
+}
 
 with test_tabs
 
@@ -80,6 +83,39 @@ test "each van is drawn in its color, with its load and its round" {
   expect mostly_shows(tab, round, 0x8a3fd1)
 }
 
+test "a van's stop shows the number that it moved, and the bikes flying across" {
+  set_time_limit(3m)
+  tab = open_city()
+  tab.resize(1900, 1200)
+  expect becomes_true(30s, () => tab.count(css(".delivery")) == 0)
+  expect becomes_true(30s, () => tab.count(css(".delivery")) == 1)
+  wait(100ms)
+  town = pause(tab)
+  visit = town.scheme.vans[0].last_visit else panic("the first van has made no stop")
+  expect tab.texts(css(".delivery"))
+    == [if visit.left > 0 { "+{visit.left}" } else { "−{-visit.left}" }]
+
+  clear_of_the_van = vans.bikes_in_flight(visit, town.now).min_by(place => place.x)
+    else panic("no bike is in flight")
+  back_wheel = clear_of_the_van + vec2(-1.37, -0.6)
+  expect is_like(color_of(tab, back_wheel), 0x008f8a)
+}
+
+test "a red ripple spreads from a dock that someone has found empty" {
+  set_time_limit(3m)
+  tab = open_city()
+  town = pause(tab)
+  event = town.events.last_where(
+    event => event.outcome == :found_empty and town.now - event.tick > 12
+  ) else panic("nobody has found a dock empty")
+  left = 1 - F32(town.now - event.tick) / 70
+  edge = List.filled_by(8, k => {
+    corner_in_picture(event.corner) + direction(F32(k) * 0.44) * vec2(8, 5) * (1 - left * left)
+  })
+
+  expect edge.map(place => color_of(tab, place)).count(color => color.r > color.g + 35) >= 5
+}
+
 fn on_van(pose: Pose, part: Vec2) -> Vec2 { part_of(pose, part) + vec2(0, 1.7) }
 
 fn part_of(pose: Pose, part: Vec2) -> Vec2 {
@@ -151,4 +187,22 @@ test "the town carries on from where it was when the GPU is lost and found again
 test "a browser with no GPU is told what's missing" {
   tab = open_tab("/")
   expect tab.is_visible("This page needs WebGPU.")
+}
+
+test "the page fits a phone" {
+  set_time_limit(3m)
+  tab = open_city()
+  tab.resize(360, 740)
+  wait(200ms)
+  (map, tools) = (tab.bounding_box(css("canvas")), tab.bounding_box(css(".tools")))
+  expect map.width == 360.0 and map.height > 350.0
+  expect tools.x >= 0.0 and tools.x + tools.width <= 360.0
+  expect not tab.overflows_horizontally(css("aside"))
+}
+
+test "pressing the controls at random never breaks the page" {
+  set_time_limit(3m)
+  tab = open_tab("/")
+  tab.run_random_steps(60)
+  expect tab.texts(css(".census b")).last() == "216"
 }
