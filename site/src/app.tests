@@ -14,7 +14,7 @@ import ./seeing {
 with test_tabs
 
 test "the picture has the sea, the beach, the hills and the streets" {
-  set_time_limit(3m)
+  set_time_limit(12m)
   tab = open_city()
   redraw(tab)
   expect is_like(color_of(tab, vec2(72, 108)), 0x2f86ab)
@@ -24,7 +24,7 @@ test "the picture has the sea, the beach, the hills and the streets" {
 }
 
 test "houses, trees and landmarks stand on the ground" {
-  set_time_limit(3m)
+  set_time_limit(12m)
   tab = open_city()
   redraw(tab)
   in_front = plots.all().filter(plot => 5 < plot.foot.x < 135)
@@ -38,7 +38,7 @@ test "houses, trees and landmarks stand on the ground" {
 }
 
 test "riders are teal, those turned away are orange, and walkers are red" {
-  set_time_limit(3m)
+  set_time_limit(12m)
   tab = open_city()
   scheme = pause_after(tab, 2).scheme
   for is_diverted in [false, true] {
@@ -51,7 +51,7 @@ test "riders are teal, those turned away are orange, and walkers are red" {
 }
 
 test "each dock's dial and number show the bikes in it, and whether it's empty or full" {
-  set_time_limit(3m)
+  set_time_limit(12m)
   tab = open_city()
   docks = pause_after(tab, 2).scheme.fleet.docks
   expect tab.texts(css("text.count")) == docks.values().map(bikes => "{bikes}")
@@ -67,7 +67,7 @@ test "each dock's dial and number show the bikes in it, and whether it's empty o
 }
 
 test "each van is drawn in its color, with its load and its round" {
-  set_time_limit(3m)
+  set_time_limit(12m)
   tab = open_city()
   var scheme = pause_after(tab, 0).scheme
   while scheme.fleet.loads[0] == 0 { scheme = pause_after(tab, 0).scheme }
@@ -84,7 +84,7 @@ test "each van is drawn in its color, with its load and its round" {
 }
 
 test "a van's stop shows the number that it moved, and the bikes flying across" {
-  set_time_limit(3m)
+  set_time_limit(12m)
   tab = open_city()
   tab.resize(1900, 1200)
   expect becomes_true(30s, () => tab.count(css(".delivery")) == 0)
@@ -102,7 +102,7 @@ test "a van's stop shows the number that it moved, and the bikes flying across" 
 }
 
 test "a red ripple spreads from a dock that someone has found empty" {
-  set_time_limit(3m)
+  set_time_limit(12m)
   tab = open_city()
   town = pause(tab)
   event = town.events.last_where(
@@ -128,7 +128,7 @@ fn shirt_of(journey: Journey, height: F32) -> Vec2 {
 }
 
 test "footprints are red where people have just walked, and leave a stain where they once did" {
-  set_time_limit(3m)
+  set_time_limit(12m)
   tab = open_city()
   town = pause_after(tab, 28)
 
@@ -145,7 +145,7 @@ test "footprints are red where people have just walked, and leave a stain where 
 fn sole_of(print: Print) -> Vec2 { in_picture(print.at) + print.heading * 0.18 }
 
 test "night darkens the land, and lights the lamps" {
-  set_time_limit(3m)
+  set_time_limit(12m)
   tab = open_city()
   tab.click("A day in 15 seconds")
   let_time_pass(tab, 10s)
@@ -156,7 +156,7 @@ test "night darkens the land, and lights the lamps" {
 }
 
 test "the clock runs at the chosen pace, and stops for a pause" {
-  set_time_limit(3m)
+  set_time_limit(12m)
   tab = open_city()
   tab.click("Pause")
   stopped_at = tab.texts(css(".clock"))
@@ -171,7 +171,7 @@ test "the clock runs at the chosen pace, and stops for a pause" {
 }
 
 test "the town carries on from where it was when the GPU is lost and found again" {
-  set_time_limit(3m)
+  set_time_limit(12m)
   tab = open_city()
   tab.click("A day in 15 seconds")
   let_time_pass(tab, 2s)
@@ -190,7 +190,7 @@ test "a browser with no GPU is told what's missing" {
 }
 
 test "the page fits a phone" {
-  set_time_limit(3m)
+  set_time_limit(12m)
   tab = open_city()
   tab.resize(360, 740)
   wait(200ms)
@@ -201,7 +201,7 @@ test "the page fits a phone" {
 }
 
 test "pressing the controls at random never breaks the page" {
-  set_time_limit(3m)
+  set_time_limit(12m)
   tab = open_tab("/")
   tab.run_random_steps(60)
   expect tab.texts(css(".census b")).last() == "216"

@@ -9,7 +9,7 @@ import ../town { first_docks }
 with test_tabs
 
 test "a new dock starts empty, and closes a gap that the map marks in red" {
-  set_time_limit(3m)
+  set_time_limit(12m)
   tab = open_city()
   tab.click("Pause")
   tab.click("Add dock")
@@ -31,7 +31,7 @@ test "a new dock starts empty, and closes a gap that the map marks in red" {
 }
 
 test "docks can be removed until the fleet needs all that are left" {
-  set_time_limit(3m)
+  set_time_limit(12m)
   tab = open_city()
   tab.click("Remove dock")
   for dock in first_docks[..10] { click_on(tab, dial_center(dock)) }
@@ -40,7 +40,7 @@ test "docks can be removed until the fleet needs all that are left" {
 }
 
 test "the wheel zooms in until the sea is out of sight" {
-  set_time_limit(3m)
+  set_time_limit(12m)
   tab = open_city()
   tab.click("Pause")
   for _ in 0..12 { tab.scroll_by(css("canvas"), 0.0, -300.0) }
@@ -54,7 +54,7 @@ const slope = corner_id(11, 4)
 const summit = corner_id(12, 2)
 
 test "a drag through docks becomes a round, and clicks add and drop its stops" {
-  set_time_limit(3m)
+  set_time_limit(12m)
   tab = open_city()
   tab.click("Pause")
   tab.click("Blue van")

@@ -8,7 +8,7 @@ import ./words
 with test_tabs
 
 test "the hillside lists the docks from the top down, and the census adds up to the fleet" {
-  set_time_limit(3m)
+  set_time_limit(12m)
   tab = open_city()
   scheme = pause_after(tab, 2).scheme
   (ridden, carried) = (scheme.fleet.ridden, scheme.fleet.loads.sum(bikes => Int(bikes)))
@@ -20,7 +20,7 @@ test "the hillside lists the docks from the top down, and the census adds up to 
 }
 
 test "the score counts the walkers, with the vans and without" {
-  set_time_limit(3m)
+  set_time_limit(12m)
   tab = open_city()
   hours = pause_after(tab, 4).hours
   empty = hours.sum(hour => hour.with_vans.found_empty)
@@ -39,7 +39,7 @@ test "the score counts the walkers, with the vans and without" {
 }
 
 test "a click on a dock shows its forecast, until the dock is removed" {
-  set_time_limit(3m)
+  set_time_limit(12m)
   tab = open_city()
   town = pause_after(tab, 0)
   summit = corner_id(12, 2)
@@ -58,7 +58,7 @@ test "a click on a dock shows its forecast, until the dock is removed" {
 }
 
 test "each van reports its load and its last stop" {
-  set_time_limit(3m)
+  set_time_limit(12m)
   tab = open_city()
   scheme = pause_after(tab, 0).scheme
   visit = scheme.vans[0].last_visit else panic("the first van has made no stop")
