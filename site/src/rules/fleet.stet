@@ -21,12 +21,14 @@ pub type Fleet {
   claim @ridden >= 0
   // The docks have a slot for every bike, so a rider can always park somewhere.
   claim @docks.size * dock_capacity >= fleet_size
+  claim fewest_docks <= @docks.size <= most_docks
 
-// Shares the bikes between docks on these corners. It's none unless they go round evenly, and fit.
+// Shares the bikes between docks on these corners. It's none unless the city may have that many
+// docks, and the bikes go round evenly.
 pub fn Fleet.shared_between(corners: [Int]) -> Fleet? {
-  claim if result is some(fleet) { fleet.ridden == 0 }
+  claim if result is some(fleet) { fleet.ridden == 0 and fleet.loads == [0, 0, 0] }
 
-  if corners.is_empty() { return none }
+  if corners.is_empty() or corners.size > most_docks { return none }
   share = try DockLevel.of(fleet_size / corners.size)
   docks = Map.of(corners, corner => (corner, share))
   if docks.size < fewest_docks or docks.values().sum() != fleet_size { return none }
@@ -105,7 +107,11 @@ pub fn Fleet.serve(edit self, van: VanId, dock: Int, changes: [Int]) {
 pub fn Fleet.open_dock(edit self, corner: Int) {
   claim succeeds == (not (old @docks).has(corner) and old @docks.size < most_docks)
   claim if fails { identical(self, old self) } else { @docks.get(corner) == 0 }
-  claim @ridden == old @ridden
+  claim every other: Int {
+    other == corner or @docks.get(other) == (old @docks).get(other)
+  }
+
+  claim @ridden == old @ridden and @loads == old @loads
 
   if @docks.has(corner) { fail Refusal.already_there }
   if @docks.size >= most_docks { fail Refusal.too_many_docks }
@@ -117,6 +123,12 @@ pub fn Fleet.close_dock(edit self, dock: Int) -> DockLevel {
   claim succeeds == ((old @docks).has(dock) and old @docks.size > fewest_docks)
   claim if fails { identical(self, old self) }
   claim if succeeds { not @docks.has(dock) and @ridden == old @ridden + result }
+  claim if succeeds { (old @docks).get(dock) == result }
+  claim every other: Int {
+    other == dock or @docks.get(other) == (old @docks).get(other)
+  }
+
+  claim @loads == old @loads
 
   bikes = @docks.get(dock) else fail Refusal.no_dock
   if @docks.size <= fewest_docks { fail Refusal.too_few_docks }

@@ -5,6 +5,7 @@ fn fleet_of(docks: Size) -> Fleet {
 expect Fleet.shared_between([]) is none
 expect Fleet.shared_between([1, 2, 3]) is none
 expect Fleet.shared_between([7; 18]) is none
+expect Fleet.shared_between(List.filled_by(27, corner => corner)) is none
 
 test "an empty dock has no bike to hire, and a full one has no slot" {
   var fleet = fleet_of(18)
