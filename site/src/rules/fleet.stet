@@ -1,6 +1,6 @@
 // Where every bike is. Other modules can only move bikes through these methods, so the rules here
 // hold whatever the riders, the vans and the user do.
-import ./loading { DockLevel, VanLoad, dock_capacity, is_reachable, trouble_from }
+import ./loading { DockLevel, VanLoad, dock_capacity, is_best }
 
 pub const fleet_size = 216
 pub const van_count = 3
@@ -83,11 +83,9 @@ pub fn Fleet.park(edit self, dock: Int) -> Bool {
 pub fn Fleet.serve(edit self, van: VanId, dock: Int, changes: [Int]) {
   claim never panics except [loading.outlook, loading.Outlook.trouble]
   claim if (old @docks).get(dock) is some(found) {
-    @docks.get(dock) is some(left) and every other in 0..=dock_capacity {
-      if is_reachable(other, found, old @loads[van]) {
-        trouble_from(left, changes) <= trouble_from(other, changes)
-      }
-    }
+    @docks.get(dock) is some(left) and is_best(left, found, old @loads[van], changes)
+  } else {
+    identical(self, old self)
   }
 
   claim every other: Int {

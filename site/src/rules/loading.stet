@@ -12,28 +12,41 @@ pub data Outlook { levels: List<DockLevel> = [], shortages: Int = 0, overflows: 
 
 pub fn Outlook.trouble(self) -> Int { @shortages + @overflows }
 
-// These two define a dock's trouble for the claims, and share no code with `outlook`. `changes` has
-// the rise or fall that's expected in each of the coming hours.
+// These define a dock's trouble for the claims, and share no code with `outlook`. `changes` has the
+// rise or fall that's expected in each of the coming hours.
 pub spec fn level_after(bikes: Int, changes: [Int]) -> Int {
   last = changes.last() else return bikes
   min(max(level_after(bikes, changes[..changes.size - 1]) + last, 0), dock_capacity)
 }
 
-pub spec fn trouble_from(bikes: Int, changes: [Int]) -> Int {
+pub spec fn shortages_from(bikes: Int, changes: [Int]) -> Int {
   last = changes.last() else return 0
   earlier = changes[..changes.size - 1]
-  wanted = level_after(bikes, earlier) + last
-  trouble_from(bikes, earlier) + max(-wanted, 0) + max(wanted - dock_capacity, 0)
+  shortages_from(bikes, earlier) + max(-(level_after(bikes, earlier) + last), 0)
+}
+
+pub spec fn overflows_from(bikes: Int, changes: [Int]) -> Int {
+  last = changes.last() else return 0
+  earlier = changes[..changes.size - 1]
+  overflows_from(bikes, earlier) + max(level_after(bikes, earlier) + last - dock_capacity, 0)
+}
+
+pub spec fn trouble_from(bikes: Int, changes: [Int]) -> Int {
+  shortages_from(bikes, changes) + overflows_from(bikes, changes)
 }
 
 // Plays a forecast out, an hour at a time.
 pub fn outlook(bikes: DockLevel, changes: [Int]) -> Outlook {
-  claim result.shortages + result.overflows == trouble_from(bikes, changes)
+  claim result.shortages == shortages_from(bikes, changes)
+  claim result.overflows == overflows_from(bikes, changes)
+  claim result.levels.size == changes.size
+  claim every hour, level in result.levels { level == level_after(bikes, changes[..hour + 1]) }
 
   var seen = Outlook {}, level = bikes
   for hour, change in changes {
     invariant level == level_after(bikes, changes[..hour])
-    invariant seen.shortages + seen.overflows == trouble_from(bikes, changes[..hour])
+    invariant seen.shortages == shortages_from(bikes, changes[..hour])
+    invariant seen.overflows == overflows_from(bikes, changes[..hour])
 
     wanted = level + change
     if wanted < 0 { seen.shortages -= wanted }
@@ -50,15 +63,24 @@ pub spec fn is_reachable(level: Int, bikes: Int, load: Int) -> Bool {
   0 <= level <= dock_capacity and 0 <= load + bikes - level <= van_capacity
 }
 
+// Whether a van that found `bikes` and carried `load` was right to leave the dock at this level. No
+// other that it could reach has less trouble, and none that has as little is nearer to half full.
+pub spec fn is_best(level: Int, bikes: Int, load: Int, changes: [Int]) -> Bool {
+  is_reachable(level, bikes, load) and every other in 0..=dock_capacity {
+    if is_reachable(other, bikes, load) {
+      (trouble, others) = (trouble_from(level, changes), trouble_from(other, changes))
+      trouble < others or (trouble == others and from_half_full(level) <= from_half_full(other))
+    }
+  }
+}
+
+// The difference between a dock's bikes and its free slots.
+pub spec fn from_half_full(level: Int) -> Int { (level - (dock_capacity - level)).abs() }
+
 // The number of bikes that a van should leave a dock with. Of levels that are equally good, it
 // chooses the nearest to half full, since riders never quite follow the forecast.
 pub fn best_level(bikes: DockLevel, load: VanLoad, changes: [Int]) -> DockLevel {
-  claim is_reachable(result, bikes, load)
-  claim every other in 0..=dock_capacity {
-    if is_reachable(other, bikes, load) {
-      trouble_from(result, changes) <= trouble_from(other, changes)
-    }
-  }
+  claim is_best(result, bikes, load, changes)
 
   // A dock is never worse off than if the van had driven past.
   claim trouble_from(result, changes) <= trouble_from(bikes, changes)
