@@ -5,6 +5,8 @@ import ./streets { corners }
 // The corners on the cheapest way between two, including both. A street costs its length, and
 // `climb_cost` more for each meter that it rises.
 pub fn route(from: Int, to: Int, climb_cost: F32 = 0) -> List<Int> {
+  claim result.first() == from and result.last() == to
+
   var costs = List<F32>.filled(corners.size, 1e9), came_from = List.filled(corners.size, from)
   var frontier = Heap<(F32, Int)>()
   costs[from] = 0
@@ -25,8 +27,12 @@ pub fn route(from: Int, to: Int, climb_cost: F32 = 0) -> List<Int> {
 fn is_cheaper(a: (F32, Int), b: (F32, Int)) -> Bool { a.0 < b.0 }
 
 fn trace_back(came_from: [Int], from: Int, to: Int) -> List<Int> {
+  claim result.first() == from and result.last() == to
+
   var way: List<Int> = [to], here = to
   while here != from {
+    invariant way.first() == to and way.last() == here
+
     here = came_from[here]
     way.push(here)
   }
@@ -41,8 +47,11 @@ pub type Journey {
   pub readonly along: F32 = 0,
   pub readonly traveled: F32 = 0,
 }
+  claim 0 <= @leg < @way.size
 
 pub fn Journey.new(from: Int, to: Int, climb_cost: F32 = 0) -> Journey {
+  claim result.street().0 == from and result.destination() == to
+
   Journey { way: route(from, to, climb_cost: climb_cost) }
 }
 
@@ -67,6 +76,8 @@ pub fn Journey.grade(self) -> F32 {
 }
 
 pub fn Journey.advance(edit self, distance: F32) {
+  claim @destination() == old @destination()
+
   @along += distance
   @traveled += distance
   while not @has_arrived() {
@@ -81,6 +92,8 @@ pub fn Journey.advance(edit self, distance: F32) {
 
 // Goes on to the next corner, and from there takes the shortest way to somewhere else.
 pub fn Journey.divert(edit self, to: Int) {
+  claim @destination() == to
+
   (behind, ahead) = @street()
   @way = if @along == 0 { route(behind, to) } else { [behind] + route(ahead, to) }
   @leg = 0

@@ -2,7 +2,7 @@
 import shading { clamp, fract, mix }
 import ../city/journey { Journey }
 import ../city/streets
-import ../rules/fleet { Fleet }
+import ../rules/fleet { Fleet, a_rider_can_always_park }
 
 // A rider goes this many units out of the way to save a meter of climbing.
 const climb_cost: F32 = 0.8
@@ -39,8 +39,24 @@ pub fn Rider.pedal(edit self) {
   @journey.advance(@speed)
 }
 
+// Whether a dock has room, and no other that has is nearer to `here`.
+pub spec fn is_nearest_with_room(dock: Int, here: Int, fleet: Fleet) -> Bool {
+  fleet.has_room(dock) and every other, _ in fleet.docks {
+    not (fleet.has_room(other) and streets.distance(here, other) < streets.distance(here, dock))
+  }
+}
+
 // Heads for the nearest dock that has room now, though it may have none on arrival.
 pub fn Rider.ride_on(edit self, fleet: Fleet) {
+  proved require fleet.ridden > 0
+
+  // So the panic below is never reached. The exceptions only look corners up by their numbers.
+  claim never panics except [journey.route, journey.trace_back, streets.distance]
+  spec turned_away_at = old @journey.destination()
+  claim @is_diverted and @journey.street().0 == turned_away_at
+  claim is_nearest_with_room(@journey.destination(), turned_away_at, fleet)
+
+  proof a_rider_can_always_park(fleet)
   here = @journey.destination()
   next = fleet.docks.keys()
       .filter(dock => fleet.has_room(dock))

@@ -7,7 +7,7 @@ import ../rules/fleet { Fleet, VanId, fleet_size, van_count }
 import ../rules/loading
 import ./footprints { Footprints }
 import ./forecast { Forecast }
-import ./riders { Rider }
+import ./riders { Rider, is_nearest_with_room }
 import ./vans { Van, Visit }
 
 const walking_speed: F32 = 0.06
@@ -96,6 +96,18 @@ pub fn Scheme.step(edit self, tick: Tick) -> List<Event> {
 
 // A rider parks if there's room, and otherwise rides on.
 fn Scheme.arrive(edit self, rider: Int, tick: Tick) -> Event? {
+  spec here = old @riders[rider].journey.destination()
+  claim if old @fleet.has_room(here) {
+    result == Event { outcome: :parked, corner: here, tick }
+      and @fleet.docks[here] == old @fleet.docks[here] + 1
+      and identical(@riders, (old @riders)[..rider] + (old @riders)[rider + 1..])
+  } else {
+    identical(@fleet, old @fleet)
+      and is_nearest_with_room(@riders[rider].journey.destination(), here, @fleet)
+  }
+
+  claim (result?.outcome == :found_full) == (old @fleet.docks.get(here) == loading.dock_capacity)
+
   corner = @riders[rider].journey.destination()
   if @fleet.park(corner) {
     _ = @riders.remove(rider)

@@ -130,3 +130,11 @@ test "when a dock closes, its bikes and those bound for it go to others, and van
   _ = run(edit scheme, 4000)
   expect scheme.riders.is_empty() and scheme.bikes_at(by_the_quay) == 24
 }
+
+test "with no slot to spare, every rider still finds one in the end" {
+  var scheme = small_scheme()
+  for dock in scheme.fleet.docks.keys()[each(0, 9)..][..9] { scheme.close_dock(dock) }
+  expect scheme.riders.size == 108
+  _ = run(edit scheme, ticks_per_day)
+  expect scheme.riders.is_empty() and scheme.fleet.docks.values() == [24; 9]
+}
