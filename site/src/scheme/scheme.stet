@@ -26,9 +26,13 @@ pub type Scheme {
   pub readonly riders: List<Rider> = [],
   pub readonly walkers: List<Walker> = [],
   pub readonly footprints: Footprints = Footprints(),
-}
+} where vans.size == van_count
   // This counts the riders who are really on the streets, and not just the fleet's record of them.
   claim @fleet.docks.values().sum() + @riders.size + @fleet.loads.sum() == fleet_size
+  // A van never calls where there's no dock.
+  claim every van in @vans {
+    every stop in van.round { @fleet.docks.has(stop) }
+  }
 
 pub fn Scheme.new(docks: [Int]) -> Scheme {
   fleet = Fleet.shared_between(docks) else panic("the bikes don't fit evenly in the first docks")
@@ -44,15 +48,43 @@ pub fn Scheme.open_dock(edit self, corner: Int) {
 
 // The scheme's staff ride the dock's bikes to others, and the vans stop calling there.
 pub fn Scheme.close_dock(edit self, dock: Int) {
+  claim if succeeds {
+    every id, van in @vans {
+      was = (old @vans)[id]
+      van.round == was.round.filter(stop => stop != dock)
+        and if was.next_stop() == dock {
+          van.next_stop() == van.round.first()
+        } else {
+          van.next_stop() == was.next_stop()
+        }
+    }
+  }
+
   bikes = @fleet.close_dock(dock)
   @riders.append(List.filled_by(bikes, place => Rider.of_staff(dock, place)))
   @forecast = Forecast(@fleet.docks.keys())
   for edit van in @vans { van.set_round(van.round.filter(stop => stop != dock)) }
 }
 
-// Corners that have no dock are left out of the round.
+// Corners that have no dock are left out of the round, and so is any second call at a dock.
 pub fn Scheme.set_round(edit self, van: VanId, stops: [Int]) {
-  @vans[van].set_round(stops.filter(stop => @fleet.docks.has(stop)))
+  claim if stops.all_distinct(stop => stop) {
+    @vans[van].round == stops.filter(stop => @fleet.docks.has(stop))
+  }
+
+  spec bound_for = (old @vans)[van].journey.destination()
+  claim @vans[van].next_stop()
+    == if @vans[van].round.has(bound_for) { bound_for } else { @vans[van].round.first() }
+
+  claim every other in 0..van_count { other == van or identical(@vans[other], (old @vans)[other]) }
+  claim identical(self, Scheme { ..old self, vans: @vans })
+
+  var round = List<Int>()
+  for stop in stops {
+    if @fleet.docks.has(stop) and not round.has(stop) { round.push(stop) }
+  }
+
+  @vans[van].set_round(round)
 }
 
 // Someone sets out, on a bike if they can get one and on foot if they can't.
@@ -119,6 +151,8 @@ fn Scheme.arrive(edit self, rider: Int, tick: Tick) -> Event? {
 }
 
 fn Scheme.call_at(edit self, van: VanId, dock: Int, tick: Tick) {
+  proved require @vans[van].next_stop() == dock
+
   changes = @forecast.changes(dock, tick)
   found = @bikes_at(dock)
   @fleet.serve(van, dock, changes)

@@ -138,3 +138,80 @@ test "with no slot to spare, every rider still finds one in the end" {
   _ = run(edit scheme, ticks_per_day)
   expect scheme.riders.is_empty() and scheme.fleet.docks.values() == [24; 9]
 }
+
+// Docks along the northern edge, from west to east.
+const first = corner_id(2, 0)
+const second = corner_id(5, 0)
+const third = corner_id(8, 0)
+const fourth = corner_id(11, 0)
+
+// Runs until the first van has made this many more stops, and returns where it made them.
+fn next_stops(edit scheme: Scheme, edit now: Tick, count: Int) -> List<Int> {
+  var stops = List<Int>()
+  for _ in 0..ticks_per_day {
+    if stops.size == count { break }
+    _ = scheme.step(now)
+    if scheme.vans[0].last_visit is some(visit) and visit.tick == now { stops.push(visit.dock) }
+    now += 1
+  }
+
+  stops
+}
+
+// A van that's bound for the third of its four stops. It has just reached the second if no ticks
+// have passed, and after 60 it's in the middle of a street.
+fn bound_for_the_third(ticks_since_the_second: Int) -> (Scheme, Tick) {
+  var scheme = small_scheme(), now = 0
+  scheme.set_round(0, [first, second, third, fourth])
+  expect next_stops(edit scheme, edit now, 2) == [first, second]
+  for tick in now..now + ticks_since_the_second { _ = scheme.step(tick) }
+  expect scheme.vans[0].last_visit?.dock == second
+  expect (scheme.vans[0].journey.along > 0) == (ticks_since_the_second > 0)
+  (scheme, now + ticks_since_the_second)
+}
+
+test "on a new round, a van keeps on to the same dock if it can, and else starts at the top" {
+  (round, stops): (List<Int>, List<Int>) = each(
+    ([fourth, third, first], [third, first, fourth, third]),
+    ([second, first, third], [third, second, first, third]),
+    ([fourth, second, first], [fourth, second, first, fourth]),
+    ([first], [first, first, first, first]),
+    ([], []),
+  )
+  var (scheme, now) = bound_for_the_third(each(0, 60))
+  scheme.set_round(0, round)
+  expect next_stops(edit scheme, edit now, 4) == stops
+}
+
+test "when a dock is removed, only a van that was bound for it starts its round again" {
+  (removed, stops): (Int, List<Int>) = each(
+    (first, [third, fourth, second, third]),
+    (second, [third, fourth, first, third]),
+    (third, [first, second, fourth, first]),
+    (fourth, [third, first, second, third]),
+    (quay, [third, fourth, first, second]),
+  )
+  var (scheme, now) = bound_for_the_third(each(0, 60))
+  before = scheme.vans[0].journey.position()
+  scheme.close_dock(removed)
+  expect scheme.vans[0].journey.position() == before
+  expect next_stops(edit scheme, edit now, 4) == stops
+}
+
+test "a van whose only dock is removed makes no more stops, even if that dock comes back" {
+  var scheme = small_scheme(), now = 0
+  scheme.set_round(0, [first])
+  scheme.close_dock(first)
+  scheme.open_dock(first)
+  expect next_stops(edit scheme, edit now, 1) == []
+}
+
+test "a dock that's named twice in a round doesn't make the van lose its place" {
+  var scheme = small_scheme(), now = 0
+  scheme.set_round(0, [first, second, first, third])
+  expect scheme.vans[0].round == [first, second, third]
+  expect next_stops(edit scheme, edit now, 2) == [first, second]
+  var undisturbed = copy scheme, then = now
+  scheme.close_dock(quay)
+  expect next_stops(edit scheme, edit now, 3) == next_stops(edit undisturbed, edit then, 3)
+}

@@ -25,12 +25,28 @@ pub type Van {
   pub readonly journey: Journey,
   pub readonly last_visit: Visit? = none,
 }
+  claim @round.is_empty() or @round.get(@next) == @journey.destination()
+  // No dock is on a round twice, so a van's place in it is known from where it's going.
+  claim @round.all_distinct(stop => stop)
 
 pub fn Van.new(corner: Int) -> Van { Van { journey: Journey(corner, corner) } }
 
-// The van keeps going to the same dock if that's still on its round. With no round, it parks at
-// the next corner.
+pub spec fn Van.next_stop(self) -> Int? {
+  if @round.is_empty() { none } else { @journey.destination() }
+}
+
+pub spec fn stop_after(dock: Int, round: [Int]) -> Int? {
+  round.get((try round.find(dock)) + 1) else round.first()
+}
+
+// The van keeps going to the same dock if that's still on its round, and otherwise goes to the
+// first. With no round, it parks at the next corner.
 pub fn Van.set_round(edit self, take round: List<Int>) {
+  proved require round.all_distinct(stop => stop)
+  claim @round == old round and @last_visit == old @last_visit
+  spec bound_for = old @journey.destination()
+  claim @next_stop() == if @round.has(bound_for) { bound_for } else { @round.first() }
+
   @next = round.find(@journey.destination()) else 0
   @journey.divert(round.get(@next) else @journey.street().1)
   @circuit = circuit_through(round)
@@ -50,12 +66,20 @@ pub fn Van.is_loading(self, now: Tick) -> Bool { @last_visit is some(visit) and 
 
 // Drives for one tick, and returns the dock that it has reached, if any.
 pub fn Van.drive(edit self, now: Tick) -> Int? {
+  claim @round == old @round and @next_stop() == old @next_stop()
+  claim @last_visit == old @last_visit
+  claim result == if @journey.has_arrived() and not @is_loading(now) { @next_stop() } else { none }
+
   if @is_loading(now) { return none }
   @journey.advance(speed)
   if @journey.has_arrived() { @round.get(@next) } else { none }
 }
 
 pub fn Van.finish_stop(edit self, take visit: Visit) {
+  proved require @next_stop() == visit.dock
+  claim @round == old @round and @last_visit == old visit
+  claim @next_stop() == stop_after(old visit.dock, @round)
+
   @next = (@next + 1) % @round.size
   @journey = Journey(visit.dock, @round[@next])
   @last_visit = visit
