@@ -4,8 +4,9 @@ import random { Rng }
 import ./city/clock { Tick, ticks_per_hour }
 import ./city/demand { Wish }
 import ./city/streets { corner_id }
-import ./rules/fleet { VanId }
+import ./rules/fleet { VanId, van_count }
 import ./scheme/scheme { Event, Scheme }
+import ./scheme/stops { is_right_turn }
 import ./scheme/tally { Tally }
 
 // From the hills down to the water.
@@ -77,6 +78,11 @@ pub fn Town.last_day(self) -> Comparison {
 }
 
 pub fn Town.step(edit self) {
+  claim @now == old @now + 1
+  claim every van in 0..van_count {
+    is_right_turn(old @scheme, @scheme.vans, @scheme.fleet.loads, van, old @now)
+  }
+
   wishes = demand.wishes(edit @rng, @now)
   events = play_tick(edit @scheme, wishes, @now)
   edit hour = @hours[@hours.size - 1]

@@ -8,6 +8,7 @@ import ../rules/loading
 import ./footprints { Footprints }
 import ./forecast { Forecast }
 import ./riders { Rider, is_nearest_with_room }
+import ./stops { bikes_found, is_right_stop, is_right_turn }
 import ./vans { Van, Visit }
 
 const walking_speed: F32 = 0.06
@@ -29,6 +30,8 @@ pub type Scheme {
 } where vans.size == van_count
   // This counts the riders who are really on the streets, and not just the fleet's record of them.
   claim @fleet.docks.values().sum() + @riders.size + @fleet.loads.sum() == fleet_size
+  // The forecast is never out of date.
+  claim identical(@forecast, Forecast(@fleet.docks.keys()))
   // A van never calls where there's no dock.
   claim every van in @vans {
     every stop in van.round { @fleet.docks.has(stop) }
@@ -38,7 +41,7 @@ pub fn Scheme.new(docks: [Int]) -> Scheme {
   fleet = Fleet.shared_between(docks) else panic("the bikes don't fit evenly in the first docks")
   on_the_quay =
     List.filled_by(van_count, van => Van(streets.corner_id(8 + 2 * van, streets.rows - 1)))
-  Scheme { fleet, forecast: Forecast(docks), vans: on_the_quay }
+  Scheme { fleet, forecast: Forecast(fleet.docks.keys()), vans: on_the_quay }
 }
 
 pub fn Scheme.open_dock(edit self, corner: Int) {
@@ -110,10 +113,9 @@ fn Scheme.offer_bike(edit self, wish: Wish) -> (Outcome, Int) {
 
 // Moves everyone on by one tick.
 pub fn Scheme.step(edit self, tick: Tick) -> List<Event> {
-  for van in 0..van_count {
-    if @vans[van].drive(tick) is some(dock) { @call_at(van, dock, tick) }
-  }
+  claim every van in 0..van_count { is_right_turn(old self, @vans, @fleet.loads, van, tick) }
 
+  @drive_vans(tick)
   for edit walker in @walkers { @footprints.walk(edit walker.journey, walking_speed, tick) }
   @walkers.retain(walker => not walker.journey.has_arrived())
 
@@ -124,6 +126,24 @@ pub fn Scheme.step(edit self, tick: Tick) -> List<Event> {
   }
 
   events
+}
+
+fn Scheme.drive_vans(edit self, tick: Tick) {
+  claim every van in 0..van_count { is_right_turn(old self, @vans, @fleet.loads, van, tick) }
+
+  for van in 0..van_count {
+    invariant identical(@forecast, old @forecast)
+    invariant every done in 0..van { is_right_turn(old self, @vans, @fleet.loads, done, tick) }
+    invariant every later in van..van_count {
+      identical(@vans[later], (old @vans)[later]) and @fleet.loads[later] == old @fleet.loads[later]
+    }
+
+    invariant every dock, bikes in @fleet.docks {
+      bikes == bikes_found(old self, @fleet.loads, van, dock)
+    }
+
+    if @vans[van].drive(tick) is some(dock) { @call_at(van, dock, tick) }
+  }
 }
 
 // A rider parks if there's room, and otherwise rides on.
@@ -152,6 +172,22 @@ fn Scheme.arrive(edit self, rider: Int, tick: Tick) -> Event? {
 
 fn Scheme.call_at(edit self, van: VanId, dock: Int, tick: Tick) {
   proved require @vans[van].next_stop() == dock
+  spec bikes = old @fleet.docks[dock]
+  spec load = old @fleet.loads[van]
+  claim @vans[van].last_visit is some(visit)
+    and visit.dock == dock
+    and visit.tick == tick
+    and is_right_stop(visit, bikes, load, @forecast)
+    and @fleet.docks[dock] == bikes + visit.left
+    and @fleet.loads[van] == load - visit.left
+
+  claim every other: Int {
+    other == dock or @fleet.docks.get(other) == (old @fleet).docks.get(other)
+  }
+
+  claim every other in 0..van_count {
+    other == van or @fleet.loads[other] == (old @fleet).loads[other]
+  }
 
   changes = @forecast.changes(dock, tick)
   found = @bikes_at(dock)
