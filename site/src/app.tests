@@ -8,7 +8,7 @@ import ./draw/stage { corner_in_picture, in_picture }
 import ./draw/vans
 import ./scheme/footprints { Print }
 import ./seeing {
-  color_of, is_like, let_time_pass, mostly_shows, open_city, pause, pause_after, redraw,
+  click_on, color_of, is_like, let_time_pass, mostly_shows, open_city, pause, pause_after, redraw,
 }
 
 with test_tabs
@@ -140,6 +140,28 @@ test "footprints are red where people have just walked, and leave a stain where 
   expect mostly_shows(tab, fresh.map(sole_of), 0xe0244a)
   dry = prints.filter(print => print.freshness(town.now) < 0.1)
   expect mostly_shows(tab, dry.map(sole_of), 0xe2d0c0)
+}
+
+test "footprints stay in the picture when docks and rounds change, and when the GPU is lost" {
+  set_time_limit(12m)
+  tab = open_city()
+  town = pause_after(tab, 3)
+  fresh = town.scheme.footprints.prints.values().filter(print => print.freshness(town.now) > 8)
+
+  tab.click("Remove dock")
+  for _ in 0..3 { tab.click(css(".step:first-child")) }
+  tab.click("Add dock")
+  click_on(tab, corner_in_picture(corner_id(0, 0)))
+  expect tab.count(css(".step")) == 16
+  tab.click("Plum van")
+  tab.click("Clear the round")
+  tab.press("escape")
+  tab.lose_gpu(missing_for: 1s)
+  wait(5s)
+
+  tab.resize(1900, 1200)
+  redraw(tab)
+  expect mostly_shows(tab, fresh.map(sole_of), 0xe0244a)
 }
 
 fn sole_of(print: Print) -> Vec2 { in_picture(print.at) + print.heading * 0.18 }

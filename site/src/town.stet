@@ -55,16 +55,24 @@ pub fn Town.at_opening_time(seed: Int) -> Town {
 }
 
 pub fn Town.open_dock(edit self, corner: Int) {
+  claim identical(@scheme.footprints, old @scheme.footprints)
+
   @scheme.open_dock(corner)
   @vanless.open_dock(corner)
 }
 
 pub fn Town.close_dock(edit self, dock: Int) {
+  claim identical(@scheme.footprints, old @scheme.footprints)
+
   @scheme.close_dock(dock)
   @vanless.close_dock(dock)
 }
 
-pub fn Town.set_round(edit self, van: VanId, stops: [Int]) { @scheme.set_round(van, stops) }
+pub fn Town.set_round(edit self, van: VanId, stops: [Int]) {
+  claim identical(@scheme.footprints, old @scheme.footprints)
+
+  @scheme.set_round(van, stops)
+}
 
 // The totals of the hours that are remembered.
 pub fn Town.last_day(self) -> Comparison {
@@ -79,6 +87,7 @@ pub fn Town.last_day(self) -> Comparison {
 
 pub fn Town.step(edit self) {
   claim @now == old @now + 1
+  claim @scheme.footprints.keeps(old @scheme.footprints)
   claim every van in 0..van_count {
     is_right_turn(old @scheme, @scheme.vans, @scheme.fleet.loads, van, old @now)
   }

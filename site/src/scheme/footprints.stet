@@ -21,8 +21,20 @@ pub type Footprints { pub readonly prints: Map<(Int, Int, Int), Print> = Map() }
 
 pub fn Footprints.new() -> Footprints { Footprints {} }
 
+// Whether every earlier print is still here, in the same place and at least as deep.
+pub spec fn Footprints.keeps(self, earlier: Footprints) -> Bool {
+  every step, was in earlier.prints {
+    @prints.get(step) is some(print)
+      and identical(print.at, was.at)
+      and identical(print.heading, was.heading)
+      and print.treads >= was.treads
+  }
+}
+
 // Moves a walker on by less than a stride, and leaves a print if a foot comes down.
 pub fn Footprints.walk(edit self, edit journey: Journey, distance: F32, now: Tick) {
+  claim @keeps(old self)
+
   before = footfall(journey)
   journey.advance(distance)
   after = footfall(journey)

@@ -114,6 +114,7 @@ fn Scheme.offer_bike(edit self, wish: Wish) -> (Outcome, Int) {
 // Moves everyone on by one tick.
 pub fn Scheme.step(edit self, tick: Tick) -> List<Event> {
   claim every van in 0..van_count { is_right_turn(old self, @vans, @fleet.loads, van, tick) }
+  claim @footprints.keeps(old @footprints)
 
   @drive_vans(tick)
   for edit walker in @walkers { @footprints.walk(edit walker.journey, walking_speed, tick) }
