@@ -5,7 +5,8 @@ import ./city/clock { Tick, ticks_per_hour }
 import ./city/demand { Wish }
 import ./city/streets { corner_id }
 import ./rules/fleet { VanId, van_count }
-import ./scheme/scheme { Event, Scheme }
+import ./scheme/forecast { Forecast }
+import ./scheme/scheme { Event, Scheme, first_dock }
 import ./scheme/stops { is_right_turn }
 import ./scheme/tally { Tally }
 
@@ -32,6 +33,12 @@ pub const event_ticks = 70
 // What became of the people who wanted bikes, in the two schemes.
 pub data Comparison { with_vans: Tally = Tally {}, without_vans: Tally = Tally {} }
 
+// Whether the two schemes met as many people with a dock in reach, and as many without.
+pub spec fn Comparison.is_fair(self) -> Bool {
+  @with_vans.rode + @with_vans.found_empty == @without_vans.rode + @without_vans.found_empty
+    and @with_vans.found_no_dock == @without_vans.found_no_dock
+}
+
 // `hours` ends with the hour that's under way, and `events` has those of the last `event_ticks`.
 pub type Town {
   pub readonly now: Tick = dawn,
@@ -41,6 +48,10 @@ pub type Town {
   vanless: Scheme,
   rng: Rng,
 }
+  // The twin has the same docks, and its vans never call at one or carry a bike.
+  claim @vanless.fleet.docks.keys() == @scheme.fleet.docks.keys()
+  claim @vanless.vans.all(van => van.round.is_empty()) and @vanless.fleet.loads == [0, 0, 0]
+  claim every hour in @hours { hour.is_fair() }
 
 pub fn Town.at_dawn(seed: Int) -> Town {
   scheme = Scheme(first_docks)
@@ -55,6 +66,7 @@ pub fn Town.at_opening_time(seed: Int) -> Town {
 }
 
 pub fn Town.open_dock(edit self, corner: Int) {
+  claim if fails { identical(self, old self) } else { @scheme.fleet.docks.get(corner) == 0 }
   claim identical(@scheme.footprints, old @scheme.footprints)
 
   @scheme.open_dock(corner)
@@ -62,6 +74,7 @@ pub fn Town.open_dock(edit self, corner: Int) {
 }
 
 pub fn Town.close_dock(edit self, dock: Int) {
+  claim if fails { identical(self, old self) } else { not @scheme.fleet.docks.has(dock) }
   claim identical(@scheme.footprints, old @scheme.footprints)
 
   @scheme.close_dock(dock)
@@ -76,6 +89,8 @@ pub fn Town.set_round(edit self, van: VanId, stops: [Int]) {
 
 // The totals of the hours that are remembered.
 pub fn Town.last_day(self) -> Comparison {
+  claim result.is_fair()
+
   var day = Comparison {}
   for hour in @hours {
     day.with_vans.add(hour.with_vans)
@@ -106,7 +121,24 @@ pub fn Town.step(edit self) {
 }
 
 fn play_tick(edit scheme: Scheme, wishes: [Wish], now: Tick) -> List<Event> {
+  claim scheme.fleet.docks.keys() == old scheme.fleet.docks.keys()
+  claim meets(result, wishes, old scheme.forecast)
+
   var events = scheme.step(now)
-  for wish in wishes { events.push(scheme.set_out(wish, now)) }
+  for done, wish in wishes {
+    invariant meets(events, wishes[..done], old scheme.forecast)
+
+    events.push(scheme.set_out(wish, now))
+  }
+
   events
+}
+
+// Whether each of these people is counted once, as having a dock in reach or as having none.
+spec fn meets(events: [Event], wishes: [Wish], forecast: Forecast) -> Bool {
+  hired = events.count(event => event.outcome == :hired)
+  found_empty = events.count(event => event.outcome == :found_empty)
+  found_no_dock = events.count(event => event.outcome == :found_no_dock)
+  hired + found_empty + found_no_dock == wishes.size
+    and found_no_dock == wishes.count(wish => first_dock(wish, forecast) is none)
 }

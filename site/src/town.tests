@@ -63,3 +63,36 @@ test "whatever the user does, the bikes add up and vans only call at docks" (
     expect town.vanless.fleet.docks.keys() == fleet.docks.keys()
   }
 }
+
+// Generated steps seldom last long enough for a van to get anywhere, so the long runs draw theirs.
+fn any_change(edit rng: Rng) -> Meddling {
+  match rng.below(4) {
+    0 => :open(rng.below(corner_count))
+    1 => :close(u8(rng.below(256)))
+    else => :draw(rng.below(van_count), List.filled_by(rng.below(6), _ => u8(rng.below(256))))
+  }
+}
+
+test "however docks and rounds change, the twin is the same city without its vans" {
+  set_time_limit(2m)
+  seed = each(1..=3)
+  var town = Town.at_dawn(seed), never_drawn = Town.at_dawn(seed)
+  var user = random.new(seed + 100), crowd = random.new(seed), people = 0
+  for _ in 0..60 {
+    change = any_change(edit user)
+    meddle(edit town, change)
+    if change is not :draw(_, _) { meddle(edit never_drawn, change) }
+    for _ in 0..200 {
+      people += demand.wishes(edit crowd, town.now).size
+      town.step()
+      never_drawn.step()
+    }
+
+    expect town.vanless == never_drawn.scheme
+    day = town.last_day()
+    expect day.without_vans == never_drawn.last_day().with_vans
+    for tally in [day.with_vans, day.without_vans] { expect tally.rode + tally.walked() == people }
+  }
+
+  expect town.last_day().with_vans != town.last_day().without_vans
+}

@@ -116,12 +116,19 @@ pub fn Fleet.open_dock(edit self, corner: Int) {
   @docks[corner] = 0
 }
 
+// The last dock takes the place of one that closes. The order settles ties between docks.
+pub spec fn order_without(dock: Int, docks: [Int]) -> [Int] {
+  place = docks.find(dock) else return docks
+  docks.with_item_at(place, docks[docks.size - 1])[..docks.size - 1]
+}
+
 // The dock's bikes are ridden away, and this returns how many there were.
 pub fn Fleet.close_dock(edit self, dock: Int) -> DockLevel {
   claim succeeds == ((old @docks).has(dock) and old @docks.size > fewest_docks)
   claim if fails { identical(self, old self) }
   claim if succeeds { not @docks.has(dock) and @ridden == old @ridden + result }
   claim if succeeds { (old @docks).get(dock) == result }
+  claim if succeeds { @docks.keys() == order_without(dock, old @docks.keys()) }
   claim every other: Int {
     other == dock or @docks.get(other) == (old @docks).get(other)
   }

@@ -3,7 +3,7 @@ import ../city/clock { Tick }
 import ../city/demand { Wish }
 import ../city/journey { Journey }
 import ../city/streets
-import ../rules/fleet { Fleet, VanId, fleet_size, van_count }
+import ../rules/fleet { Fleet, VanId, fleet_size, order_without, van_count }
 import ../rules/loading
 import ./footprints { Footprints }
 import ./forecast { Forecast }
@@ -52,6 +52,10 @@ pub fn Scheme.open_dock(edit self, corner: Int) {
 // The scheme's staff ride the dock's bikes to others, and the vans stop calling there.
 pub fn Scheme.close_dock(edit self, dock: Int) {
   claim if succeeds {
+    @fleet.docks.keys() == order_without(dock, old @fleet.docks.keys())
+  }
+
+  claim if succeeds {
     every id, van in @vans {
       was = (old @vans)[id]
       van.round == was.round.filter(stop => stop != dock)
@@ -90,8 +94,37 @@ pub fn Scheme.set_round(edit self, van: VanId, stops: [Int]) {
   @vans[van].set_round(round)
 }
 
+// The dock where someone would get a bike. It's none unless their trip is between two docks.
+pub spec fn first_dock(wish: Wish, forecast: Forecast) -> Int? {
+  start = try forecast.dock_for(wish.from)
+  end = try forecast.dock_for(wish.to)
+  if end == start { none } else { start }
+}
+
 // Someone sets out, on a bike if they can get one and on foot if they can't.
 pub fn Scheme.set_out(edit self, wish: Wish, tick: Tick) -> Event {
+  // They ride just when docks serve their trip and the first has a bike. Otherwise they walk.
+  claim result.outcome == match first_dock(wish, @forecast) {
+    none => Outcome.found_no_dock
+    some(dock) => if (old @fleet).docks.get(dock) is some(bikes) and bikes > 0 {
+      :hired
+    } else {
+      :found_empty
+    }
+  }
+
+  claim if result.outcome == :hired {
+    @riders.last()?.journey.destination() == @forecast.dock_for(wish.to)
+      and @riders.size == old @riders.size + 1
+      and @walkers.size == old @walkers.size
+  } else {
+    @walkers.last()?.journey.destination() == wish.to
+      and @walkers.size == old @walkers.size + 1
+      and identical(@fleet, old @fleet)
+  }
+
+  claim @fleet.docks.keys() == old @fleet.docks.keys()
+
   (outcome, corner) = @offer_bike(wish)
   if outcome != :hired {
     start = if outcome == :found_empty { corner } else { wish.from }
@@ -115,6 +148,8 @@ fn Scheme.offer_bike(edit self, wish: Wish) -> (Outcome, Int) {
 pub fn Scheme.step(edit self, tick: Tick) -> List<Event> {
   claim every van in 0..van_count { is_right_turn(old self, @vans, @fleet.loads, van, tick) }
   claim @footprints.keeps(old @footprints)
+  claim @fleet.docks.keys() == old @fleet.docks.keys()
+  claim every event in result { event.outcome is :parked | :found_full }
 
   @drive_vans(tick)
   for edit walker in @walkers { @footprints.walk(edit walker.journey, walking_speed, tick) }
@@ -130,10 +165,12 @@ pub fn Scheme.step(edit self, tick: Tick) -> List<Event> {
 }
 
 fn Scheme.drive_vans(edit self, tick: Tick) {
+  claim @fleet.docks.keys() == old @fleet.docks.keys()
   claim every van in 0..van_count { is_right_turn(old self, @vans, @fleet.loads, van, tick) }
 
   for van in 0..van_count {
-    invariant identical(@forecast, old @forecast)
+    // The keys can be inferred, but the proof then takes ten times as long.
+    invariant @fleet.docks.keys() == old @fleet.docks.keys() and identical(@forecast, old @forecast)
     invariant every done in 0..van { is_right_turn(old self, @vans, @fleet.loads, done, tick) }
     invariant every later in van..van_count {
       identical(@vans[later], (old @vans)[later]) and @fleet.loads[later] == old @fleet.loads[later]
@@ -160,6 +197,7 @@ fn Scheme.arrive(edit self, rider: Int, tick: Tick) -> Event? {
   }
 
   claim (result?.outcome == :found_full) == (old @fleet.docks.get(here) == loading.dock_capacity)
+  claim @fleet.docks.keys() == old @fleet.docks.keys()
 
   corner = @riders[rider].journey.destination()
   if @fleet.park(corner) {
@@ -189,6 +227,8 @@ fn Scheme.call_at(edit self, van: VanId, dock: Int, tick: Tick) {
   claim every other in 0..van_count {
     other == van or @fleet.loads[other] == (old @fleet).loads[other]
   }
+
+  claim @fleet.docks.keys() == old @fleet.docks.keys()
 
   changes = @forecast.changes(dock, tick)
   found = @bikes_at(dock)

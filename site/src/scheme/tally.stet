@@ -13,6 +13,12 @@ pub fn Tally.add(edit self, other: Tally) {
 }
 
 pub fn Tally.count(edit self, events: [Event]) {
+  claim @rode == old @rode + events.count(event => event.outcome == :hired)
+  claim @found_empty == old @found_empty + events.count(event => event.outcome == :found_empty)
+  claim @found_full == old @found_full + events.count(event => event.outcome == :found_full)
+  claim @found_no_dock
+    == old @found_no_dock + events.count(event => event.outcome == :found_no_dock)
+
   for event in events {
     match event.outcome {
       :hired => @rode += 1
