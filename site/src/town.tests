@@ -1,4 +1,5 @@
-import ./city/streets { corner_count, corners }
+import ./city/streets { corners }
+import ./meddling { Meddling, any_change, meddle }
 
 fn run(edit town: Town, hours: Int) {
   for _ in 0..hours * ticks_per_hour { town.step() }
@@ -38,19 +39,6 @@ test "three good rounds spare most of the people who would find a dock empty" {
   }
 }
 
-type CornerId = Int where 0 <= it < corner_count
-type Meddling = open(CornerId) | close(u8) | draw(VanId, List<u8>) | wait(u8)
-
-fn meddle(edit town: Town, meddling: Meddling) {
-  docks = town.scheme.fleet.docks.keys()
-  match meddling {
-    :open(corner) => town.open_dock(corner) catch _ {}
-    :close(pick) => town.close_dock(docks[pick % docks.size]) catch _ {}
-    :draw(van, picks) => town.set_round(van, picks.map(pick => docks[pick % docks.size]))
-    :wait(ticks) => for _ in 0..ticks { town.step() }
-  }
-}
-
 test "whatever the user does, the bikes add up and vans only call at docks" (
   steps: List<Meddling>,
 ) {
@@ -61,15 +49,6 @@ test "whatever the user does, the bikes add up and vans only call at docks" (
     expect fleet.docks.values().sum() + town.scheme.riders.size + fleet.loads.sum() == 216
     expect town.scheme.vans.all(van => van.round.all(stop => fleet.docks.has(stop)))
     expect town.vanless.fleet.docks.keys() == fleet.docks.keys()
-  }
-}
-
-// Generated steps seldom last long enough for a van to get anywhere, so the long runs draw theirs.
-fn any_change(edit rng: Rng) -> Meddling {
-  match rng.below(4) {
-    0 => :open(rng.below(corner_count))
-    1 => :close(u8(rng.below(256)))
-    else => :draw(rng.below(van_count), List.filled_by(rng.below(6), _ => u8(rng.below(256))))
   }
 }
 

@@ -1,0 +1,158 @@
+// Follows a running town with a plain ledger, which knows only the reports and the events that the
+// user is shown. It works out each stop by brute force, and shares no code with the vans.
+import random
+import ./city/clock { ticks_per_hour }
+import ./city/streets { corners }
+import ./meddling { Meddling, any_change, meddle }
+import ./scheme/footprints { Footprints }
+import ./scheme/forecast { Forecast }
+import ./scheme/vans { Visit }
+import ./town { Town, first_docks }
+
+// A van crosses the whole city in less than this.
+const longest_drive = 2 * ticks_per_hour
+
+data LedgerVan {
+  load: Int = 0,
+  round: List<Int> = [],
+  bound_for: Int? = none,
+  ticks_driven: Int = 0,
+}
+
+data Ledger {
+  docks: Map<Int, Int>,
+  forecast: Forecast,
+  vans: List<LedgerVan> = [LedgerVan {}, LedgerVan {}, LedgerVan {}],
+  visits: List<Visit> = [],
+}
+
+fn Ledger.at_dawn() -> Ledger {
+  Ledger { docks: Map.of(first_docks, dock => (dock, 12)), forecast: Forecast(first_docks) }
+}
+
+// Counts the shortages and the overflows, as people come one by one.
+fn let_down(bikes: Int, changes: [Int]) -> (Int, Int) {
+  var level = bikes, shortages = 0, overflows = 0
+  for change in changes {
+    for _ in 0..change {
+      if level == 24 { overflows += 1 } else { level += 1 }
+    }
+
+    for _ in 0..-change {
+      if level == 0 { shortages += 1 } else { level -= 1 }
+    }
+  }
+
+  (shortages, overflows)
+}
+
+fn Ledger.check_stop(edit self, id: Int, visit: Visit) {
+  edit van = @vans[id]
+  expect visit.dock == van.bound_for
+  (found, changes) = (@docks[visit.dock], @forecast.changes(visit.dock, visit.tick))
+  choices = List.filled_by(13, kept => van.load - kept).filter(left => 0 <= found + left <= 24)
+  expect visit.left == choices.min_by(left => {
+    (shortages, overflows) = let_down(found + left, changes)
+    (shortages + overflows, (found + left - 12).abs())
+  })
+
+  expect (visit.before.shortages, visit.before.overflows) == let_down(found, changes)
+  expect (visit.after.shortages, visit.after.overflows) == let_down(found + visit.left, changes)
+
+  @docks[visit.dock] += visit.left
+  van.load -= visit.left
+  place = van.round.find(visit.dock) else panic("the stop isn't on the round")
+  van.bound_for = van.round[(place + 1) % van.round.size]
+  van.ticks_driven = 0
+  @visits.push(visit)
+}
+
+// Runs the town for one tick. No bike may move without a report or an event that says so.
+fn Ledger.follow(edit self, edit town: Town) {
+  now = town.now
+  town.step()
+  for id, van in town.scheme.vans {
+    if van.last_visit is some(visit) and visit.tick == now {
+      expect van.journey.position() == corners[visit.dock].at
+      @check_stop(id, visit)
+    }
+
+    if not van.round.is_empty() { @vans[id].ticks_driven += 1 }
+    expect @vans[id].ticks_driven < longest_drive
+    expect town.scheme.fleet.loads[id] == @vans[id].load
+  }
+
+  for event in town.events.filter(event => event.tick == now) {
+    match event.outcome {
+      :hired => @docks[event.corner] -= 1
+      :parked => @docks[event.corner] += 1
+      :found_empty => expect @docks[event.corner] == 0
+      :found_full => expect @docks[event.corner] == 24
+      :found_no_dock => {}
+    }
+  }
+
+  expect town.scheme.fleet.docks.size == @docks.size
+  expect town.scheme.fleet.docks.all((dock, bikes) => @docks.get(dock) == Int(bikes))
+}
+
+// Makes a change, and copies just the new docks and rounds to the ledger.
+fn Ledger.change(edit self, edit town: Town, meddling: Meddling) {
+  heading_to = town.scheme.vans.map(van => van.journey.destination())
+  meddle(edit town, meddling)
+  docks = town.scheme.fleet.docks.keys()
+  @docks = Map.of(docks, dock => (dock, @docks.get(dock) else 0))
+  @forecast = Forecast(docks)
+  for id, van in town.scheme.vans {
+    if van.round == @vans[id].round { continue }
+    bound_for = @vans[id].bound_for else heading_to[id]
+    @vans[id] = LedgerVan {
+      load: @vans[id].load,
+      round: van.round,
+      bound_for: if van.round.has(bound_for) { bound_for } else { van.round.first() },
+    }
+  }
+}
+
+fn expect_none_lost(before: Footprints, after: Footprints) {
+  for step, was in before.prints {
+    expect after.prints.get(step) is some(print)
+      and print.at == was.at
+      and print.treads >= was.treads
+  }
+}
+
+test "through two days of changes, every stop is the best, and no footprint is lost" {
+  set_time_limit(2m)
+  seed = each(1..=3)
+  var town = Town.at_dawn(seed), ledger = Ledger.at_dawn(), user = random.new(seed + 100)
+  for _ in 0..96 {
+    footprints = copy town.scheme.footprints
+    ledger.change(edit town, any_change(edit user))
+    for _ in 0..ticks_per_hour / 2 { ledger.follow(edit town) }
+    expect_none_lost(footprints, town.scheme.footprints)
+  }
+
+  // The run has to have been busy, or it would show nothing.
+  expect ledger.visits.count(visit => visit.left > 0) > 20
+  expect ledger.visits.count(visit => visit.left < 0) > 20
+  expect town.scheme.footprints.prints.size > 1000
+}
+
+test "vans that reach a dock in the same tick each go by what the last one left" {
+  // They're all parked on one corner first, and so drive to the harbor side by side.
+  var town = Town.at_dawn(1), ledger = Ledger.at_dawn()
+  (summit, harbor): (u8, u8) = (4, 15)
+  for van in 0..3 { ledger.change(edit town, :draw(van, [summit])) }
+  for _ in 0..4 * ticks_per_hour { ledger.follow(edit town) }
+  for van in 0..3 { ledger.change(edit town, :draw(van, [])) }
+  for _ in 0..ticks_per_hour { ledger.follow(edit town) }
+
+  for van in 0..3 { ledger.change(edit town, :draw(van, [harbor])) }
+  ledger.visits.clear()
+  while ledger.visits.is_empty() { ledger.follow(edit town) }
+
+  // All three came empty, and the first took all that the dock could spare.
+  expect ledger.visits.map(visit => visit.left) == [-12, 0, 0]
+  expect town.scheme.fleet.loads == [12, 0, 0]
+}

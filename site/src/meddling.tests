@@ -1,0 +1,27 @@
+// The things that a user can do to a town, for tests to do at random.
+import random { Rng }
+import ./city/streets { corner_count }
+import ./rules/fleet { VanId, van_count }
+import ./town { Town }
+
+pub type CornerId = Int where 0 <= it < corner_count
+pub type Meddling = open(CornerId) | close(u8) | draw(VanId, List<u8>) | wait(u8)
+
+pub fn meddle(edit town: Town, meddling: Meddling) {
+  docks = town.scheme.fleet.docks.keys()
+  match meddling {
+    :open(corner) => town.open_dock(corner) catch _ {}
+    :close(pick) => town.close_dock(docks[pick % docks.size]) catch _ {}
+    :draw(van, picks) => town.set_round(van, picks.map(pick => docks[pick % docks.size]))
+    :wait(ticks) => for _ in 0..ticks { town.step() }
+  }
+}
+
+// Generated steps seldom last long enough for a van to get anywhere, so the long runs draw theirs.
+pub fn any_change(edit rng: Rng) -> Meddling {
+  match rng.below(4) {
+    0 => :open(rng.below(corner_count))
+    1 => :close(u8(rng.below(256)))
+    else => :draw(rng.below(van_count), List.filled_by(rng.below(6), _ => u8(rng.below(256))))
+  }
+}
