@@ -12,6 +12,13 @@ const usual_ride = ticks_per_hour / 2
 pub const hours_ahead = 6
 
 pub fn nearest_dock(corner: Int, docks: [Int]) -> Int? {
+  claim match result {
+    some(nearest) => docks.has(nearest)
+      and streets.distance(corner, nearest) <= reach
+      and not docks.any(dock => streets.distance(corner, dock) < streets.distance(corner, nearest))
+    none => not docks.any(dock => streets.distance(corner, dock) <= reach)
+  }
+
   nearest = try docks.min_by(dock => streets.distance(corner, dock))
   if streets.distance(corner, nearest) <= reach { nearest } else { none }
 }
