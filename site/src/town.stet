@@ -82,6 +82,10 @@ pub fn Town.close_dock(edit self, dock: Int) {
 }
 
 pub fn Town.set_round(edit self, van: VanId, stops: [Int]) {
+  claim if stops.all_distinct(stop => stop) {
+    @scheme.vans[van].round == stops.filter(stop => @scheme.fleet.docks.has(stop))
+  }
+
   claim identical(@scheme.footprints, old @scheme.footprints)
 
   @scheme.set_round(van, stops)

@@ -75,3 +75,22 @@ test "however docks and rounds change, the twin is the same city without its van
 
   expect town.last_day().with_vans != town.last_day().without_vans
 }
+
+test "the last day is this hour and the 23 before it, with each event counted once" {
+  var town = Town.at_dawn(1), seen = List<Event>()
+  give_every_hill_a_van(edit town)
+  for _ in 0..30 * ticks_per_hour + 250 {
+    town.step()
+    seen.append(town.events.filter(event => event.tick == town.now - 1))
+  }
+
+  // It's now 11:25 on the second day, so the count began at noon on the first.
+  expect town.hours.size == 24
+  outcomes = seen.filter(event => event.tick >= 12 * ticks_per_hour).map(event => event.outcome)
+  expect town.last_day().with_vans == Tally {
+    rode: outcomes.count(outcome => outcome == :hired),
+    found_empty: outcomes.count(outcome => outcome == :found_empty),
+    found_no_dock: outcomes.count(outcome => outcome == :found_no_dock),
+    found_full: outcomes.count(outcome => outcome == :found_full),
+  }
+}

@@ -215,3 +215,55 @@ test "a dock that's named twice in a round doesn't make the van lose its place" 
   scheme.close_dock(quay)
   expect next_stops(edit scheme, edit now, 3) == next_stops(edit undisturbed, edit then, 3)
 }
+
+test "someone who finds the dock empty walks on from that dock" {
+  var scheme = small_scheme()
+  send(edit scheme, 12, summit, quay)
+  event = scheme.set_out(Wish { from: corner_id(12, 3), to: corner_id(13, 8) }, 5)
+  expect event == Event { outcome: :found_empty, corner: summit, tick: 5 }
+  expect scheme.walkers[0].journey.position() == corners[summit].at
+}
+
+test "a second walker deepens the first one's prints, which had faded by half in five hours" {
+  var scheme = small_scheme()
+  wish = Wish { from: corner_id(2, 7), to: corner_id(3, 7) }
+  for start in [0, 5 * clock.ticks_per_hour] {
+    _ = scheme.set_out(wish, start)
+    for tick in start..start + 1000 { _ = scheme.step(tick) }
+  }
+
+  prints = scheme.footprints.prints.values()
+  expect prints.size > 5
+  expect prints.all(print => print.treads == 2 and (print.recent - 1.5).abs() < 0.001)
+}
+
+test "a van stands still for longer the more bikes it moves" {
+  var scheme = small_scheme(), now = 0
+  send(edit scheme, 12, summit, quay)
+  _ = run(edit scheme, 1000)
+  (dock, moved, ticks_stopped) = each((quay, 12, 62), (summit, 0, 14))
+  scheme.set_round(0, [dock, first])
+  expect next_stops(edit scheme, edit now, 1) == [dock] and scheme.fleet.loads[0] == moved
+
+  for tick in now..now + ticks_stopped {
+    expect scheme.vans[0].journey.position() == corners[dock].at
+    _ = scheme.step(tick)
+  }
+
+  expect scheme.vans[0].journey.position() != corners[dock].at
+}
+
+test "the line that's drawn for a round is the way that its van goes, right round" {
+  var scheme = small_scheme(), now = 0
+  scheme.set_round(0, [first, quay, summit])
+  expect next_stops(edit scheme, edit now, 1) == [first]
+  var passed: List<Int> = [first]
+  for tick in now..now + 2000 {
+    _ = scheme.step(tick)
+    (behind, _) = scheme.vans[0].journey.street()
+    if passed.last() != behind { passed.push(behind) }
+    if passed.size > 1 and behind == first { break }
+  }
+
+  expect scheme.vans[0].circuit == passed
+}
