@@ -70,8 +70,10 @@ fn Ledger.check_stop(edit self, id: Int, visit: Visit) {
 // Runs the town for one tick. No bike may move without a report or an event that says so.
 fn Ledger.follow(edit self, edit town: Town) {
   now = town.now
+  places = town.scheme.vans.map(van => van.journey.position())
   town.step()
   for id, van in town.scheme.vans {
+    expect (van.journey.position() - places[id]).length() < 0.28
     if van.last_visit is some(visit) and visit.tick == now {
       expect van.journey.position() == corners[visit.dock].at
       @check_stop(id, visit)

@@ -210,7 +210,7 @@ fn Scheme.arrive(edit self, rider: Int, tick: Tick) -> Event? {
 }
 
 fn Scheme.call_at(edit self, van: VanId, dock: Int, tick: Tick) {
-  proved require @vans[van].next_stop() == dock
+  proved require @vans[van].next_stop() == dock and @vans[van].journey.has_arrived()
   spec bikes = old @fleet.docks[dock]
   spec load = old @fleet.loads[van]
   claim @vans[van].last_visit is some(visit)

@@ -76,7 +76,7 @@ pub fn Van.drive(edit self, now: Tick) -> Int? {
 }
 
 pub fn Van.finish_stop(edit self, take visit: Visit) {
-  proved require @next_stop() == visit.dock
+  proved require @next_stop() == visit.dock and @journey.has_arrived()
   claim @round == old @round and @last_visit == old visit
   claim @next_stop() == stop_after(old visit.dock, @round)
 
