@@ -45,7 +45,11 @@ pub fn outlook(bikes: DockLevel, changes: [Int]) -> Outlook {
   var seen = Outlook {}, level = bikes
   for hour, change in changes {
     invariant level == level_after(bikes, changes[..hour])
+
+    // The shortages so far are those of the hours that have been played.
     invariant seen.shortages == shortages_from(bikes, changes[..hour])
+
+    // So are the overflows.
     invariant seen.overflows == overflows_from(bikes, changes[..hour])
 
     wanted = level + change

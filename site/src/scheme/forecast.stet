@@ -30,6 +30,8 @@ pub data Flow { out: F64 = 0.0, back: F64 = 0.0 }
 pub type Forecast { nearest_docks: List<Int?>, flows: List<List<Flow>> }
 
 pub fn Forecast.new(docks: [Int]) -> Forecast {
+  claim every corner in 0..corner_count { result.dock_for(corner) == nearest_dock(corner, docks) }
+
   nearest_docks = List.filled_by(corner_count, corner => nearest_dock(corner, docks))
   var forecast = Forecast { nearest_docks, flows: [] }
   forecast.flows = Rush.all.map(rush => forecast.flows_of(rush))
