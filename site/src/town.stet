@@ -4,7 +4,7 @@ import random { Rng }
 import ./city/clock { Tick, ticks_per_hour }
 import ./city/demand { Wish }
 import ./city/streets { corner_id }
-import ./rules/fleet { VanId, van_count }
+import ./rules/fleet { VanId, fewest_docks, most_docks, van_count }
 import ./scheme/forecast { Forecast }
 import ./scheme/scheme { Event, Scheme, first_dock }
 import ./scheme/stops { is_right_turn }
@@ -66,7 +66,14 @@ pub fn Town.at_opening_time(seed: Int) -> Town {
 }
 
 pub fn Town.open_dock(edit self, corner: Int) {
+  spec docks = old @scheme.fleet.docks
+  claim succeeds == (not docks.has(corner) and docks.size < most_docks)
   claim if fails { identical(self, old self) } else { @scheme.fleet.docks.get(corner) == 0 }
+  claim every other: Int {
+    other == corner or @scheme.fleet.docks.get(other) == docks.get(other)
+  }
+
+  claim @scheme.fleet.loads == old @scheme.fleet.loads
   claim identical(@scheme.footprints, old @scheme.footprints)
 
   @scheme.open_dock(corner)
@@ -74,7 +81,14 @@ pub fn Town.open_dock(edit self, corner: Int) {
 }
 
 pub fn Town.close_dock(edit self, dock: Int) {
+  spec docks = old @scheme.fleet.docks
+  claim succeeds == (docks.has(dock) and docks.size > fewest_docks)
   claim if fails { identical(self, old self) } else { not @scheme.fleet.docks.has(dock) }
+  claim every other: Int {
+    other == dock or @scheme.fleet.docks.get(other) == docks.get(other)
+  }
+
+  claim @scheme.fleet.loads == old @scheme.fleet.loads
   claim identical(@scheme.footprints, old @scheme.footprints)
 
   @scheme.close_dock(dock)
