@@ -78,6 +78,21 @@ test "a drag through docks becomes a round, and clicks add and drop its stops" {
   expect tab.count(css(".stop")) == 5
 }
 
+// A dock here stands just behind the summit's, whose dial hides the foot of its post.
+const behind_the_summit = corner_id(12, 1)
+
+test "a click near the top of a dial removes that dock, and not the one behind it" {
+  set_time_limit(12m)
+  tab = open_city()
+  tab.click("Pause")
+  tab.click("Add dock")
+  click_on(tab, corner_in_picture(behind_the_summit))
+  tab.click("Remove dock")
+  click_on(tab, dial_center(summit) - vec2(0, 2))
+  expect tab.count(css(".step[data-tip='Belvedere & 13th']")) == 0
+  expect tab.count(css(".step[data-tip='Summit & 13th']")) == 1
+}
+
 test "a round can be made without the map, by a key and the hillside's buttons" {
   tab = open_tab("/")
   tab.press("3")
