@@ -6,9 +6,13 @@ import ../draw/paint { line }
 import ../draw/stage { corner_in_picture }
 import ../rules/fleet { Fleet }
 
-// A dock can be picked by its dial or by its post.
+// A dock can be picked by its dial or by its post. A dial hides whatever stands behind it.
 pub fn dock_at(place: Vec2, fleet: Fleet) -> Int? {
-  nearest = try fleet.docks.keys().min_by(dock => distance_to_dock(place, dock))
+  docks = fleet.docks.keys()
+  dials_here = docks.filter(dock => (place - dial_center(dock)).length() <= dial_radius)
+  if dials_here.max_by(dock => dial_center(dock).y) is some(in_front) { return in_front }
+
+  nearest = try docks.min_by(dock => distance_to_dock(place, dock))
   if distance_to_dock(place, nearest) < dial_radius + 0.5 { nearest } else { none }
 }
 
