@@ -93,6 +93,20 @@ test "a click near the top of a dial removes that dock, and not the one behind i
   expect tab.count(css(".step[data-tip='Summit & 13th']")) == 1
 }
 
+test "a click that slips two pixels onto the next dock adds a stop, and keeps the round" {
+  set_time_limit(12m)
+  tab = open_city()
+  tab.click("Pause")
+  tab.click("Add dock")
+  click_on(tab, corner_in_picture(behind_the_summit))
+  tab.click("Plum van")
+  point_to(tab, dial_center(summit) - vec2(0, 2.7))
+  tab.pointer_down()
+  point_to(tab, dial_center(summit) - vec2(0, 3.1))
+  tab.pointer_up()
+  expect tab.count(css(".stop")) == 6
+}
+
 test "a round can be made without the map, by a key and the hillside's buttons" {
   tab = open_tab("/")
   tab.press("3")
