@@ -5,8 +5,9 @@ import ./page/viewport { Viewport }
 import ./town { Town }
 
 // The GPU is slow in a test, so it only draws when `redraw` asks it to.
-pub fn open_city() -> BrowserTab {
+pub fn open_city(has_touch_screen: Bool = false) -> BrowserTab {
   tab = open_blank_tab()
+  if has_touch_screen { tab.add_touch_screen() }
   tab.add_gpu()
   tab.resize(1100, 620)
   tab.set_frame_rate(10)

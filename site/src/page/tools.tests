@@ -1,9 +1,9 @@
 import shading { vec2 }
-import test_tabs { css, open_tab }
+import test_tabs { BrowserTab, css, open_tab }
 import ../city/streets { corner_id }
 import ../draw/docks { dial_center }
 import ../draw/stage { corner_in_picture }
-import ../seeing { click_on, color_of, is_like, open_city, point_to, redraw }
+import ../seeing { click_on, color_of, is_like, open_city, pixel_of, point_to, redraw }
 import ../town { first_docks }
 
 with test_tabs
@@ -105,6 +105,44 @@ test "a click that slips two pixels onto the next dock adds a stop, and keeps th
   point_to(tab, dial_center(summit) - vec2(0, 3.1))
   tab.pointer_up()
   expect tab.count(css(".stop")) == 6
+}
+
+// The docks that are on the round of the van in hand.
+fn stops_of(tab: BrowserTab) -> List<Text> {
+  places = List.filled_by(tab.count(css(".step")), place => css(".step:nth-child({place + 1})"))
+  places
+    .filter(step => tab.attribute(step, "class")?.contains("chosen") == true)
+    .filter_map(step => tab.attribute(step, "data-tip"))
+}
+
+test "wherever a shaky click or tap lands between two docks, it adds or drops just one stop" {
+  set_time_limit(12m)
+  is_finger = each(false, true)
+  tab = open_city(has_touch_screen: is_finger)
+  tab.click("Pause")
+  tab.click("Add dock")
+  click_on(tab, corner_in_picture(behind_the_summit))
+  tab.click("Plum van")
+
+  // The presses are closer together than they slip, so some cross from one dock to the other.
+  for step in 0..=16 {
+    (x, y) = pixel_of(tab, dial_center(summit).mix(dial_center(behind_the_summit), F32(step) / 16))
+    before = stops_of(tab)
+    if is_finger {
+      tab.finger_down(css("canvas"), x, y)
+      tab.finger_move(css("canvas"), x, y - 3.0)
+      tab.finger_up()
+    } else {
+      tab.point_at(css("canvas"), x, y)
+      tab.pointer_down()
+      tab.point_at(css("canvas"), x, y - 3.0)
+      tab.pointer_up()
+    }
+
+    after = stops_of(tab)
+    expect before.count(stop => not after.has(stop)) + after.count(stop => not before.has(stop))
+      == 1
+  }
 }
 
 test "a round can be made without the map, by a key and the hillside's buttons" {
