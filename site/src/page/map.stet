@@ -58,7 +58,11 @@ fn press(event: PointerEvent) {
 }
 
 fn move(event: PointerEvent) {
-  if @pointers.move(event) is some(motion) and not tools.is_sketching { @viewport.follow(motion) }
+  // There's no motion while a press may still be a tap, so nothing counts as both a tap and a drag.
+  if @pointers.move(event) is some(motion) {
+    if tools.is_sketching { tools.sketch_to(place_of(event)) } else { @viewport.follow(motion) }
+  }
+
   tools.point_at(place_of(event))
 }
 

@@ -42,15 +42,17 @@ pub fn take_up(chosen: Tool) {
 
 pub fn choose_dock(dock: Int?) { @chosen_dock = dock }
 
-pub fn point_at(place: Vec2?) {
-  @pointer = place
-  if @is_sketching and @hovered_dock is some(dock) and not @sketch.has(dock) { @sketch.push(dock) }
-}
+pub fn point_at(place: Vec2?) { @pointer = place }
 
 // With a van in hand, a drag that starts on a dock draws its round.
 pub fn press(place: Vec2) {
   @pointer = place
   if @tool is :round(_) and @hovered_dock is some(dock) { @sketch = [dock] }
+}
+
+pub fn sketch_to(place: Vec2) {
+  dock = picking.dock_at(place, session.fleet) else return
+  if not @sketch.has(dock) { @sketch.push(dock) }
 }
 
 pub fn finish_sketch() {

@@ -107,7 +107,7 @@ test "a click that slips two pixels onto the next dock adds a stop, and keeps th
   expect tab.count(css(".stop")) == 6
 }
 
-// The docks that are on the round of the van in hand.
+// The docks that are on the round of the van in hand, as long as no dock's card is open.
 fn stops_of(tab: BrowserTab) -> List<Text> {
   places = List.filled_by(tab.count(css(".step")), place => css(".step:nth-child({place + 1})"))
   places
@@ -122,6 +122,7 @@ test "wherever a shaky click or tap lands between two docks, it adds or drops ju
   tab.click("Pause")
   tab.click("Add dock")
   click_on(tab, corner_in_picture(behind_the_summit))
+  tab.click("Close")
   tab.click("Plum van")
 
   // The presses are closer together than they slip, so some cross from one dock to the other.
