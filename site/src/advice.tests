@@ -16,6 +16,19 @@ test "the advocate asks for a round for each van, and then for a stop on the hil
   expect advise(town) == :call_at(corner_id(12, 2))
 }
 
+test "the advocate asks for docks by the red dots, and stops asking once there are none" {
+  var town = Town.at_opening_time(1)
+  town.set_round(1, [corner_id(8, 8), corner_id(7, 1)])
+  town.set_round(2, [corner_id(10, 7), corner_id(10, 1)])
+  outskirts = [corner_id(12, 2), corner_id(1, 7), corner_id(13, 7)]
+  for dock in outskirts { town.close_dock(dock) }
+  for _ in 0..ticks_per_day / 2 { town.step() }
+  expect advise(town) == :fill_gaps
+
+  for corner in outskirts[..] + [corner_id(0, 0), corner_id(13, 0)] { town.open_dock(corner) }
+  expect advise(town) is :call_at(_)
+}
+
 test "the advocate's goal can be reached" {
   var town = Town.at_opening_time(1)
   town.open_dock(corner_id(1, 1))
