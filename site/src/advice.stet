@@ -1,4 +1,5 @@
 // What the cycling advocate thinks that the user should do next.
+import ./city/streets { corner_count }
 import ./rules/fleet { VanId, van_count }
 import ./rules/loading
 import ./scheme/tally { Tally }
@@ -22,6 +23,16 @@ pub fn percent_who_rode(tally: Tally) -> Int {
 }
 
 pub fn advise(town: Town) -> Advice {
+  // Whatever the advocate points at is there now, and wasn't just there earlier in the day.
+  spec scheme = town.scheme
+  claim match result {
+    :draw_round(van) => scheme.vans[van].round.size < 2
+    :call_at(dock) =>
+      scheme.fleet.docks.has(dock) and scheme.vans.all(van => not van.round.has(dock))
+    :fill_gaps => any corner in 0..corner_count { scheme.forecast.dock_for(corner) is none }
+    :celebrate | :tune_rounds | :wait => true
+  }
+
   day = town.last_day().with_vans
   is_on_course = percent_who_rode(day) >= goal_percent
   if is_on_course and town.hours.size == hours_remembered { return :celebrate }
