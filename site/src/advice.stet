@@ -41,8 +41,17 @@ pub fn advise(town: Town) -> Advice {
   }
 
   if is_on_course { return :wait }
-  if day.found_no_dock > day.found_empty { return :fill_gaps }
+  if day.found_no_dock > day.found_empty and has_gap(town) { return :fill_gaps }
   if neglected_dock(town) is some(dock) { :call_at(dock) } else { :tune_rounds }
+}
+
+// Whether the map has a red dot, for a corner with no dock in reach.
+fn has_gap(town: Town) -> Bool {
+  for corner in 0..corner_count {
+    if town.scheme.forecast.dock_for(corner) is none { return true }
+  }
+
+  false
 }
 
 // Of the docks that no van calls at, the one that loses the most bikes in a day, if that's many.
