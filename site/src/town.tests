@@ -94,3 +94,11 @@ test "the last day is this hour and the 23 before it, with each event counted on
     found_full: outcomes.count(outcome => outcome == :found_full),
   }
 }
+
+test "once every corner has a dock in reach, nobody is counted as having none" {
+  var town = Town.at_dawn(1)
+  for corner in [corner_id(0, 0), corner_id(13, 0)] { town.open_dock(corner) }
+  for corner in 0..streets.corner_count { expect town.scheme.forecast.dock_for(corner) is not none }
+  run(edit town, 23)
+  expect town.last_day().with_vans.found_no_dock == 0
+}
