@@ -101,6 +101,10 @@ pub spec fn first_dock(wish: Wish, forecast: Forecast) -> Int? {
   if end == start { none } else { start }
 }
 
+pub spec fn lacks_a_dock(wish: Wish, forecast: Forecast) -> Bool {
+  forecast.dock_for(wish.from) is none or forecast.dock_for(wish.to) is none
+}
+
 // Someone sets out, on a bike if they can get one and on foot if they can't.
 pub fn Scheme.set_out(edit self, wish: Wish, tick: Tick) -> Event {
   // They ride just when docks serve their trip and the first has a bike. Otherwise they walk.
@@ -112,6 +116,10 @@ pub fn Scheme.set_out(edit self, wish: Wish, tick: Tick) -> Event {
       :found_empty
     }
   }
+
+  // People are said to have no dock in reach just when that's so, and the event says where.
+  claim (result.outcome == :found_no_dock) == lacks_a_dock(wish, @forecast)
+  claim if result.outcome == :found_no_dock { @forecast.dock_for(result.corner) is none }
 
   claim if result.outcome == :hired {
     @riders.last()?.journey.destination() == @forecast.dock_for(wish.to)
