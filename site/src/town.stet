@@ -6,7 +6,7 @@ import ./city/demand { Wish }
 import ./city/streets { corner_id }
 import ./rules/fleet { VanId, fewest_docks, most_docks, van_count }
 import ./scheme/forecast { Forecast }
-import ./scheme/scheme { Event, Scheme, first_dock }
+import ./scheme/scheme { Event, Scheme, first_dock, lacks_a_dock }
 import ./scheme/stops { is_right_turn }
 import ./scheme/tally { Tally }
 
@@ -33,10 +33,12 @@ pub const event_ticks = 70
 // What became of the people who wanted bikes, in the two schemes.
 pub data Comparison { with_vans: Tally = Tally {}, without_vans: Tally = Tally {} }
 
-// Whether the two schemes met as many people with a dock in reach, and as many without.
+// Whether the two schemes met as many people with two docks for their trip, as many with an end of
+// it out of reach, and as many with the same dock at both.
 pub spec fn Comparison.is_fair(self) -> Bool {
   @with_vans.rode + @with_vans.found_empty == @without_vans.rode + @without_vans.found_empty
     and @with_vans.found_no_dock == @without_vans.found_no_dock
+    and @with_vans.found_same_dock == @without_vans.found_same_dock
 }
 
 // `hours` ends with the hour that's under way, and `events` has those of the last `event_ticks`.
@@ -152,11 +154,13 @@ fn play_tick(edit scheme: Scheme, wishes: [Wish], now: Tick) -> List<Event> {
   events
 }
 
-// Whether each of these people is counted once, as having a dock in reach or as having none.
+// Whether each of these people is counted once, and under the docks that their trip really has.
 spec fn meets(events: [Event], wishes: [Wish], forecast: Forecast) -> Bool {
   hired = events.count(event => event.outcome == :hired)
   found_empty = events.count(event => event.outcome == :found_empty)
   found_no_dock = events.count(event => event.outcome == :found_no_dock)
-  hired + found_empty + found_no_dock == wishes.size
-    and found_no_dock == wishes.count(wish => first_dock(wish, forecast) is none)
+  found_same_dock = events.count(event => event.outcome == :found_same_dock)
+  hired + found_empty + found_no_dock + found_same_dock == wishes.size
+    and found_no_dock + found_same_dock == wishes.count(wish => first_dock(wish, forecast) is none)
+    and found_no_dock == wishes.count(wish => lacks_a_dock(wish, forecast))
 }

@@ -91,6 +91,7 @@ test "the last day is this hour and the 23 before it, with each event counted on
     rode: outcomes.count(outcome => outcome == :hired),
     found_empty: outcomes.count(outcome => outcome == :found_empty),
     found_no_dock: outcomes.count(outcome => outcome == :found_no_dock),
+    found_same_dock: outcomes.count(outcome => outcome == :found_same_dock),
     found_full: outcomes.count(outcome => outcome == :found_full),
   }
 }
@@ -100,5 +101,6 @@ test "once every corner has a dock in reach, nobody is counted as having none" {
   for corner in [corner_id(0, 0), corner_id(13, 0)] { town.open_dock(corner) }
   for corner in 0..streets.corner_count { expect town.scheme.forecast.dock_for(corner) is not none }
   run(edit town, 23)
-  expect town.last_day().with_vans.found_no_dock == 0
+  day = town.last_day().with_vans
+  expect day.found_no_dock == 0 and day.found_same_dock == 5
 }

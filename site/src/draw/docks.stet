@@ -62,10 +62,10 @@ fn Dial.color_at(self, p: Vec2, stage: Stage) -> Rgba {
 data Ripple { center: Vec2, color: Rgb, radius: F32, age: F32 }
 
 table ripple_style(outcome: Outcome) -> (Rgb, F32) {
-  :hired or :parked => (inks.bike, 3)
-  :found_empty      => (inks.walker, 8)
-  :found_no_dock    => (inks.walker, 5)
-  :found_full       => (inks.overflow, 8)
+  :hired or :parked                  => (inks.bike, 3)
+  :found_empty                       => (inks.walker, 8)
+  :found_no_dock or :found_same_dock => (inks.walker, 5)
+  :found_full                        => (inks.overflow, 8)
 }
 
 fn Ripple.of(event: Event, town: Town) -> Ripple {

@@ -25,16 +25,19 @@ test "the score counts the walkers, with the vans and without" {
   hours = pause_after(tab, 4).hours
   empty = hours.sum(hour => hour.with_vans.found_empty)
   no_dock = hours.sum(hour => hour.with_vans.found_no_dock)
-  otherwise = hours.sum(hour => hour.without_vans.found_empty) + no_dock
-  expect empty + no_dock < otherwise
-  expect tab.texts(css(".key b")) == ["{empty + no_dock} walked"]
+  same_dock = hours.sum(hour => hour.with_vans.found_same_dock)
+  walked = empty + no_dock + same_dock
+  otherwise = hours.sum(hour => hour.without_vans.found_empty) + no_dock + same_dock
+  expect walked < otherwise and same_dock > 0
+  expect tab.texts(css(".key b")) == ["{walked} walked"]
   expect tab.has_text(css(".key"), "{otherwise} would have with no vans")
-  expect tab.texts(css(".causes"))[0]
-    .starts_with("{empty} found a dock empty, and {no_dock} had none")
+  expect tab.texts(css(".causes"))[0].starts_with(
+    "{empty} found a dock empty, {no_dock} had none in reach, and {same_dock} had the same"
+  )
   expect tab.count(css(".hours .with")) == hours.size
 
   rode = hours.sum(hour => hour.with_vans.rode)
-  expect tab.texts(css(".share b")) == ["{rode * 100 / (rode + empty + no_dock)}%"]
+  expect tab.texts(css(".share b")) == ["{rode * 100 / (rode + walked)}%"]
   expect tab.has_text(css(".advice"), "The Blue van is idle.")
 }
 

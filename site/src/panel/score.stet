@@ -37,7 +37,8 @@ pub view Score() {
       "{@day.without_vans.walked()} would have with no vans"
     </p>
     <p class="causes muted">
-      "{@day.with_vans.found_empty} found a dock empty, and {@day.with_vans.found_no_dock} had none in reach. "
+      "{@day.with_vans.found_empty} found a dock empty, {@day.with_vans.found_no_dock} had none in reach, "
+      "and {@day.with_vans.found_same_dock} had the same one at both ends. "
       "{@day.with_vans.rode} rode, and met a full dock {@day.with_vans.found_full.with_noun("time", "times")}."
     </p>
   </section>

@@ -15,7 +15,8 @@ const walking_speed: F32 = 0.06
 
 pub data Walker { journey: Journey, look: F32 }
 
-pub type Outcome = hired | parked | found_empty | found_full | found_no_dock
+// Someone whose nearest dock is the same at both ends of their trip has nowhere to ride to.
+pub type Outcome = hired | parked | found_empty | found_full | found_no_dock | found_same_dock
 
 // Something that has just happened to a person on a corner.
 pub data Event { outcome: Outcome, corner: Int, tick: Tick }
@@ -109,7 +110,7 @@ pub spec fn lacks_a_dock(wish: Wish, forecast: Forecast) -> Bool {
 pub fn Scheme.set_out(edit self, wish: Wish, tick: Tick) -> Event {
   // They ride just when docks serve their trip and the first has a bike. Otherwise they walk.
   claim result.outcome == match first_dock(wish, @forecast) {
-    none => Outcome.found_no_dock
+    none => if lacks_a_dock(wish, @forecast) { Outcome.found_no_dock } else { :found_same_dock }
     some(dock) => if (old @fleet).docks.get(dock) is some(bikes) and bikes > 0 {
       :hired
     } else {
@@ -146,7 +147,7 @@ pub fn Scheme.set_out(edit self, wish: Wish, tick: Tick) -> Event {
 fn Scheme.offer_bike(edit self, wish: Wish) -> (Outcome, Int) {
   start = @forecast.dock_for(wish.from) else return (:found_no_dock, wish.from)
   end = @forecast.dock_for(wish.to) else return (:found_no_dock, wish.to)
-  if end == start { return (:found_no_dock, wish.to) }
+  if end == start { return (:found_same_dock, wish.to) }
   if not @fleet.hire(start) { return (:found_empty, start) }
   @riders.push(Rider(start, end, wish.look))
   (:hired, start)

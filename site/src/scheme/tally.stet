@@ -1,14 +1,21 @@
 // A count of what became of the people who wanted bikes.
 import ./scheme { Event }
 
-pub data Tally { rode: Int = 0, found_empty: Int = 0, found_no_dock: Int = 0, found_full: Int = 0 }
+pub data Tally {
+  rode: Int = 0,
+  found_empty: Int = 0,
+  found_no_dock: Int = 0,
+  found_same_dock: Int = 0,
+  found_full: Int = 0,
+}
 
-pub fn Tally.walked(self) -> Int { @found_empty + @found_no_dock }
+pub fn Tally.walked(self) -> Int { @found_empty + @found_no_dock + @found_same_dock }
 
 pub fn Tally.add(edit self, other: Tally) {
   @rode += other.rode
   @found_empty += other.found_empty
   @found_no_dock += other.found_no_dock
+  @found_same_dock += other.found_same_dock
   @found_full += other.found_full
 }
 
@@ -18,6 +25,8 @@ pub fn Tally.count(edit self, events: [Event]) {
   claim @found_full == old @found_full + events.count(event => event.outcome == :found_full)
   claim @found_no_dock
     == old @found_no_dock + events.count(event => event.outcome == :found_no_dock)
+  claim @found_same_dock
+    == old @found_same_dock + events.count(event => event.outcome == :found_same_dock)
 
   for event in events {
     match event.outcome {
@@ -25,6 +34,7 @@ pub fn Tally.count(edit self, events: [Event]) {
       :found_empty => @found_empty += 1
       :found_no_dock => @found_no_dock += 1
       :found_full => @found_full += 1
+      :found_same_dock => @found_same_dock += 1
       :parked => {}
     }
   }
