@@ -68,6 +68,9 @@ pub fn Scheme.close_dock(edit self, dock: Int) {
     }
   }
 
+  // The staff set out from the dock that has closed.
+  claim every rider in @riders[old @riders.size..] { rider.journey.street().0 == dock }
+
   bikes = @fleet.close_dock(dock)
   @riders.append(List.filled_by(bikes, place => Rider.of_staff(dock, place)))
   @forecast = Forecast(@fleet.docks.keys())
@@ -130,6 +133,17 @@ pub fn Scheme.set_out(edit self, wish: Wish, tick: Tick) -> Event {
     @walkers.last()?.journey.destination() == wish.to
       and @walkers.size == old @walkers.size + 1
       and identical(@fleet, old @fleet)
+  }
+
+  // The event is at their first dock, and that's where the bike comes from and the ride begins.
+  claim if first_dock(wish, @forecast) is some(dock) { result.corner == dock }
+  claim if result.outcome == :hired {
+    @riders.last()?.journey.street().0 == result.corner
+      and @fleet.docks[result.corner] == old @fleet.docks[result.corner] - 1
+  }
+
+  claim every other: Int {
+    other == result.corner or @fleet.docks.get(other) == (old @fleet).docks.get(other)
   }
 
   claim @fleet.docks.keys() == old @fleet.docks.keys()
