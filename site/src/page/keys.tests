@@ -1,5 +1,10 @@
-import test_tabs { css, open_tab }
+import shading { Vec2 }
+import test_tabs { BrowserTab, css, open_tab }
 import ../app
+import ../city/streets { columns, corner_count, corner_id, rows }
+import ../draw/stage { corner_in_picture }
+import ../seeing { open_city }
+import ../town { first_docks }
 
 with test_tabs
 
@@ -7,4 +12,53 @@ test "a dock can be added with the keyboard alone" {
   tab = open_tab("/")
   for key in ["a", "down", "enter"] { tab.press(key) }
   expect tab.count(css(".step")) == 19
+}
+
+fn press_times(tab: BrowserTab, key: Str, times: Int) {
+  for _ in 0..times { tab.press(key) }
+}
+
+test "the keyboard can put a dock on every free corner, and take it away again" {
+  set_time_limit(12m)
+  tab = open_tab("/")
+  for corner in 0..corner_count {
+    if first_docks.has(corner) { continue }
+    tab.press("a")
+    press_times(tab, "left", columns)
+    press_times(tab, "up", rows)
+    press_times(tab, "right", corner % columns)
+    press_times(tab, "down", corner / columns)
+    tab.press("enter")
+    expect tab.texts(css(".dock-card h2")) == [streets.name(corner)]
+
+    tab.press("r")
+    tab.press_in(css(".step.chosen"), "enter")
+    expect tab.count(css(".step")) == 18
+  }
+}
+
+fn is_in_view(tab: BrowserTab, place: Vec2) -> Bool {
+  box = tab.attribute(css(".map > svg"), "viewBox") else panic("the map has no lettering")
+  [left, top, width, height] =
+    box.words().list().filter_map(word => word.to_float()) else panic("a viewBox has four numbers")
+  left <= F64(place.x) <= left + width and top <= F64(place.y) <= top + height
+}
+
+test "the keyboard can bring each end of the city into a zoomed map, with any tool" {
+  set_time_limit(12m)
+  tool = each("escape", "a")
+  tab = open_city()
+  tab.press("p")
+  tab.press(tool)
+  tab.focus(css("canvas"))
+  press_times(tab, "+", 3)
+  for (across, down, corner) in [
+    ("left", "up", corner_id(0, 0)),
+    ("right", "down", corner_id(columns - 1, rows - 1)),
+  ] {
+    expect not is_in_view(tab, corner_in_picture(corner))
+    press_times(tab, across, 40)
+    press_times(tab, down, 40)
+    expect is_in_view(tab, corner_in_picture(corner))
+  }
 }
