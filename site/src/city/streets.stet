@@ -13,6 +13,12 @@ pub const corners: List<Corner> = List.filled_by(corner_count, id => lay_out(id)
 
 pub fn corner_id(column: Int, row: Int) -> Int { row * columns + column }
 
+// The corner that's so many columns to the east and rows to the south, as far as the city goes.
+pub fn corner_beside(corner: Int, across: Int, down: Int) -> Int {
+  column = (corner % columns + across).clamp(0, columns - 1)
+  corner_id(column, (corner / columns + down).clamp(0, rows - 1))
+}
+
 // A place in the grid, which may be between its streets or beyond them. The last row is the quay.
 pub fn grid_point(column: F32, row: F32) -> Vec2 {
   x = 9 + column * 8.7 + sin(row * 0.75 + column * 0.45) * 1.9

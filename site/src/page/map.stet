@@ -76,6 +76,28 @@ fn cancel(event: PointerEvent) {
   @pointers.cancel(event)
 }
 
+table direction_of(key: Str) -> (Int, Int)? {
+  "ArrowLeft"  => (-1, 0)
+  "ArrowRight" => (1, 0)
+  "ArrowUp"    => (0, -1)
+  "ArrowDown"  => (0, 1)
+  else         => none
+}
+
+// The arrows pan the map, unless they're choosing a corner for a new dock.
+fn press_key(event: KeyEvent) {
+  if event.ctrl or event.alt or event.meta { return }
+  if tools.tool == :add_dock and direction_of(event.key) is some((across, down)) {
+    @viewport.center_on(tools.move_site(across, down))
+  } else if tools.tool == :add_dock and event.key == "Enter" {
+    if not event.repeat { tools.add_dock_at_site() }
+  } else {
+    @viewport.follow(gestures.key(event, @viewport.width, @viewport.height) else return)
+  }
+
+  event.prevent_default()
+}
+
 fn place_of(event: PointerEvent) -> Vec2 { @viewport.place_at(event.x, event.y) }
 
 fn zoom_by(scale: F64) {
@@ -85,7 +107,9 @@ fn zoom_by(scale: F64) {
 pub view CityMap() {
   <div class="map">
     <canvas
-      role="img"
+      id="map"
+      role="application"
+      tabindex="0"
       aria-label="A city on three hills above a bay, with its bike docks, riders, walkers and vans."
       class.over-dock={tools.hovered_dock is not none}
       on.mount={@screen = element}
@@ -94,6 +118,8 @@ pub view CityMap() {
       on.pointerup={lift(event)}
       on.pointercancel={cancel(event)}
       on.pointerleave={tools.point_at(none)}
+      on.keydown={press_key(event)}
+      on.blur={tools.point_at(none)}
       on.wheel.prevent={@viewport.follow(gestures.wheel(event, always_zooms: true))}
     ></canvas>
     if @has_gpu == true { <Lettering camera={@viewport.camera()}/> }

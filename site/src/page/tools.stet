@@ -1,8 +1,10 @@
 // The tool in the user's hand, and what it does to the town.
 import shading { Vec2 }
 import widgets/toasts
+import ../city/streets { columns, corner_beside, corner_id, rows }
 import ../draw/docks { dial_center }
 import ../draw/guides { Guides }
+import ../draw/stage { corner_in_picture }
 import ../rules/fleet { Refusal, VanId, fewest_docks, most_docks }
 import ./picking
 import ./session
@@ -35,14 +37,30 @@ pub live hovered_dock = if @pointer is some(place) {
   none
 }
 
+// The corner where a new dock would go.
+live chosen_site = if @pointer is some(place) { picking.corner_at(place) } else { none }
+
 pub fn take_up(chosen: Tool) {
   @tool = chosen
   drop_sketch()
+
+  // The other tools can be used on the hillside's buttons, but this one needs the map's keys.
+  if chosen == :add_dock { Window.focus("map") }
 }
 
 pub fn choose_dock(dock: Int?) { @chosen_dock = dock }
 
 pub fn point_at(place: Vec2?) { @pointer = place }
+
+// Points at the next corner, starting from the middle of the city, and returns where that is.
+pub fn move_site(across: Int, down: Int) -> Vec2 {
+  from = @chosen_site else corner_id(columns / 2, rows / 2)
+  place = corner_in_picture(corner_beside(from, across, down))
+  @pointer = place
+  place
+}
+
+pub fn add_dock_at_site() { add_dock(@chosen_site else return) }
 
 // With a van in hand, a drag that starts on a dock draws its round.
 pub fn press(place: Vec2) {
@@ -112,9 +130,6 @@ pub fn current_guides() -> Guides {
       Guides { van, thread }
     }
     :remove_dock => Guides { dock: @hovered_dock, shows_gaps: true }
-    :add_dock => Guides {
-      site: if @pointer is some(place) { picking.corner_at(place) } else { none },
-      shows_gaps: true,
-    }
+    :add_dock => Guides { site: @chosen_site, shows_gaps: true }
   }
 }

@@ -29,6 +29,14 @@ pub fn Viewport.place_at(self, x: F64, y: F64) -> Vec2 {
   vec2(F32(share_across), F32(share_down)) * picture_size
 }
 
+// Brings a place as near to the middle as the edges of the picture allow.
+pub fn Viewport.center_on(edit self, place: Vec2) {
+  camera = @camera()
+  share = ((place - camera.top_left) / camera.size).to_f64()
+  (x, y) = (@width / 2.0, @height / 2.0)
+  @follow(Motion { x, y, dx: x - share.x * @width, dy: y - share.y * @height })
+}
+
 pub fn Viewport.camera(self) -> Camera2d {
   top_left = @place_at(0.0, 0.0)
   Camera2d { top_left, size: @place_at(@width, @height) - top_left }

@@ -10,6 +10,10 @@ pub view Legend() {
     <details>
       <summary>"Keys"</summary>
       <shortcuts.Sheet commands={keys.commands}/>
+      <p>
+        "On the map, the arrows pan, and + and − zoom. "
+        "With Add dock, the arrows choose a corner, and Enter puts a dock there."
+      </p>
     </details>
   </section>
 }
