@@ -39,6 +39,16 @@ test "docks can be removed until the fleet needs all that are left" {
   expect tab.is_visible("The fleet needs 9 docks, or some bikes would have no slot.")
 }
 
+test "a van can be picked while a refusal is still showing" {
+  set_time_limit(12m)
+  tab = open_city()
+  tab.click("Add dock")
+  click_on(tab, corner_in_picture(first_docks[0]))
+  expect tab.is_visible("That corner has a dock already.")
+  tab.click("Blue van")
+  expect tab.attribute("Blue van", "aria-pressed") == "true"
+}
+
 test "the wheel zooms in until the sea is out of sight" {
   set_time_limit(12m)
   tab = open_city()
