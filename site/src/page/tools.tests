@@ -1,5 +1,5 @@
 import shading { vec2 }
-import test_tabs { BrowserTab, css, open_tab }
+import test_tabs { BrowserTab, css, open_tab, wait }
 import ../city/streets { corner_id }
 import ../draw/docks { dial_center }
 import ../draw/stage { corner_in_picture }
@@ -47,6 +47,20 @@ test "a van can be picked while a refusal is still showing" {
   expect tab.is_visible("That corner has a dock already.")
   tab.click("Blue van")
   expect tab.attribute("Blue van", "aria-pressed") == "true"
+}
+
+test "in a window of any shape, a refusal covers none of the map or its buttons" {
+  set_time_limit(12m)
+  tab = open_city()
+  tab.click("Add dock")
+  click_on(tab, corner_in_picture(first_docks[0]))
+  for (width, height) in [
+    (1100, 620), (1920, 1080), (768, 1024), (844, 390), (740, 360), (360, 740),
+  ] {
+    tab.resize(width, height)
+    wait(200ms)
+    expect not tab.bounding_box(css(".toast")).overlaps(tab.bounding_box(css(".map")))
+  }
 }
 
 test "the wheel zooms in until the sea is out of sight" {
