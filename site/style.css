@@ -33,6 +33,9 @@ h2 { margin: 0 0 4px; font-size: 15px; }
 h1 + p { margin-top: -10px; }
 .axis { display: flex; justify-content: space-between; font-size: 11px; color: var(--muted-foreground); }
 
+/* Notices go over the panel, since the map's buttons are in their usual corner. */
+.toasts { --toasts-inset: auto auto 1rem 1rem; max-width: 308px; }
+
 @media (max-width: 760px) {
   main { grid-template: min(112vw, 62dvh) minmax(0, 1fr) / minmax(0, 1fr); }
   aside { order: 1; }
