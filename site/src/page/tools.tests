@@ -170,6 +170,18 @@ test "wherever a shaky click or tap lands between two docks, it adds or drops ju
   }
 }
 
+test "in a wide window, the stop's number on the northernmost dock can be seen" {
+  set_time_limit(12m)
+  tab = open_city()
+  tab.resize(1400, 700)
+  wait(200ms)
+  tab.click("Add dock")
+  click_on(tab, corner_in_picture(corner_id(7, 0)))
+  tab.click("Blue van")
+  click_on(tab, dial_center(corner_id(7, 0)))
+  expect tab.bounding_box(css(".stop")).y >= tab.bounding_box(css("canvas")).y
+}
+
 test "a round can be made without the map, by a key and the hillside's buttons" {
   tab = open_tab("/")
   tab.press("3")
