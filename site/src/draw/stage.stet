@@ -5,8 +5,10 @@ import ../city/clock { Tick }
 import ../city/streets { corners }
 import ../city/terrain
 
-// The part of the picture that has the city in it, in the map's units.
-pub const picture_size: Vec2 = vec2(140, 110)
+// The part of the picture that has the city in it, in the map's units. It begins above the map,
+// since the hills lift the northern docks and their numbers that far.
+pub const picture_top_left: Vec2 = vec2(0, -6)
+pub const picture_size: Vec2 = vec2(140, 116)
 
 // The city is seen from the south, so each meter of height moves a place this far up the picture.
 pub const lift: F32 = 0.115

@@ -1,6 +1,5 @@
 import shading { Vec2 }
 import test_tabs { BrowserTab, css, open_tab }
-import ../app
 import ../city/streets { columns, corner_count, corner_id, rows }
 import ../draw/stage { corner_in_picture }
 import ../seeing { open_city }

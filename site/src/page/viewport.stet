@@ -2,7 +2,7 @@
 import shading { Camera2d, Vec2, vec2 }
 import extra/gestures { Motion }
 import extra/zoomable/zoom { Extent, Zoom }
-import ../draw/stage { picture_size }
+import ../draw/stage { picture_size, picture_top_left }
 
 pub const closest_zoom = 5.0
 
@@ -26,7 +26,7 @@ pub fn Viewport.place_at(self, x: F64, y: F64) -> Vec2 {
   (across, down) = @extents()
   share_across = zoom.point_at(x, @zoom.x, @zoom.scale, across)
   share_down = zoom.point_at(y, @zoom.y, @zoom.scale, down)
-  vec2(F32(share_across), F32(share_down)) * picture_size
+  picture_top_left + vec2(F32(share_across), F32(share_down)) * picture_size
 }
 
 // Brings a place as near to the middle as the edges of the picture allow.
