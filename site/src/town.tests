@@ -104,3 +104,40 @@ test "once every corner has a dock in reach, nobody is counted as having none" {
   day = town.last_day().with_vans
   expect day.found_no_dock == 0 and day.found_same_dock == 5
 }
+
+const quay_and_7th = corner_id(6, 8)
+const summit_and_5th = corner_id(4, 1)
+const orchard_and_7th = corner_id(6, 5)
+
+fn plum_heads_for(town: Town) -> Int { town.scheme.vans[0].journey.destination() }
+
+fn drop_plum_stop(edit town: Town, dock: Int) {
+  town.set_round(0, town.scheme.vans[0].round.filter(stop => stop != dock))
+}
+
+test "a van whose next dock is removed, or dropped from its round, goes on to the one after" {
+  var town = Town.at_opening_time(1)
+  run(edit town, 1)
+  expect plum_heads_for(town) == summit_and_5th
+  if each(true, false) {
+    town.close_dock(summit_and_5th)
+  } else {
+    drop_plum_stop(edit town, summit_and_5th)
+  }
+
+  expect plum_heads_for(town) == orchard_and_7th
+}
+
+test "a van that's given a new round in place of that heads for its first stop" {
+  var town = Town.at_opening_time(1)
+  run(edit town, 1)
+  town.set_round(0, [corner_id(8, 8), corner_id(7, 1)])
+  expect plum_heads_for(town) == corner_id(8, 8)
+}
+
+test "a van that loses its last stop on the way there heads for its first" {
+  var town = Town.at_opening_time(1)
+  expect plum_heads_for(town) == orchard_and_7th
+  drop_plum_stop(edit town, orchard_and_7th)
+  expect plum_heads_for(town) == quay_and_7th
+}
