@@ -107,7 +107,12 @@ fn Ledger.change(edit self, edit town: Town, meddling: Meddling) {
   @forecast = Forecast(docks)
   for id, van in town.scheme.vans {
     if van.round == @vans[id].round { continue }
-    bound_for = @vans[id].bound_for else heading_to[id]
+    was = @vans[id].round
+    var bound_for = @vans[id].bound_for else heading_to[id]
+    if was.find(bound_for) is some(place) and van.round == was[..place] + was[place + 1..] {
+      bound_for = was[(place + 1) % was.size]
+    }
+
     @vans[id] = LedgerVan {
       load: @vans[id].load,
       round: van.round,

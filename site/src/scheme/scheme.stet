@@ -9,7 +9,7 @@ import ./footprints { Footprints }
 import ./forecast { Forecast }
 import ./riders { Rider, is_nearest_with_room }
 import ./stops { bikes_found, is_right_stop, is_right_turn }
-import ./vans { Van, Visit }
+import ./vans { Van, Visit, stop_after }
 
 const walking_speed: F32 = 0.06
 
@@ -61,7 +61,7 @@ pub fn Scheme.close_dock(edit self, dock: Int) {
       was = (old @vans)[id]
       van.round == was.round.filter(stop => stop != dock)
         and if was.next_stop() == dock {
-          van.next_stop() == van.round.first()
+          van.next_stop() == if van.round.is_empty() { none } else { stop_after(dock, was.round) }
         } else {
           van.next_stop() == was.next_stop()
         }
@@ -83,10 +83,7 @@ pub fn Scheme.set_round(edit self, van: VanId, stops: [Int]) {
     @vans[van].round == stops.filter(stop => @fleet.docks.has(stop))
   }
 
-  spec bound_for = (old @vans)[van].journey.destination()
-  claim @vans[van].next_stop()
-    == if @vans[van].round.has(bound_for) { bound_for } else { @vans[van].round.first() }
-
+  claim @vans[van].next_stop() == (old @vans)[van].next_stop_on(@vans[van].round)
   claim every other in 0..van_count { other == van or identical(@vans[other], (old @vans)[other]) }
   claim identical(self, Scheme { ..old self, vans: @vans })
 

@@ -170,10 +170,14 @@ fn bound_for_the_third(ticks_since_the_second: Int) -> (Scheme, Tick) {
   (scheme, now + ticks_since_the_second)
 }
 
-test "on a new round, a van keeps on to the same dock if it can, and else starts at the top" {
+test "on a new round, a van keeps on to its dock, skips it if just that has gone, or starts again" {
   (round, stops): (List<Int>, List<Int>) = each(
     ([fourth, third, first], [third, first, fourth, third]),
     ([second, first, third], [third, second, first, third]),
+    ([first, second, fourth], [fourth, first, second, fourth]),
+    ([second, first, fourth], [second, first, fourth, second]),
+    ([first, fourth], [first, fourth, first, fourth]),
+    ([first, second, fourth, quay], [first, second, fourth, quay]),
     ([fourth, second, first], [fourth, second, first, fourth]),
     ([first], [first, first, first, first]),
     ([], []),
@@ -183,11 +187,11 @@ test "on a new round, a van keeps on to the same dock if it can, and else starts
   expect next_stops(edit scheme, edit now, 4) == stops
 }
 
-test "when a dock is removed, only a van that was bound for it starts its round again" {
+test "when a dock is removed, a van skips it and keeps its place in the round" {
   (removed, stops): (Int, List<Int>) = each(
     (first, [third, fourth, second, third]),
     (second, [third, fourth, first, third]),
-    (third, [first, second, fourth, first]),
+    (third, [fourth, first, second, fourth]),
     (fourth, [third, first, second, third]),
     (quay, [third, fourth, first, second]),
   )

@@ -39,13 +39,20 @@ pub spec fn stop_after(dock: Int, round: [Int]) -> Int? {
   round.get((try round.find(dock)) + 1) else round.first()
 }
 
+// Where a van should head once its round has become `round`.
+pub spec fn Van.next_stop_on(self, round: [Int]) -> Int? {
+  bound_for = @journey.destination()
+  if round.has(bound_for) { return bound_for }
+  loses_just_that = @round.has(bound_for) and round == @round.filter(stop => stop != bound_for)
+  if loses_just_that and not round.is_empty() { stop_after(bound_for, @round) } else { round.first() }
+}
+
 // The van keeps going to the same dock if that's still on its round, and otherwise goes to the
 // first. With no round, it parks at the next corner.
 pub fn Van.set_round(edit self, take round: List<Int>) {
   proved require round.all_distinct(stop => stop)
   claim @round == old round and @last_visit == old @last_visit
-  spec bound_for = old @journey.destination()
-  claim @next_stop() == if @round.has(bound_for) { bound_for } else { @round.first() }
+  claim @next_stop() == (old self).next_stop_on(@round)
 
   @next = round.find(@journey.destination()) else 0
   @journey.divert(round.get(@next) else @journey.street().1)
