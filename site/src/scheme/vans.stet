@@ -44,20 +44,42 @@ pub spec fn Van.next_stop_on(self, round: [Int]) -> Int? {
   bound_for = @journey.destination()
   if round.has(bound_for) { return bound_for }
   loses_just_that = @round.has(bound_for) and round == @round.filter(stop => stop != bound_for)
-  if loses_just_that and not round.is_empty() { stop_after(bound_for, @round) } else { round.first() }
+  if loses_just_that and not round.is_empty() {
+    stop_after(bound_for, @round)
+  } else {
+    round.first()
+  }
 }
 
-// The van keeps going to the same dock if that's still on its round, and otherwise goes to the
-// first. With no round, it parks at the next corner.
+// The van keeps going to the same dock if that's still on its round. If the round has lost just
+// that stop, it goes on to the one after, and otherwise to the first. With no round, it parks at
+// the next corner.
 pub fn Van.set_round(edit self, take round: List<Int>) {
   proved require round.all_distinct(stop => stop)
   claim @round == old round and @last_visit == old @last_visit
   claim @next_stop() == (old self).next_stop_on(@round)
 
-  @next = round.find(@journey.destination()) else 0
+  bound_for = @journey.destination()
+  proof if not @round.is_empty() { dropping_a_stop_closes_the_gap(@round, @next) }
+  has_successor = @next < round.size and round == @round.filter(stop => stop != bound_for)
+  if not has_successor { @next = round.find(bound_for) else 0 }
   @journey.divert(round.get(@next) else @journey.street().1)
   @circuit = circuit_through(round)
   @round = round
+}
+
+proof fn dropping_a_stop_closes_the_gap(round: [Int], place: Int) {
+  require round.all_distinct(stop => stop), 0 <= place < round.size
+
+  spec dropped = round[place]
+  claim round.filter(stop => stop != dropped) == round[..place] + round[place + 1..]
+  claim round.find(dropped) == place
+
+  filter_all(round[..place], stop => stop != dropped)
+  filter_all(round[place + 1..], stop => stop != dropped)
+  filter_join(round[..place], [dropped], stop => stop != dropped)
+  filter_join(round[..place] + [dropped], round[place + 1..], stop => stop != dropped)
+  prove round == round[..place] + [dropped] + round[place + 1..]
 }
 
 fn circuit_through(stops: [Int]) -> List<Int> {
