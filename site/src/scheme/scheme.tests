@@ -1,5 +1,7 @@
 import ../city/clock { ticks_per_day }
 import ../city/streets { corner_id, corners }
+import ../town { first_docks }
+import ./tally { Tally }
 
 const summit = corner_id(12, 2)
 const quay = corner_id(12, 8)
@@ -137,6 +139,18 @@ test "with no slot to spare, every rider still finds one in the end" {
   expect scheme.riders.size == 108
   _ = run(edit scheme, ticks_per_day)
   expect scheme.riders.is_empty() and scheme.fleet.docks.values() == [24; 9]
+}
+
+test "the staff who park nine docks' bikes are never counted as meeting a full dock" {
+  var scheme = Scheme(first_docks), tally = Tally {}
+  for (column, row) in [(2, 2), (12, 2), (4, 1), (7, 1), (10, 1), (1, 4), (4, 4), (11, 4), (8, 3)] {
+    scheme.close_dock(corner_id(column, row))
+  }
+
+  expect scheme.riders.size == 108 and scheme.fleet.ridden == 108
+  tally.count(run(edit scheme, ticks_per_day))
+  expect scheme.riders.is_empty()
+  expect tally.found_full == 0
 }
 
 // Docks along the northern edge, from west to east.
