@@ -76,6 +76,15 @@ test "however docks and rounds change, the twin is the same city without its van
   expect town.last_day().with_vans != town.last_day().without_vans
 }
 
+test "while nobody sets out, no change adds to any figure about people, in either city" {
+  var town = Town.at_dawn(1), user = random.new(each(1..=10))
+  for _ in 0..40 { meddle(edit town, any_change(edit user)) }
+  var scheme = each(town.scheme, town.vanless), tally = Tally {}
+  expect scheme.riders.size > 24 and scheme.fleet.ridden == scheme.riders.size
+  for tick in 0..6 * ticks_per_hour { tally.count(scheme.step(tick)) }
+  expect tally == Tally {}
+}
+
 test "the last day is this hour and the 23 before it, with each event counted once" {
   var town = Town.at_dawn(1), seen = List<Event>()
   give_every_hill_a_van(edit town)
