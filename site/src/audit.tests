@@ -89,7 +89,7 @@ fn Ledger.follow(edit self, edit town: Town) {
       :hired => @docks[event.corner] -= 1
       :parked => @docks[event.corner] += 1
       :found_empty => expect @docks[event.corner] == 0
-      :found_full => expect @docks[event.corner] == 24
+      :found_full | :staff_found_full => expect @docks[event.corner] == 24
       :found_no_dock | :found_same_dock => {}
     }
   }

@@ -16,6 +16,7 @@ pub data Rider {
   look: F32,
   speed: F32 = 0,
   is_diverted: Bool = false,
+  is_staff: Bool = false,
   ticks_to_wait: Int = 0,
 }
 
@@ -26,12 +27,14 @@ pub fn Rider.new(from: Int, to: Int, look: F32) -> Rider {
 // Someone who takes a bike from a dock that has closed. They wait their turn, and then ride on as
 // anyone would who arrived there.
 pub fn Rider.of_staff(dock: Int, place_in_line: Int) -> Rider {
-  Rider { journey: Journey(dock, dock), look: 0, ticks_to_wait: place_in_line * 12 }
+  Rider { journey: Journey(dock, dock), look: 0, is_staff: true, ticks_to_wait: place_in_line * 12 }
 }
 
 pub fn Rider.has_arrived(self) -> Bool { @ticks_to_wait == 0 and @journey.has_arrived() }
 
 pub fn Rider.pedal(edit self) {
+  claim @is_staff == old @is_staff
+
   @ticks_to_wait = max(@ticks_to_wait - 1, 0)
   fitness = 0.85 + fract(@look * 13) * 0.3
   wanted = level_speed * fitness * clamp(1 - @journey.grade() * 0.35, 0.45, 1.9)
@@ -55,6 +58,7 @@ pub fn Rider.ride_on(edit self, fleet: Fleet) {
   spec turned_away_at = old @journey.destination()
   claim @is_diverted and @journey.street().0 == turned_away_at
   claim is_nearest_with_room(@journey.destination(), turned_away_at, fleet)
+  claim @is_staff == old @is_staff
 
   proof a_rider_can_always_park(fleet)
   here = @journey.destination()

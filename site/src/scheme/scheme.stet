@@ -16,7 +16,14 @@ const walking_speed: F32 = 0.06
 pub data Walker { journey: Journey, look: F32 }
 
 // Someone whose nearest dock is the same at both ends of their trip has nowhere to ride to.
-pub type Outcome = hired | parked | found_empty | found_full | found_no_dock | found_same_dock
+pub type Outcome =
+  | hired
+  | parked
+  | found_empty
+  | found_full
+  | found_no_dock
+  | found_same_dock
+  | staff_found_full
 
 // Something that has just happened to a person on a corner.
 pub data Event { outcome: Outcome, corner: Int, tick: Tick }
@@ -69,7 +76,9 @@ pub fn Scheme.close_dock(edit self, dock: Int) {
   }
 
   // The staff set out from the dock that has closed.
-  claim every rider in @riders[old @riders.size..] { rider.journey.street().0 == dock }
+  claim every rider in @riders[old @riders.size..] {
+    rider.is_staff and rider.journey.street().0 == dock
+  }
 
   bikes = @fleet.close_dock(dock)
   @riders.append(List.filled_by(bikes, place => Rider.of_staff(dock, place)))
@@ -124,6 +133,7 @@ pub fn Scheme.set_out(edit self, wish: Wish, tick: Tick) -> Event {
 
   claim if result.outcome == :hired {
     @riders.last()?.journey.destination() == @forecast.dock_for(wish.to)
+      and @riders.last()?.is_staff == false
       and @riders.size == old @riders.size + 1
       and @walkers.size == old @walkers.size
   } else {
@@ -169,7 +179,7 @@ pub fn Scheme.step(edit self, tick: Tick) -> List<Event> {
   claim every van in 0..van_count { is_right_turn(old self, @vans, @fleet.loads, van, tick) }
   claim @footprints.keeps(old @footprints)
   claim @fleet.docks.keys() == old @fleet.docks.keys()
-  claim every event in result { event.outcome is :parked | :found_full }
+  claim every event in result { event.outcome is :parked | :found_full | :staff_found_full }
 
   @drive_vans(tick)
   for edit walker in @walkers { @footprints.walk(edit walker.journey, walking_speed, tick) }
@@ -216,7 +226,9 @@ fn Scheme.arrive(edit self, rider: Int, tick: Tick) -> Event? {
       and is_nearest_with_room(@riders[rider].journey.destination(), here, @fleet)
   }
 
-  claim (result?.outcome == :found_full) == (old @fleet.docks.get(here) == loading.dock_capacity)
+  spec is_full = old @fleet.docks.get(here) == loading.dock_capacity
+  claim (result?.outcome == :found_full) == (is_full and not old @riders[rider].is_staff)
+  claim (result?.outcome == :staff_found_full) == (is_full and old @riders[rider].is_staff)
   claim @fleet.docks.keys() == old @fleet.docks.keys()
 
   corner = @riders[rider].journey.destination()
@@ -226,7 +238,8 @@ fn Scheme.arrive(edit self, rider: Int, tick: Tick) -> Event? {
   }
 
   @riders[rider].ride_on(@fleet)
-  if @fleet.docks.has(corner) { Event { outcome: :found_full, corner, tick } } else { none }
+  outcome = if @riders[rider].is_staff { Outcome.staff_found_full } else { :found_full }
+  if @fleet.docks.has(corner) { Event { outcome, corner, tick } } else { none }
 }
 
 fn Scheme.call_at(edit self, van: VanId, dock: Int, tick: Tick) {

@@ -35,7 +35,7 @@ pub fn Tally.count(edit self, events: [Event]) {
       :found_no_dock => @found_no_dock += 1
       :found_full => @found_full += 1
       :found_same_dock => @found_same_dock += 1
-      :parked => {}
+      :parked | :staff_found_full => {}
     }
   }
 }
