@@ -1,0 +1,75 @@
+import test_tabs { BoundingBox, BrowserTab, css, wait }
+import ../app
+import ../city/streets { corner_id }
+import ../draw/docks { dial_center, dial_radius }
+import ../draw/stage { corner_in_picture }
+import ../seeing { open_city, pixel_of }
+
+with test_tabs
+
+// Where docks on these corners would be in the window, each with its dial and its post.
+fn boxes_of(tab: BrowserTab, docks: [Int]) -> List<BoundingBox> {
+  canvas = tab.bounding_box(css("canvas"))
+  shown = tab.attribute(css(".map > svg"), "viewBox") else panic("the map has no lettering")
+  [left, top, width, _] = shown.words().list().filter_map(word => word.to_float())
+    else panic("a viewBox has four numbers")
+  (scale, radius) = (canvas.width / width, F64(dial_radius))
+  docks.map(dock => {
+    (dial, foot) = (dial_center(dock).to_f64(), corner_in_picture(dock).to_f64())
+    BoundingBox {
+      x: canvas.x + (dial.x - radius - left) * scale,
+      y: canvas.y + (dial.y - radius - top) * scale,
+      width: 2.0 * radius * scale,
+      height: (foot.y - dial.y + radius) * scale,
+    }
+  })
+}
+
+// The names of those that are off the map, or under one of its controls.
+fn out_of_sight(tab: BrowserTab, docks: [Int]) -> List<Text> {
+  map = tab.bounding_box(css("canvas"))
+  controls = tab.bounding_boxes(css(".hint, .tools, .map button"))
+  var names = List<Text>()
+  for k, box in boxes_of(tab, docks) {
+    is_on_map = map.x <= box.x <= map.x + map.width - box.width
+      and map.y <= box.y <= map.y + map.height - box.height
+    if not is_on_map or controls.any(control => control.overlaps(box)) {
+      names.push(streets.name(docks[k]))
+    }
+  }
+
+  names
+}
+
+fn touch(tab: BrowserTab, docks: [Int]) {
+  for order, dock in docks {
+    (x, y) = pixel_of(tab, dial_center(dock))
+    if order == 0 {
+      tab.finger_down(css("canvas"), x, y)
+    } else {
+      tab.finger_move(css("canvas"), x, y)
+    }
+  }
+
+  tab.finger_up()
+}
+
+test "on a phone on its side, a waterfront dock can be seen and tapped, and a round drawn from it" {
+  set_time_limit(12m)
+  (width, height) = each((740, 360), (667, 375))
+  tab = open_city(has_touch_screen: true)
+  tab.resize(width, height)
+  wait(200ms)
+  (quay, summit) = (corner_id(8, 8), corner_id(7, 1))
+  expect out_of_sight(tab, [quay, summit]) == []
+  touch(tab, [quay])
+  expect tab.texts(css(".dock-card h2")) == ["Quay & 9th"]
+
+  tab.tap("Close")
+  tab.tap("Blue van")
+  touch(tab, [quay, summit])
+  expect tab.texts(css(".stop text")) == ["1", "2"]
+  for name in ["Quay & 9th", "Summit & 8th"] {
+    expect tab.count(css(".step.chosen[data-tip='{name}']")) == 1
+  }
+}
