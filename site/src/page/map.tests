@@ -1,6 +1,6 @@
 import test_tabs { BoundingBox, BrowserTab, css, wait }
 import ../app
-import ../city/streets { corner_id }
+import ../city/streets { corner_count, corner_id }
 import ../draw/docks { dial_center, dial_radius }
 import ../draw/stage { corner_in_picture }
 import ../seeing { open_city, pixel_of }
@@ -71,5 +71,29 @@ test "on a phone on its side, a waterfront dock can be seen and tapped, and a ro
   expect tab.texts(css(".stop text")) == ["1", "2"]
   for name in ["Quay & 9th", "Summit & 8th"] {
     expect tab.count(css(".step.chosen[data-tip='{name}']")) == 1
+  }
+}
+
+test "in any window and with any tool, a dock on any corner is in sight, and the map holds still" {
+  set_time_limit(12m)
+  tab = open_city(has_touch_screen: each(false, true))
+  tab.click("Pause")
+  corners = List.filled_by(corner_count, corner => corner)
+  for (width, height) in [
+    (740, 360), (667, 375), (568, 320), (844, 390), (932, 430), (740, 280), (320, 568), (360, 740),
+    (700, 600), (768, 1024), (1024, 500), (1100, 620), (1920, 1080),
+  ] {
+    tab.resize(width, height)
+    wait(200ms)
+    boxes = boxes_of(tab, corners)
+
+    // Shrinking the city to a speck would keep it clear of the controls too.
+    expect boxes[0].width >= 8.0
+    for tool in ["Look", "Add dock", "Remove dock", "Plum van", "Blue van"] {
+      tab.click(tool)
+      wait(200ms)
+      expect (width, height, out_of_sight(tab, corners)) == (width, height, [])
+      expect boxes_of(tab, corners) == boxes
+    }
   }
 }
