@@ -40,3 +40,10 @@ h1 + p { margin-top: -10px; }
   main { grid-template: min(112vw, 62dvh) minmax(0, 1fr) / minmax(0, 1fr); }
   aside { order: 1; }
 }
+
+/* A phone on its side has no height to share, so it gets a narrow panel beside the map. */
+@media (560px <= width <= 760px) and (max-height: 480px) {
+  main { grid-template: minmax(0, 1fr) / min(320px, 100vw - 300px) minmax(0, 1fr); }
+  aside { order: 0; padding: 10px; }
+  .toasts { max-width: min(288px, 100vw - 332px); }
+}

@@ -59,7 +59,8 @@ pub fn mostly_shows(tab: BrowserTab, places: [Vec2], hex: Int) -> Bool {
 // Where a place in the picture is on the canvas, while the map is zoomed right out.
 pub fn pixel_of(tab: BrowserTab, place: Vec2) -> (F64, F64) {
   canvas = tab.bounding_box(css("canvas"))
-  camera = Viewport { width: canvas.width, height: canvas.height }.camera()
+  toolbar_height = canvas.y + canvas.height - tab.bounding_box(css(".toolbar")).y
+  camera = Viewport { width: canvas.width, height: canvas.height, toolbar_height }.camera()
   share = ((place - camera.top_left) / camera.size).to_f64()
   (share.x * canvas.width, share.y * canvas.height)
 }

@@ -16,6 +16,7 @@ import ./viewport { Viewport, closest_zoom }
 const longest_frame_seconds = 0.25
 
 var screen: HTMLCanvasElement? = none
+var toolbar_element: HTMLElement? = none
 var has_gpu: Bool? = none
 var viewport = Viewport {}
 var pointers = gestures.Pointers.new()
@@ -34,7 +35,7 @@ task find_gpu {
 }
 
 task play {
-  run while @has_gpu == true and @screen is some(canvas)
+  run while @has_gpu == true and @screen is some(canvas) and @toolbar_element is some(controls)
 
   scene = Scene()
   var last_frame = await Window.next_frame()
@@ -45,6 +46,7 @@ task play {
     graphics.resize_to_display(canvas)
     @viewport.width = F64(max(canvas.client_width, 1))
     @viewport.height = F64(max(canvas.client_height, 1))
+    @viewport.toolbar_height = @viewport.height - F64(controls.offset_top)
     scene.draw(canvas, @viewport.camera(), session.town, tools.current_guides())
   }
 }
@@ -131,7 +133,7 @@ pub view CityMap() {
         on.zoom={zoom_by(value)}
       />
     </div>
-    <Toolbar/>
+    <Toolbar on.mount={@toolbar_element = element}/>
     if @has_gpu == false { <p class="alert" role="alert">"This page needs WebGPU."</p> }
   </div>
 }

@@ -1,5 +1,4 @@
 import test_tabs { BoundingBox, BrowserTab, css, wait }
-import ../app
 import ../city/streets { corner_count, corner_id }
 import ../draw/docks { dial_center, dial_radius }
 import ../draw/stage { corner_in_picture }
@@ -64,6 +63,8 @@ test "on a phone on its side, a waterfront dock can be seen and tapped, and a ro
   expect out_of_sight(tab, [quay, summit]) == []
   touch(tab, [quay])
   expect tab.texts(css(".dock-card h2")) == ["Quay & 9th"]
+  card = tab.bounding_box(css(".dock-card"))
+  expect card.y >= 0.0 and card.y + card.height <= F64(height)
 
   tab.tap("Close")
   tab.tap("Blue van")
@@ -89,6 +90,9 @@ test "in any window and with any tool, a dock on any corner is in sight, and the
 
     // Shrinking the city to a speck would keep it clear of the controls too.
     expect boxes[0].width >= 8.0
+    (map, buttons) = (tab.bounding_box(css(".map")), tab.bounding_box(css(".tools")))
+    expect map.x <= buttons.x and buttons.x + buttons.width <= map.x + map.width
+    expect not tab.overflows_horizontally(css("aside"))
     for tool in ["Look", "Add dock", "Remove dock", "Plum van", "Blue van"] {
       tab.click(tool)
       wait(200ms)

@@ -8,7 +8,10 @@
   container-type: inline-size;
 }
 
-.hint { margin: 0; padding: 2px 12px; border-radius: 12px; text-align: center; color: white; background: #22304ad0; }
+.hint, .longest-hint { grid-area: 1 / 1; align-self: end; margin: 0; padding: 2px 12px; }
+.hint { border-radius: 12px; text-align: center; color: white; background: #22304ad0; }
+.longest-hint { visibility: hidden; }
+.longest-hint u { white-space: nowrap; }
 
 .tools {
   display: flex;
@@ -39,5 +42,5 @@
 
 @container (max-width: 700px) {
   span { display: none; }
-  .hint { font-size: 12px; }
+  .hint, .longest-hint { font-size: 12px; }
 }

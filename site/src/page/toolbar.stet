@@ -5,10 +5,12 @@ import ./liveries
 import ./session
 import ./tools { Tool }
 
-pub view Toolbar() {
-  <div class="toolbar">
+pub view Toolbar(...div) {
+  <div class="toolbar" ...>
+    // The map keeps clear of the toolbar, so this holds its height the same for every tool.
+    <p class="longest-hint" aria-hidden="true">"{hint(:round(0))} "<u>"Clear the round"</u></p>
     <p class="hint" role="status">
-      {hint()}
+      {hint(tools.tool)}
       if tools.tool is :round(van) and not tools.stops.is_empty() {
         " "
         <button class="link" on.click={session.set_round(van, [])}>"Clear the round"</button>
@@ -42,8 +44,8 @@ view ToolButton(tool: Tool, label: Str, children: view(), ...button) {
   </button>
 }
 
-fn hint() -> Text {
-  match tools.tool {
+fn hint(tool: Tool) -> Text {
+  match tool {
     :look => "Click a dock to see its forecast, or pick a van to draw its round."
     :round(_) => "Drag through docks, low and high, to draw a round. Click one to add or drop it."
     :add_dock => "Click a corner. Red dots have no dock in reach. You have {most_docks - session.fleet.docks.size} left."

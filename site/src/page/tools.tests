@@ -55,7 +55,7 @@ test "in a window of any shape, a refusal covers none of the map or its buttons"
   tab.click("Add dock")
   click_on(tab, corner_in_picture(first_docks[0]))
   for (width, height) in [
-    (1100, 620), (1920, 1080), (768, 1024), (844, 390), (740, 360), (360, 740),
+    (1100, 620), (1920, 1080), (768, 1024), (844, 390), (740, 360), (568, 320), (360, 740),
   ] {
     tab.resize(width, height)
     wait(200ms)

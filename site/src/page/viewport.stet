@@ -6,12 +6,37 @@ import ../draw/stage { picture_size, picture_top_left }
 
 pub const closest_zoom = 5.0
 
-// The size is the canvas's, in CSS pixels.
-pub data Viewport { width: F64 = 1.0, height: F64 = 1.0, zoom: Zoom = Zoom() }
+// The zoom buttons end this many pixels down the map (map.css).
+const zoom_buttons_height = 44.0
 
-// When it's zoomed right out, the whole city just fits.
+// In the picture, the dials under those buttons begin at `north`, and the quay ends at `south`.
+const north = 3.0
+const south = 95.0
+
+// The sizes are in CSS pixels. The toolbar lies over the bottom of the canvas.
+pub data Viewport {
+  width: F64 = 1.0,
+  height: F64 = 1.0,
+  toolbar_height: F64 = 0.0,
+  zoom: Zoom = Zoom(),
+}
+
+// The part of the picture that just fits when it's zoomed right out. That's the whole city, with
+// more country and sea if the controls would otherwise cover a dock.
+fn Viewport.whole_picture(self) -> Camera2d {
+  (top, size) = (F64(picture_top_left.y), picture_size.to_f64())
+  bare_fit = min(@width / size.x, @height / size.y)
+  above = max(zoom_buttons_height, (north - top) * bare_fit)
+  below = max(@toolbar_height, (top + size.y - south) * bare_fit)
+  fit = min(bare_fit, max(@height - above - below, 1.0) / (south - north))
+  Camera2d {
+    top_left: vec2(picture_top_left.x, F32(north - above / fit)),
+    size: vec2(picture_size.x, F32(south - north + (above + below) / fit)),
+  }
+}
+
 fn Viewport.extents(self) -> (Extent, Extent) {
-  size = picture_size.to_f64()
+  size = @whole_picture().size.to_f64()
   fit = min(@width / size.x, @height / size.y)
   (Extent(@width, size.x * fit), Extent(@height, size.y * fit))
 }
@@ -26,7 +51,8 @@ pub fn Viewport.place_at(self, x: F64, y: F64) -> Vec2 {
   (across, down) = @extents()
   share_across = zoom.point_at(x, @zoom.x, @zoom.scale, across)
   share_down = zoom.point_at(y, @zoom.y, @zoom.scale, down)
-  picture_top_left + vec2(F32(share_across), F32(share_down)) * picture_size
+  whole = @whole_picture()
+  whole.top_left + vec2(F32(share_across), F32(share_down)) * whole.size
 }
 
 // Brings a place as near to the middle as the edges of the picture allow.

@@ -12,3 +12,8 @@ header button { margin-inline: auto -6px; }
 .short .change { color: var(--walker); }
 .over .gauge div { background: #ffbd78; }
 .over .change { color: #b85c00; }
+
+/* On a phone on its side, the card would open below the foot of the window. */
+@media (min-width: 560px) and (max-height: 480px) {
+  .dock-card { position: sticky; bottom: 0; }
+}
