@@ -33,6 +33,13 @@ pub fn advise(town: Town) -> Advice {
     :celebrate | :tune_rounds | :wait => true
   }
 
+  // The advocate celebrates exactly when 24 hours are being counted and at least 85% got a bike.
+  spec rode = town.hours.sum(hour => hour.with_vans.rode)
+  spec walked = town.hours.sum(hour => hour.with_vans.found_empty)
+    + town.hours.sum(hour => hour.with_vans.found_no_dock)
+    + town.hours.sum(hour => hour.with_vans.found_same_dock)
+  claim (result == :celebrate) == (town.hours.size == 24 and 100 * rode >= 85 * (rode + walked))
+
   day = town.last_day().with_vans
   is_on_course = percent_who_rode(day) >= goal_percent
   if is_on_course and town.hours.size == hours_remembered { return :celebrate }

@@ -52,5 +52,12 @@ test "the advocate's goal can be reached" {
 test "the goal isn't reached by doing nothing" {
   var town = Town.at_opening_time(1)
   for _ in 0..ticks_per_day { town.step() }
-  expect percent_who_rode(town.last_day().with_vans) < 75
+  expect percent_who_rode(town.last_day().with_vans) == 68
+  expect town.hours.size == 24 and advise(town) == :draw_round(1)
+}
+
+test "the advocate doesn't celebrate 100% before anyone has set out" {
+  town = Town.at_dawn(1)
+  expect percent_who_rode(town.last_day().with_vans) == 100
+  expect advise(town) == :draw_round(0)
 }

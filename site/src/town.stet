@@ -110,6 +110,10 @@ pub fn Town.set_round(edit self, van: VanId, stops: [Int]) {
 // The totals of the hours that are remembered.
 pub fn Town.last_day(self) -> Comparison {
   claim result.is_fair()
+  claim result.with_vans.rode == @hours.sum(hour => hour.with_vans.rode)
+  claim result.with_vans.found_empty == @hours.sum(hour => hour.with_vans.found_empty)
+  claim result.with_vans.found_no_dock == @hours.sum(hour => hour.with_vans.found_no_dock)
+  claim result.with_vans.found_same_dock == @hours.sum(hour => hour.with_vans.found_same_dock)
 
   var day = Comparison {}
   for hour in @hours {

@@ -65,7 +65,7 @@ table ripple_style(outcome: Outcome) -> (Rgb, F32) {
   :hired or :parked                  => (inks.bike, 3)
   :found_empty                       => (inks.walker, 8)
   :found_no_dock or :found_same_dock => (inks.walker, 5)
-  :found_full or :staff_found_full => (inks.overflow, 8)
+  :found_full or :staff_found_full   => (inks.overflow, 8)
 }
 
 fn Ripple.of(event: Event, town: Town) -> Ripple {

@@ -1,12 +1,14 @@
 // A count of what became of the people who wanted bikes.
 import ./scheme { Event }
 
+type Count = Int where it >= 0
+
 pub data Tally {
-  rode: Int = 0,
-  found_empty: Int = 0,
-  found_no_dock: Int = 0,
-  found_same_dock: Int = 0,
-  found_full: Int = 0,
+  rode: Count = 0,
+  found_empty: Count = 0,
+  found_no_dock: Count = 0,
+  found_same_dock: Count = 0,
+  found_full: Count = 0,
 }
 
 pub fn Tally.walked(self) -> Int { @found_empty + @found_no_dock + @found_same_dock }
