@@ -33,6 +33,7 @@ pub view DockCard(dock: Int) {
       }
     </div>
     <p class="verdict">"Unless a van calls, expect "<b>{words.about_outlook(@outlook)}</b>"."</p>
+    <p class="muted">"This counts every trip that people want, even one that will find no bike."</p>
   </section>
 }
 

@@ -54,6 +54,7 @@ test "a click on a dock shows its forecast, until the dock is removed" {
   expect tab.texts(css(".change"))[1..] == changes.map(change => "−{-change}")
   expect tab.texts(css(".gauge b")) == ["0"; 7]
   expect tab.texts(css(".verdict b")) == ["{-changes.sum()} shortages"]
+  expect tab.is_visible("This counts every trip that people want, even one that will find no bike.")
 
   tab.click("Remove dock")
   tab.click(css(".step:first-child"))
