@@ -23,15 +23,34 @@ pub type Fleet {
   claim @docks.size * dock_capacity >= fleet_size
   claim fewest_docks <= @docks.size <= most_docks
 
-// Shares the bikes between docks on these corners. It's none unless the city may have that many
-// docks, and the bikes go round evenly.
+// Shares the bikes between docks on these corners, and the first ones get any that are left over.
+// It's none unless the city may have those docks.
 pub fn Fleet.shared_between(corners: [Int]) -> Fleet? {
-  claim if result is some(fleet) { fleet.ridden == 0 and fleet.loads == [0, 0, 0] }
+  claim (result is not none)
+    == (fewest_docks <= corners.size <= most_docks and corners.all_distinct(corner => corner))
+  claim if result is some(fleet) {
+    fleet.ridden == 0 and fleet.loads == [0, 0, 0] and fleet.docks.keys() == corners
+  }
 
-  if corners.is_empty() or corners.size > most_docks { return none }
-  share = try DockLevel.of(fleet_size / corners.size)
-  docks = Map.of(corners, corner => (corner, share))
-  if docks.size < fewest_docks or docks.values().sum() != fleet_size { return none }
+  // No dock has two bikes more than another.
+  claim if result is some(fleet) {
+    every _, bikes in fleet.docks {
+      every _, others in fleet.docks { bikes <= others + 1 }
+    }
+  }
+
+  if corners.size < fewest_docks or corners.size > most_docks { return none }
+  (share, left_over) = (fleet_size / corners.size, fleet_size % corners.size)
+  var docks = Map<Int, DockLevel>()
+  for place, corner in corners {
+    invariant docks.keys() == corners[..place]
+    invariant docks.values().sum() == place * share + min(place, left_over)
+    invariant every _, bikes in docks { share <= bikes <= share + 1 }
+
+    if docks.has(corner) { return none }
+    docks[corner] = if place < left_over { share + 1 } else { share }
+  }
+
   Fleet { docks, loads: List.filled(van_count, 0), ridden: 0 }
 }
 

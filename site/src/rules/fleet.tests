@@ -7,6 +7,11 @@ expect Fleet.shared_between([1, 2, 3]) is none
 expect Fleet.shared_between([7; 18]) is none
 expect Fleet.shared_between(List.filled_by(27, corner => corner)) is none
 
+test "any number of docks that the city may have share all the bikes, as evenly as they go" {
+  levels = fleet_of(each(9..=24)).docks.values()
+  expect levels.sum() == 216 and levels.all(bikes => levels.all(others => bikes <= others + 1))
+}
+
 test "an empty dock has no bike to hire, and a full one has no slot" {
   var fleet = fleet_of(18)
   for _ in 0..12 { expect fleet.hire(0) }

@@ -46,7 +46,7 @@ pub type Scheme {
   }
 
 pub fn Scheme.new(docks: [Int]) -> Scheme {
-  fleet = Fleet.shared_between(docks) else panic("the bikes don't fit evenly in the first docks")
+  fleet = Fleet.shared_between(docks) else panic("the city can't have these docks")
   on_the_quay =
     List.filled_by(van_count, van => Van(streets.corner_id(8 + 2 * van, streets.rows - 1)))
   Scheme { fleet, forecast: Forecast(fleet.docks.keys()), vans: on_the_quay }
