@@ -1,6 +1,7 @@
 // The things that a user can do to a town, for tests to do at random.
 import random { Rng }
 import ./city/streets { corner_count }
+import ./plan { Plan }
 import ./rules/fleet { VanId, van_count }
 import ./town { Town }
 
@@ -15,6 +16,19 @@ pub fn meddle(edit town: Town, meddling: Meddling) {
     :draw(van, picks) => town.set_round(van, picks.map(pick => docks[pick % docks.size]))
     :wait(ticks) => for _ in 0..ticks { town.step() }
   }
+}
+
+// A plan that a user could have come to, with any number of docks that the city may have.
+pub fn any_plan(edit rng: Rng) -> Plan {
+  var corners = List.filled_by(corner_count, corner => corner)
+  rng.shuffle(edit corners)
+  var docks = corners[..[9, 24, 9 + rng.below(16)][rng.below(3)]].map(corner => corner)
+  rounds = List.filled_by(van_count, _ => {
+    rng.shuffle(edit docks)
+    docks[..rng.below(docks.size + 1)].map(corner => corner)
+  })
+
+  Plan { docks: Set.of(docks), rounds }
 }
 
 // Generated steps seldom last long enough for a van to get anywhere, so the long runs draw theirs.

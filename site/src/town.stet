@@ -4,6 +4,7 @@ import random { Rng }
 import ./city/clock { Tick, ticks_per_hour }
 import ./city/demand { Wish }
 import ./city/streets { corner_id }
+import ./plan { Plan }
 import ./rules/fleet { VanId, fewest_docks, most_docks, van_count }
 import ./scheme/forecast { Forecast }
 import ./scheme/scheme { Event, Scheme, first_dock, lacks_a_dock }
@@ -19,11 +20,13 @@ pub const first_docks: List<Int> = [
 ]
 
 // One van starts with a round, as an example.
-const first_round = [
+const first_round: List<Int> = [
   corner_id(6, 8), corner_id(4, 7), corner_id(2, 2), corner_id(4, 1), corner_id(6, 5),
 ]
 
-// The docks are all half full at dawn, and the page opens once the morning rush has upset them.
+pub const first_plan = Plan { docks: Set.of(first_docks), rounds: [first_round, [], []] }
+
+// The docks are evenly stocked at dawn, and the page opens once the morning rush has upset them.
 pub const dawn: Tick = 5 * ticks_per_hour
 const opening_time: Tick = 9 * ticks_per_hour
 
@@ -55,16 +58,62 @@ pub type Town {
   claim @vanless.vans.all(van => van.round.is_empty()) and @vanless.fleet.loads == [0, 0, 0]
   claim every hour in @hours { hour.is_fair() }
 
-pub fn Town.at_dawn(seed: Int) -> Town {
-  scheme = Scheme(first_docks)
+pub fn Town.at_dawn(seed: Int, docks: [Int] = first_docks) -> Town {
+  scheme = Scheme(docks)
   Town { scheme, vanless: scheme, rng: random.new(seed) }
 }
 
-pub fn Town.at_opening_time(seed: Int) -> Town {
-  var town = Town.at_dawn(seed)
-  town.set_round(0, first_round)
+// The docks are sorted so that a plan always has the same morning. Corners are numbered from the
+// north, so it's the hills that get any bikes that are left over.
+pub fn Town.at_opening_time(seed: Int, plan: Plan = first_plan) -> Town {
+  claim result.follows(plan) and result.now == opening_time
+
+  var town = Town.at_dawn(seed, docks: plan.docks.keys().sorted())
+  town.adopt(plan)
   while town.now < opening_time { town.step() }
   town
+}
+
+// Whether the town has just the plan's docks, and its vans have the plan's rounds.
+pub spec fn Town.follows(self, plan: Plan) -> Bool {
+  (every corner: Int { @scheme.fleet.docks.has(corner) == plan.docks.has(corner) })
+    and every van in 0..van_count { @scheme.vans[van].round == plan.rounds[van] }
+}
+
+pub fn Town.plan(self) -> Plan {
+  claim @follows(result)
+
+  Plan { docks: Set.of(@scheme.fleet.docks.keys()), rounds: @scheme.vans.map(van => van.round) }
+}
+
+// Changes the town to a plan, as the user would with the tools. Time doesn't move.
+pub fn Town.adopt(edit self, plan: Plan) {
+  claim @follows(plan)
+  claim @now == old @now and @hours == old @hours
+  claim @scheme.fleet.loads == old @scheme.fleet.loads
+  claim identical(@scheme.footprints, old @scheme.footprints)
+
+  // A dock that stays keeps its bikes, and any other starts empty.
+  claim every dock, bikes in @scheme.fleet.docks {
+    bikes == ((old @scheme.fleet.docks).get(dock) else 0)
+  }
+
+  @adopt_docks(plan) catch _ { panic("a plan has a number of docks that the city may have") }
+  for van in 0..van_count { @set_round(van, plan.rounds[van]) }
+}
+
+// Docks are opened first, unless there's no room, so there are never too few or too many.
+fn Town.adopt_docks(edit self, plan: Plan) {
+  loop {
+    docks = @scheme.fleet.docks.keys()
+    missing = plan.docks.keys().first_where(corner => not docks.has(corner))
+    spare = docks.first_where(dock => not plan.docks.has(dock))
+    if spare is some(dock) and (missing is none or docks.size == most_docks) {
+      @close_dock(dock)
+    } else {
+      @open_dock(missing else return)
+    }
+  }
 }
 
 pub fn Town.open_dock(edit self, corner: Int) {

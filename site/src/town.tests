@@ -1,5 +1,5 @@
 import ./city/streets { corners }
-import ./meddling { Meddling, any_change, meddle }
+import ./meddling { Meddling, any_change, any_plan, meddle }
 
 fn run(edit town: Town, hours: Int) {
   for _ in 0..hours * ticks_per_hour { town.step() }
@@ -149,4 +149,28 @@ test "a van that loses its last stop on the way there heads for its first" {
   expect plum_heads_for(town) == orchard_and_7th
   drop_plum_stop(edit town, orchard_and_7th)
   expect plum_heads_for(town) == quay_and_7th
+}
+
+test "a town can open under any plan, and change to any other" {
+  var user = random.new(each(1..=20))
+  (first, second) = (any_plan(edit user), any_plan(edit user))
+  var town = Town.at_opening_time(1, plan: first)
+  expect town.plan() == first and clock.time_text(town.now) == "09:00"
+  town.adopt(second)
+  expect town.plan() == second and clock.time_text(town.now) == "09:00"
+}
+
+test "with 19 docks, seven have 12 bikes at dawn and twelve have 11, in both cities" {
+  town = Town.at_dawn(1, docks: first_docks + [corner_id(1, 1)])
+  levels = each(town.scheme, town.vanless).fleet.docks.values()
+  expect levels.count(bikes => bikes == 12) == 7 and levels.count(bikes => bikes == 11) == 12
+}
+
+test "a plan has the same morning, in whatever order its docks were added" {
+  docks = first_docks + [corner_id(1, 1)]
+  [forward, backward] = [docks, docks.reversed()].map(order => {
+    Town.at_opening_time(1, plan: Plan { ..first_plan, docks: Set.of(order) })
+  }) else panic("there are two orders")
+
+  expect forward.scheme == backward.scheme and forward.hours == backward.hours
 }
