@@ -1,0 +1,116 @@
+import json
+import test_tabs { BrowserTab, css, open_tab, role }
+import ../app
+import ../city/streets { corner_id }
+import ../plan { Plan }
+import ../town { first_docks }
+
+with test_tabs
+
+// With no GPU the clock stands still, so these tests go by the keys and the hillside's buttons.
+fn use_on(tab: BrowserTab, name: Str) { tab.click(css(".step[data-tip='{name}']")) }
+
+fn add_dock(tab: BrowserTab, column: Int, row: Int) {
+  tab.press("a")
+  for (key, times) in [("left", 14), ("up", 8), ("right", column), ("down", row)] {
+    for _ in 0..times { tab.press(key) }
+  }
+
+  tab.press("enter")
+}
+
+fn plan_kept(tab: BrowserTab) -> Plan? { json.try_decode<Plan>(try tab.stored(:local, "plan")) }
+
+// Whether the page shows a town that has just opened under this plan.
+fn has_opened_under(tab: BrowserTab, plan: Plan) -> Bool {
+  scheme = Town.at_opening_time(1, plan: plan).scheme
+  tab.texts(css(".clock")) == ["09:00 Day 1"]
+    and tab.count(css(".step")) == plan.docks.size
+    and tab.count(css(".idle")) == plan.rounds.count(round => round.is_empty())
+    and scheme.fleet.docks.all((dock, bikes) => {
+      tab.count(role(:button, "{streets.name(dock)}: {bikes.with_noun("bike", "bikes")}")) == 1
+    })
+}
+
+const summit_and_2nd = corner_id(1, 1)
+
+// It has one more dock than the first plan, and the Blue van goes there from Quay & 9th.
+const larger_plan = Plan {
+  docks: Set.of(first_docks + [summit_and_2nd]),
+  rounds: [first_plan.rounds[0], [corner_id(8, 8), summit_and_2nd], []],
+}
+
+fn make_the_larger_plan(tab: BrowserTab) {
+  add_dock(tab, 1, 1)
+  tab.click("Blue van")
+  for name in ["Quay & 9th", "Summit & 2nd"] { use_on(tab, name) }
+}
+
+test "a reload starts the first morning again, under the plan that was made" {
+  tab = open_tab("/")
+  expect has_opened_under(tab, first_plan)
+  make_the_larger_plan(tab)
+  expect plan_kept(tab) == larger_plan and tab.stored_keys(:local) == ["plan"]
+  tab.reload()
+  expect has_opened_under(tab, larger_plan) and tab.count(css(".toast")) == 0
+}
+
+test "each kind of change is kept at once" {
+  tab = open_tab("/")
+  add_dock(tab, 1, 1)
+  expect plan_kept(tab)?.docks.has(summit_and_2nd) == true
+  tab.click("Remove dock")
+  use_on(tab, "Summit & 2nd")
+  expect plan_kept(tab) == first_plan
+  tab.click("Plum van")
+  use_on(tab, "Quay & 7th")
+  expect plan_kept(tab)?.rounds == [first_plan.rounds[0][1..], [], []]
+  tab.click("Clear the round")
+  expect plan_kept(tab)?.rounds == [[], [], []]
+}
+
+const unusable = "The plan that was kept couldn't be used, so this is the first plan."
+
+test "if what was kept is damaged or breaks a rule, the page opens with the first plan and says so" {
+  good = `{"docks":[0,1,2,3,4,5,6,7,134],"rounds":[[1,0],[],[134]]}`
+  bad = each(
+    good.first_bytes(good.size - 3),
+    good.replace("0,1,2,3,", "0,1,2,"),
+    good.replace("0,1,2,3,", "0,1,2,2,"),
+    good.replace("7,134", "7,8,9,10,11,12,13,14,15,16,17,18,19,20,21,22,23,134"),
+    good.replace("134", "135"),
+    good.replace("7,", "-1,"),
+    good.replace("[1,0]", "[1,8]"),
+    good.replace("[1,0]", "[1,0,1]"),
+    good.replace("[],", ""),
+    good.replace("[],", "[],[],"),
+    "",
+    "null",
+  )
+  tab = open_tab("/")
+  tab.store(:local, "plan", good, is_heard: false)
+  tab.reload()
+  expect tab.count(css(".step")) == 9 and not tab.is_visible(unusable)
+
+  tab.store(:local, "plan", bad, is_heard: false)
+  tab.reload()
+  expect has_opened_under(tab, first_plan) and tab.is_visible(unusable)
+}
+
+test "a browser that can't keep the plan is told so once, and the page works on" {
+  tab = open_tab("/")
+  tab.set_storage_full(true)
+  make_the_larger_plan(tab)
+  expect tab.count(css(".step")) == 19 and tab.count(css(".idle")) == 1
+  expect tab.count(css(".toast")) == 1
+  expect tab.is_visible("This browser can't keep your plan, so a reload will lose your changes.")
+
+  tab.click(css(".toast button"))
+  use_on(tab, "Quay & 7th")
+  expect tab.count(css(".toast")) == 0
+
+  // The whole plan is kept by the first change after there's room again.
+  tab.set_storage_full(false)
+  use_on(tab, "Quay & 7th")
+  expect plan_kept(tab) == larger_plan
+}
