@@ -7,6 +7,7 @@ import extra/gestures
 import extra/zoomable/buttons { Buttons }
 import ../draw/scene { Scene }
 import ./lettering { Lettering }
+import ./plan_buttons { PlanButtons }
 import ./session
 import ./toolbar { Toolbar }
 import ./tools
@@ -125,6 +126,7 @@ pub view CityMap() {
       on.wheel.prevent={@viewport.follow(gestures.wheel(event, always_zooms: true))}
     ></canvas>
     if @has_gpu == true { <Lettering camera={@viewport.camera()}/> }
+    <PlanButtons/>
     <div class="zoom">
       scale = @viewport.zoom.scale
       <Buttons

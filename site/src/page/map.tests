@@ -101,3 +101,15 @@ test "in any window and with any tool, a dock on any corner is in sight, and the
     }
   }
 }
+
+test "one Undo gives back the round that a stray drag replaced, and the keys still work after it" {
+  set_time_limit(12m)
+  tab = open_city(has_touch_screen: true)
+  tab.tap("Plum van")
+  touch(tab, [corner_id(8, 8), corner_id(7, 1)])
+  expect tab.count(css(".stop")) == 2
+  tab.click("Undo")
+  expect tab.count(css(".stop")) == 5 and tab.is_disabled("Undo")
+  tab.press("2")
+  expect tab.attribute("Blue van", "aria-pressed") == "true"
+}

@@ -1,7 +1,10 @@
 // The town that's on the page, and how fast its time runs. It's kept apart from the GPU's things,
 // so that it survives if the browser takes the GPU away.
 import storage
+import extra/undo { History }
 import widgets/toasts
+import ../plan { Plan }
+import ../planning { Change }
 import ../rules/fleet { VanId }
 import ../town { Town, first_plan }
 
@@ -18,6 +21,9 @@ var has_warned_of_storage = false
 pub var town = Town.at_opening_time(1, plan: @kept.value)
 pub var pace = Pace.normal
 
+var history = History<Plan>.new()
+pub live can_undo = @history.can_undo()
+
 // The town changes on every frame, so views that follow just the bikes read this.
 pub live fleet = @town.scheme.fleet
 
@@ -26,18 +32,21 @@ var unspent_ticks = 0.5
 
 pub fn set_pace(chosen: Pace) { @pace = chosen }
 
-pub fn open_dock(corner: Int) {
-  @town.open_dock(corner)
-  keep_plan()
-}
-
-pub fn close_dock(dock: Int) {
-  @town.close_dock(dock)
-  keep_plan()
-}
+pub fn open_dock(corner: Int) { make(:open_dock(corner)) }
+pub fn close_dock(dock: Int) { make(:close_dock(dock)) }
 
 pub fn set_round(van: VanId, stops: [Int]) {
-  @town.set_round(van, stops)
+  make(:set_round(van, stops)) catch _ { panic("only a change of docks can be refused") }
+}
+
+fn make(change: Change) {
+  planning.make(change, edit @town, edit @history)
+  keep_plan()
+}
+
+pub fn undo() {
+  if not @can_undo { return }
+  planning.take_back(edit @town, edit @history)
   keep_plan()
 }
 

@@ -53,6 +53,7 @@ test "a reload starts the first morning again, under the plan that was made" {
   expect plan_kept(tab) == larger_plan and tab.stored_keys(:local) == ["plan"]
   tab.reload()
   expect has_opened_under(tab, larger_plan) and tab.count(css(".toast")) == 0
+  expect tab.is_disabled("Undo")
 }
 
 test "each kind of change is kept at once" {
@@ -113,4 +114,38 @@ test "a browser that can't keep the plan is told so once, and the page works on"
   tab.set_storage_full(false)
   use_on(tab, "Quay & 7th")
   expect plan_kept(tab) == larger_plan
+}
+
+test "the button and either shortcut take back one change at a time, and never a refusal" {
+  way = each("button", "ctrl+z", "meta+z")
+  tab = open_tab("/")
+  expect tab.is_disabled("Undo")
+  tab.click("Remove dock")
+  use_on(tab, "Belvedere & 3rd")
+  tab.click("Plum van")
+  tab.click("Clear the round")
+  add_dock(tab, 8, 8)
+  expect tab.is_visible("That corner has a dock already.")
+
+  for round in [
+    ["Quay & 7th", "Rope Walk & 5th", "Summit & 5th", "Orchard & 7th"][..],
+    ["Quay & 7th", "Rope Walk & 5th", "Belvedere & 3rd", "Summit & 5th", "Orchard & 7th"][..],
+  ] {
+    expect tab.is_enabled("Undo")
+    if way == "button" { tab.click("Undo") } else { tab.press(way) }
+    expect plan_kept(tab)?.rounds[0].map(streets.name).join(", ") == round.join(", ")
+  }
+
+  expect tab.is_disabled("Undo") and tab.is_visible("Belvedere & 3rd: 0 bikes")
+  expect tab.texts(css(".census b")).last() == "216"
+  tab.press("ctrl+z")
+  expect plan_kept(tab) == first_plan
+}
+
+test "undoing an added dock closes its card" {
+  tab = open_tab("/")
+  add_dock(tab, 1, 1)
+  expect tab.count(css(".dock-card")) == 1
+  tab.press("ctrl+z")
+  expect tab.count(css(".dock-card")) == 0 and tab.count(css(".step")) == 18
 }

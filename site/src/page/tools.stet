@@ -13,8 +13,10 @@ pub type Tool = look | add_dock | remove_dock | round(VanId)
 
 pub var tool = Tool.look
 
-// The dock that the panel describes.
-pub var chosen_dock: Int? = none
+var picked_dock: Int? = none
+
+// The dock that the panel describes, for as long as it's there.
+pub live chosen_dock = if @picked_dock is some(dock) and session.fleet.docks.has(dock) { dock } else { none }
 
 // Where the pointer is in the picture.
 var pointer: Vec2? = none
@@ -48,7 +50,7 @@ pub fn take_up(chosen: Tool) {
   if chosen == :add_dock { Window.focus("map") }
 }
 
-pub fn choose_dock(dock: Int?) { @chosen_dock = dock }
+pub fn choose_dock(dock: Int?) { @picked_dock = dock }
 
 pub fn point_at(place: Vec2?) { @pointer = place }
 
@@ -86,13 +88,13 @@ pub fn tap(place: Vec2) {
   } else if picking.dock_at(place, session.fleet) is some(dock) {
     use_on(dock)
   } else {
-    @chosen_dock = none
+    @picked_dock = none
   }
 }
 
 pub fn use_on(dock: Int) {
   match @tool {
-    :look | :add_dock => @chosen_dock = dock
+    :look | :add_dock => @picked_dock = dock
     :remove_dock => remove_dock(dock)
     :round(van) => session.set_round(
       van,
@@ -103,12 +105,11 @@ pub fn use_on(dock: Int) {
 
 fn add_dock(corner: Int) {
   session.open_dock(corner) catch refusal { return toasts.show(explain(refusal)) }
-  @chosen_dock = corner
+  @picked_dock = corner
 }
 
 fn remove_dock(dock: Int) {
-  session.close_dock(dock) catch refusal { return toasts.show(explain(refusal)) }
-  if @chosen_dock == dock { @chosen_dock = none }
+  session.close_dock(dock) catch refusal { toasts.show(explain(refusal)) }
 }
 
 fn explain(refusal: Refusal) -> Text {

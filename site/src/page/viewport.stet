@@ -6,8 +6,8 @@ import ../draw/stage { picture_size, picture_top_left }
 
 pub const closest_zoom = 5.0
 
-// The zoom buttons end this many pixels down the map (map.css).
-const zoom_buttons_height = 44.0
+// The buttons in the top corners end this many pixels down the map.
+const top_buttons_height = 44.0
 
 // In the picture, the dials under those buttons begin at `north`, and the quay ends at `south`.
 const north = 3.0
@@ -26,7 +26,7 @@ pub data Viewport {
 fn Viewport.whole_picture(self) -> Camera2d {
   (top, size) = (F64(picture_top_left.y), picture_size.to_f64())
   bare_fit = min(@width / size.x, @height / size.y)
-  above = max(zoom_buttons_height, (north - top) * bare_fit)
+  above = max(top_buttons_height, (north - top) * bare_fit)
   below = max(@toolbar_height, (top + size.y - south) * bare_fit)
   fit = min(bare_fit, max(@height - above - below, 1.0) / (south - north))
   Camera2d {
