@@ -50,6 +50,12 @@ pub fn undo() {
   keep_plan()
 }
 
+pub fn start_over() {
+  @town = Town.at_opening_time(1)
+  @history.clear()
+  keep_plan()
+}
+
 fn keep_plan() {
   @kept.set(@town.plan())
   if @kept.has_failed and not @has_warned_of_storage {

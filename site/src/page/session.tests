@@ -3,6 +3,7 @@ import test_tabs { BrowserTab, css, open_tab, role }
 import ../app
 import ../city/streets { corner_id }
 import ../plan { Plan }
+import ../seeing { let_time_pass, open_city }
 import ../town { first_docks }
 
 with test_tabs
@@ -148,4 +149,50 @@ test "undoing an added dock closes its card" {
   expect tab.count(css(".dock-card")) == 1
   tab.press("ctrl+z")
   expect tab.count(css(".dock-card")) == 0 and tab.count(css(".step")) == 18
+}
+
+test "Start over asks first, and then brings back the first plan for good" {
+  tab = open_tab("/")
+  make_the_larger_plan(tab)
+  if each(false, true) { tab.reload() }
+  tab.click("Start over")
+  expect tab.is_visible("Start over?")
+  if each(false, true) { tab.click("Cancel") } else { tab.press("escape") }
+  expect plan_kept(tab) == larger_plan and tab.count(css(".step")) == 19
+
+  tab.click("Start over")
+  tab.click("Yes, start over")
+  expect has_opened_under(tab, first_plan) and tab.is_disabled("Undo")
+  expect tab.count(css(".dock-card")) == 0
+  tab.reload()
+  expect has_opened_under(tab, first_plan)
+}
+
+test "Start over replaces a kept plan that couldn't be used" {
+  tab = open_tab("/")
+  tab.store(:local, "plan", "[", is_heard: false)
+  tab.reload()
+  expect tab.is_visible(unusable)
+  tab.click("Start over")
+  tab.click("Yes, start over")
+  tab.reload()
+  expect not tab.is_visible(unusable)
+}
+
+test "Undo leaves the clock where it is, and Start over turns it back" {
+  set_time_limit(12m)
+  tab = open_city()
+  tab.click("Remove dock")
+  use_on(tab, "Belvedere & 3rd")
+  tab.click("A day in 15 seconds")
+  let_time_pass(tab, 2s)
+  tab.click("Pause")
+  later = tab.texts(css(".clock"))
+  expect later[0].starts_with("12:")
+  tab.click("Undo")
+  expect tab.texts(css(".clock")) == later and tab.count(css("text.count")) == 18
+
+  tab.click("Start over")
+  tab.click("Yes, start over")
+  expect has_opened_under(tab, first_plan)
 }
