@@ -8,6 +8,7 @@ pub type Change =
   | open_dock(corner: Int)
   | close_dock(dock: Int)
   | set_round(VanId, stops: List<Int>)
+  | adopt(Plan)
 
 // If the change is refused, or leaves the plan as it was, there's nothing more to take back.
 pub fn make(change: Change, edit town: Town, edit history: History<Plan>) {
@@ -20,6 +21,7 @@ pub fn make(change: Change, edit town: Town, edit history: History<Plan>) {
     :open_dock(corner) => town.open_dock(corner)
     :close_dock(dock) => town.close_dock(dock)
     :set_round(van, stops) => town.set_round(van, stops)
+    :adopt(plan) => town.adopt(plan)
   }
 
   if town.plan() != before { history.record(before) }

@@ -15,7 +15,9 @@ pub table Pace | label: Str            | ticks_per_second: F64 {
   fastest      | "A day in 15 seconds" | 960.0
 }
 
-live kept = storage.slot("plan", first_plan, shows_notice: false)
+live kept =
+  storage.slot("plan", first_plan, shows_notice: false, on.outside_change: follow_other_tab())
+
 var has_warned_of_storage = false
 
 pub var town = Town.at_opening_time(1, plan: @kept.value)
@@ -62,6 +64,12 @@ fn keep_plan() {
     @has_warned_of_storage = true
     warn("This browser can't keep your plan, so a reload will lose your changes.")
   }
+}
+
+// Tabs share one kept plan, so one that didn't follow the others would save over their work.
+fn follow_other_tab() {
+  plan = @kept.found else return
+  planning.make(:adopt(plan), edit @town, edit @history) catch _ { panic("no plan is refused") }
 }
 
 task report_unusable_plan {

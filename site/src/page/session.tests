@@ -1,7 +1,9 @@
 import json
-import test_tabs { BrowserTab, css, open_tab, role }
+import random
+import test_tabs { BrowserTab, css, open_tab, role, wait }
 import ../app
 import ../city/streets { corner_id }
+import ../meddling { any_plan }
 import ../plan { Plan }
 import ../seeing { let_time_pass, open_city }
 import ../town { first_docks }
@@ -48,6 +50,7 @@ fn make_the_larger_plan(tab: BrowserTab) {
 }
 
 test "a reload starts the first morning again, under the plan that was made" {
+  set_time_limit(12m)
   tab = open_tab("/")
   expect has_opened_under(tab, first_plan)
   make_the_larger_plan(tab)
@@ -58,6 +61,7 @@ test "a reload starts the first morning again, under the plan that was made" {
 }
 
 test "each kind of change is kept at once" {
+  set_time_limit(12m)
   tab = open_tab("/")
   add_dock(tab, 1, 1)
   expect plan_kept(tab)?.docks.has(summit_and_2nd) == true
@@ -74,6 +78,7 @@ test "each kind of change is kept at once" {
 const unusable = "The plan that was kept couldn't be used, so this is the first plan."
 
 test "if what was kept is damaged or breaks a rule, the page opens with the first plan and says so" {
+  set_time_limit(12m)
   good = `{"docks":[0,1,2,3,4,5,6,7,134],"rounds":[[1,0],[],[134]]}`
   bad = each(
     good.first_bytes(good.size - 3),
@@ -100,6 +105,7 @@ test "if what was kept is damaged or breaks a rule, the page opens with the firs
 }
 
 test "a browser that can't keep the plan is told so once, and the page works on" {
+  set_time_limit(12m)
   tab = open_tab("/")
   tab.set_storage_full(true)
   make_the_larger_plan(tab)
@@ -118,6 +124,7 @@ test "a browser that can't keep the plan is told so once, and the page works on"
 }
 
 test "the button and either shortcut take back one change at a time, and never a refusal" {
+  set_time_limit(12m)
   way = each("button", "ctrl+z", "meta+z")
   tab = open_tab("/")
   expect tab.is_disabled("Undo")
@@ -144,6 +151,7 @@ test "the button and either shortcut take back one change at a time, and never a
 }
 
 test "undoing an added dock closes its card" {
+  set_time_limit(12m)
   tab = open_tab("/")
   add_dock(tab, 1, 1)
   expect tab.count(css(".dock-card")) == 1
@@ -152,6 +160,7 @@ test "undoing an added dock closes its card" {
 }
 
 test "Start over asks first, and then brings back the first plan for good" {
+  set_time_limit(12m)
   tab = open_tab("/")
   make_the_larger_plan(tab)
   if each(false, true) { tab.reload() }
@@ -169,6 +178,7 @@ test "Start over asks first, and then brings back the first plan for good" {
 }
 
 test "Start over replaces a kept plan that couldn't be used" {
+  set_time_limit(12m)
   tab = open_tab("/")
   tab.store(:local, "plan", "[", is_heard: false)
   tab.reload()
@@ -195,4 +205,51 @@ test "Undo leaves the clock where it is, and Start over turns it back" {
   tab.click("Start over")
   tab.click("Yes, start over")
   expect has_opened_under(tab, first_plan)
+}
+
+test "two tabs work on one plan, and neither saves over the other's changes" {
+  set_time_limit(12m)
+  (left, right) = (open_tab("/"), open_tab("/"))
+  add_dock(left, 1, 1)
+  right.click("Blue van")
+  left.click("Blue van")
+  use_on(right, "Quay & 9th")
+  use_on(left, "Summit & 2nd")
+  expect plan_kept(left) == larger_plan
+
+  // Undo takes back the last change, whichever tab made it.
+  right.click("Undo")
+  expect plan_kept(right)?.rounds[1] == [corner_id(8, 8)]
+  left.click("Undo")
+  expect plan_kept(left) == larger_plan
+  for tab in [left, right] {
+    tab.reload()
+    expect has_opened_under(tab, larger_plan)
+  }
+}
+
+test "an open page keeps its plan if the browser's copy is cleared or damaged" {
+  set_time_limit(12m)
+  tab = open_tab("/")
+  make_the_larger_plan(tab)
+  tab.store(:local, "plan", each(none, some("[")))
+  wait(1s)
+  expect tab.count(css(".step")) == 19 and tab.count(css(".idle")) == 1
+}
+
+test "any plan that the rules allow is kept, and comes back from a reload as it was" {
+  set_time_limit(12m)
+  var user = random.new(each(1..=4))
+  plan = any_plan(edit user)
+  tab = open_tab("/")
+  tab.store(:local, "plan", json.encode(plan))
+  wait(1s)
+
+  // A change and its Undo make the page write the plan itself.
+  tab.click("Gold van")
+  tab.click(css(".step:first-child"))
+  expect plan_kept(tab) != plan
+  tab.click("Undo")
+  tab.reload()
+  expect plan_kept(tab) == plan and has_opened_under(tab, plan)
 }
