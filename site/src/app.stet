@@ -4,7 +4,6 @@ import widgets/toasts
 import widgets/tooltips
 import ./page/keys
 import ./page/map { CityMap }
-import ./page/session
 import ./page/tools
 import ./panel/advocate { Advocate }
 import ./panel/dock_card { DockCard }
@@ -13,9 +12,6 @@ import ./panel/legend { Legend }
 import ./panel/score { Score }
 import ./panel/time_bar { TimeBar }
 import ./panel/van_reports { VanReports }
-
-// Starting over can't be undone, so nothing does it without asking.
-claim before session.start_over() { dialog.confirm returned true }
 
 view Page() {
   <main class="light" on.keydown={keys.press(event)}>

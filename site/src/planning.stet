@@ -2,7 +2,7 @@
 import extra/undo { History }
 import ./plan { Plan }
 import ./rules/fleet { VanId }
-import ./town { Town }
+import ./town { Town, first_plan }
 
 pub type Change =
   | open_dock(corner: Int)
@@ -10,11 +10,22 @@ pub type Change =
   | set_round(VanId, stops: List<Int>)
   | adopt(Plan)
 
+// The plan that Undo would bring back.
+spec fn last_plan(history: History<Plan>) -> Plan? {
+  var steps = history, plan = first_plan
+  if steps.undo(edit plan) { plan } else { none }
+}
+
 // If the change is refused, or leaves the plan as it was, there's nothing more to take back.
 pub fn make(change: Change, edit town: Town, edit history: History<Plan>) {
+  require history.max_steps >= 50
   claim if fails {
     identical(town, old town) and identical(history, old history)
   }
+
+  // Unless the plan is as it was, Undo would bring back the one that the town had.
+  claim town.follows((old town).plan())
+    or (last_plan(history) is some(plan) and (old town).follows(plan))
 
   before = town.plan()
   match change {
@@ -29,6 +40,11 @@ pub fn make(change: Change, edit town: Town, edit history: History<Plan>) {
 
 pub fn take_back(edit town: Town, edit history: History<Plan>) {
   claim town.now == old town.now and town.hours == old town.hours
+  claim if last_plan(old history) is some(plan) {
+    town.follows(plan)
+  } else {
+    identical(town, old town)
+  }
 
   var earlier = town.plan()
   if history.undo(edit earlier) { town.adopt(earlier) }

@@ -70,8 +70,16 @@ pub fn Town.at_opening_time(seed: Int, plan: Plan = first_plan) -> Town {
 
   var town = Town.at_dawn(seed, docks: plan.docks.keys().sorted())
   town.adopt(plan)
-  while town.now < opening_time { town.step() }
+  town.run_until(opening_time)
   town
+}
+
+fn Town.run_until(edit self, tick: Tick) {
+  claim @now == max(tick, old @now)
+  claim @scheme.fleet.docks.keys() == old @scheme.fleet.docks.keys()
+  claim every van in 0..van_count { @scheme.vans[van].round == old @scheme.vans[van].round }
+
+  while @now < tick { @step() }
 }
 
 // Whether the town has just the plan's docks, and its vans have the plan's rounds.
@@ -99,12 +107,34 @@ pub fn Town.adopt(edit self, plan: Plan) {
   }
 
   @adopt_docks(plan) catch _ { panic("a plan has a number of docks that the city may have") }
-  for van in 0..van_count { @set_round(van, plan.rounds[van]) }
+  spec fleet = @scheme.fleet
+  for van in 0..van_count {
+    invariant identical(@scheme.fleet, fleet)
+    invariant every done in 0..van { @scheme.vans[done].round == plan.rounds[done] }
+
+    @set_round(van, plan.rounds[van])
+  }
 }
 
 // Docks are opened first, unless there's no room, so there are never too few or too many.
 fn Town.adopt_docks(edit self, plan: Plan) {
+  claim if succeeds {
+    every corner: Int { @scheme.fleet.docks.has(corner) == plan.docks.has(corner) }
+  }
+
+  claim every dock, bikes in @scheme.fleet.docks {
+    bikes == ((old @scheme.fleet.docks).get(dock) else 0)
+  }
+
   loop {
+    invariant every dock, bikes in @scheme.fleet.docks {
+      bikes == ((old @scheme.fleet.docks).get(dock) else 0)
+    }
+
+    invariant every dock, _ in old @scheme.fleet.docks {
+      @scheme.fleet.docks.has(dock) or not plan.docks.has(dock)
+    }
+
     docks = @scheme.fleet.docks.keys()
     missing = plan.docks.keys().first_where(corner => not docks.has(corner))
     spare = docks.first_where(dock => not plan.docks.has(dock))
@@ -175,6 +205,7 @@ pub fn Town.last_day(self) -> Comparison {
 
 pub fn Town.step(edit self) {
   claim @now == old @now + 1
+  claim @scheme.fleet.docks.keys() == old @scheme.fleet.docks.keys()
   claim @scheme.footprints.keeps(old @scheme.footprints)
   claim every van in 0..van_count {
     is_right_turn(old @scheme, @scheme.vans, @scheme.fleet.loads, van, old @now)

@@ -1,7 +1,6 @@
 import json
 import random
 import test_tabs { BrowserTab, css, open_tab, role, wait }
-import ../app
 import ../city/streets { corner_id }
 import ../meddling { any_plan }
 import ../plan { Plan }

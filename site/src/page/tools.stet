@@ -16,7 +16,11 @@ pub var tool = Tool.look
 var picked_dock: Int? = none
 
 // The dock that the panel describes, for as long as it's there.
-pub live chosen_dock = if @picked_dock is some(dock) and session.fleet.docks.has(dock) { dock } else { none }
+pub live chosen_dock = if @picked_dock is some(dock) and session.fleet.docks.has(dock) {
+  dock
+} else {
+  none
+}
 
 // Where the pointer is in the picture.
 var pointer: Vec2? = none
