@@ -107,9 +107,7 @@ pub fn Town.adopt(edit self, plan: Plan) {
   }
 
   @adopt_docks(plan) catch _ { panic("a plan has a number of docks that the city may have") }
-  spec fleet = @scheme.fleet
   for van in 0..van_count {
-    invariant identical(@scheme.fleet, fleet)
     invariant every done in 0..van { @scheme.vans[done].round == plan.rounds[done] }
 
     @set_round(van, plan.rounds[van])

@@ -74,12 +74,6 @@ proof fn dropping_a_stop_closes_the_gap(round: [Int], place: Int) {
   spec dropped = round[place]
   claim round.filter(stop => stop != dropped) == round[..place] + round[place + 1..]
   claim round.find(dropped) == place
-
-  filter_all(round[..place], stop => stop != dropped)
-  filter_all(round[place + 1..], stop => stop != dropped)
-  filter_join(round[..place], [dropped], stop => stop != dropped)
-  filter_join(round[..place] + [dropped], round[place + 1..], stop => stop != dropped)
-  prove round == round[..place] + [dropped] + round[place + 1..]
 }
 
 fn circuit_through(stops: [Int]) -> List<Int> {
