@@ -22,7 +22,7 @@ pub view PlanButtons() {
       <span>"Undo"</span>
     </button>
     <button aria-label="Start over" on.click={ask_to_start_over()}>
-      <Icon name={icons.sunrise}/>
+      <Icon name={icons.rotate_ccw}/>
       <span>"Start over"</span>
     </button>
   </div>
