@@ -46,6 +46,11 @@ pub fn take_back(edit town: Town, edit history: History<Plan>) {
     identical(town, old town)
   }
 
+  // A dock that comes back is empty, and one that stays keeps its bikes.
+  claim every dock, bikes in town.scheme.fleet.docks {
+    bikes == ((old town.scheme.fleet.docks).get(dock) else 0)
+  }
+
   var earlier = town.plan()
   if history.undo(edit earlier) { town.adopt(earlier) }
 }
