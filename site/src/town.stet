@@ -26,6 +26,9 @@ const first_round: List<Int> = [
 
 pub const first_plan = Plan { docks: Set.of(first_docks), rounds: [first_round, [], []] }
 
+// The page's town and every trial draw their people from this.
+pub const city_seed = 1
+
 // The docks are evenly stocked at dawn, and the page opens once the morning rush has upset them.
 pub const dawn: Tick = 5 * ticks_per_hour
 const opening_time: Tick = 9 * ticks_per_hour
@@ -33,8 +36,16 @@ const opening_time: Tick = 9 * ticks_per_hour
 pub const hours_remembered = 24
 pub const event_ticks = 70
 
+// What happened to people in one tick, in the two schemes.
+pub data Happenings { with_vans: List<Event>, without_vans: List<Event> }
+
 // What became of the people who wanted bikes, in the two schemes.
 pub data Comparison { with_vans: Tally = Tally {}, without_vans: Tally = Tally {} }
+
+pub fn Comparison.count(edit self, happenings: Happenings) {
+  @with_vans.count(happenings.with_vans)
+  @without_vans.count(happenings.without_vans)
+}
 
 // Whether the two schemes met as many people with two docks for their trip, as many with an end of
 // it out of reach, and as many with the same dock at both.
@@ -65,13 +76,19 @@ pub fn Town.at_dawn(seed: Int, docks: [Int] = first_docks) -> Town {
 
 // The docks are sorted so that a plan always has the same morning. Corners are numbered from the
 // north, so it's the hills that get any bikes that are left over.
-pub fn Town.at_opening_time(seed: Int, plan: Plan = first_plan) -> Town {
-  claim result.follows(plan) and result.now == opening_time
+pub fn Town.run_from_dawn(seed: Int, plan: Plan, until: Tick) -> Town {
+  claim result.follows(plan) and result.now == max(until, dawn)
 
   var town = Town.at_dawn(seed, docks: plan.docks.keys().sorted())
   town.adopt(plan)
-  town.run_until(opening_time)
+  town.run_until(until)
   town
+}
+
+pub fn Town.at_opening_time(seed: Int, plan: Plan = first_plan) -> Town {
+  claim result.follows(plan) and result.now == opening_time
+
+  Town.run_from_dawn(seed, plan, opening_time)
 }
 
 fn Town.run_until(edit self, tick: Tick) {
@@ -201,7 +218,7 @@ pub fn Town.last_day(self) -> Comparison {
   day
 }
 
-pub fn Town.step(edit self) {
+pub fn Town.step(edit self) -> ignorable Happenings {
   claim @now == old @now + 1
   claim @scheme.fleet.docks.keys() == old @scheme.fleet.docks.keys()
   claim @scheme.footprints.keeps(old @scheme.footprints)
@@ -210,16 +227,19 @@ pub fn Town.step(edit self) {
   }
 
   wishes = demand.wishes(edit @rng, @now)
-  events = play_tick(edit @scheme, wishes, @now)
-  edit hour = @hours[@hours.size - 1]
-  hour.with_vans.count(events)
-  hour.without_vans.count(play_tick(edit @vanless, wishes, @now))
+  happenings = Happenings {
+    with_vans: play_tick(edit @scheme, wishes, @now),
+    without_vans: play_tick(edit @vanless, wishes, @now),
+  }
+
+  @hours[@hours.size - 1].count(happenings)
 
   @now += 1
-  @events.append(events)
+  @events.extend(happenings.with_vans)
   @events.retain(event => @now - event.tick < event_ticks)
   if @now % ticks_per_hour == 0 { @hours.push(Comparison {}) }
   if @hours.size > hours_remembered { _ = @hours.remove(0) }
+  happenings
 }
 
 fn play_tick(edit scheme: Scheme, wishes: [Wish], now: Tick) -> List<Event> {

@@ -6,7 +6,7 @@ import widgets/toasts
 import ../plan { Plan }
 import ../planning { Change }
 import ../rules/fleet { VanId }
-import ../town { Town, first_plan }
+import ../town { Town, city_seed, first_plan }
 
 pub table Pace | label: Str            | ticks_per_second: F64 {
   paused       | "Pause"               | 0.0
@@ -20,7 +20,7 @@ live kept =
 
 var has_warned_of_storage = false
 
-pub var town = Town.at_opening_time(1, plan: @kept.value)
+pub var town = Town.at_opening_time(city_seed, plan: @kept.value)
 pub var pace = Pace.normal
 
 var history = History<Plan>.new()
@@ -53,7 +53,7 @@ pub fn undo() {
 }
 
 pub fn start_over() {
-  @town = Town.at_opening_time(1)
+  @town = Town.at_opening_time(city_seed)
   @history.clear()
   keep_plan()
 }
