@@ -87,6 +87,11 @@ fn circuit_through(stops: [Int]) -> List<Int> {
 
 pub fn Van.is_loading(self, now: Tick) -> Bool { @last_visit is some(visit) and now < visit.ends() }
 
+// The stop that the van made in this tick, if that's when it made its last.
+pub fn Van.visit_at(self, tick: Tick) -> read Visit? {
+  if @last_visit is some(visit) and visit.tick == tick { visit } else { none }
+}
+
 // Drives for one tick, and returns the dock that it has reached, if any.
 pub fn Van.drive(edit self, now: Tick) -> Int? {
   claim @round == old @round and @next_stop() == old @next_stop()
