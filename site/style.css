@@ -17,11 +17,12 @@ html, body { margin: 0; height: 100%; overflow: hidden; }
 main { display: grid; grid-template: minmax(0, 1fr) / 340px minmax(0, 1fr); height: 100dvh; }
 
 aside {
+  --panel-padding: 16px;
   z-index: 1;
   display: flex;
   flex-direction: column;
   gap: 14px;
-  padding: 16px 18px;
+  padding: var(--panel-padding) 18px;
   overflow-y: auto;
   background: var(--paper);
   box-shadow: 0 0 14px #0004;
@@ -44,6 +45,6 @@ h1 + p { margin-top: -10px; }
 /* A phone on its side has no height to share, so it gets a narrow panel beside the map. */
 @media (560px <= width <= 760px) and (max-height: 480px) {
   main { grid-template: minmax(0, 1fr) / min(320px, 100vw - 300px) minmax(0, 1fr); }
-  aside { order: 0; padding: 10px; }
+  aside { --panel-padding: 10px; order: 0; padding: 10px; }
   .toasts { max-width: min(288px, 100vw - 332px); }
 }

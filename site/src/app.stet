@@ -5,12 +5,15 @@ import widgets/tooltips
 import ./page/keys
 import ./page/map { CityMap }
 import ./page/tools
+import ./page/trials
 import ./panel/advocate { Advocate }
 import ./panel/dock_card { DockCard }
 import ./panel/hillside { Hillside }
 import ./panel/legend { Legend }
+import ./panel/report { TrialReport }
 import ./panel/score { Score }
 import ./panel/time_bar { TimeBar }
+import ./panel/trial_buttons { TrialButtons }
 import ./panel/van_reports { VanReports }
 
 view Page() {
@@ -22,7 +25,9 @@ view Page() {
       </p>
       <TimeBar/>
       <Advocate/>
+      <TrialButtons/>
       <Hillside/>
+      if trials.is_open { <TrialReport/> }
       if tools.chosen_dock is some(dock) { <DockCard dock={dock}/> }
       <Score/>
       <VanReports/>

@@ -4,7 +4,8 @@ import ./plan { Plan }
 import ./town { first_docks, first_plan }
 
 pub fn corner(name: Str) -> Int {
-  List.filled_by(corner_count, id => streets.name(id)).find(name) else panic("there's no such corner")
+  List.filled_by(corner_count, id => streets.name(id)).find(name)
+    else panic("there's no such corner")
 }
 
 fn round(names: Str) -> List<Int> { names.split_text(", ").list().map(name => corner(name)) }
@@ -18,14 +19,20 @@ pub const with_blue_round = Plan {
 
 pub const with_a_dock_moved = Plan {
   ..first_plan,
-  docks: Set.of(first_docks.filter(dock => dock != corner("Ladder & 15th")) + [corner("Summit & 2nd")]),
+  docks: Set.of(
+    first_docks.filter(dock => dock != corner("Ladder & 15th")) + [corner("Summit & 2nd")]
+  ),
 }
 
 pub const on_target = Plan {
   docks: Set.of(first_docks + round("Summit & 2nd, Summit & 14th")),
   rounds: [
-    round("Rope Walk & 2nd, Ladder & 2nd, Summit & 2nd, Belvedere & 3rd, Ladder & 5th, Rope Walk & 5th"),
+    round(
+      "Rope Walk & 2nd, Ladder & 2nd, Summit & 2nd, Belvedere & 3rd, Ladder & 5th, Rope Walk & 5th"
+    ),
     round("Quay & 7th, Orchard & 7th, Summit & 5th, Terrace & 9th, Summit & 8th, Quay & 9th"),
-    round("Rope Walk & 11th, Rope Walk & 14th, Belvedere & 13th, Summit & 14th, Summit & 11th, Orchard & 10th"),
+    round(
+      "Rope Walk & 11th, Rope Walk & 14th, Belvedere & 13th, Summit & 14th, Summit & 11th, Orchard & 10th"
+    ),
   ],
 }

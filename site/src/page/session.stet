@@ -26,8 +26,9 @@ pub var pace = Pace.normal
 var history = History<Plan>.new()
 pub live can_undo = @history.can_undo()
 
-// The town changes on every frame, so views that follow just the bikes read this.
+// The town changes on every frame, so views that follow just the bikes or the plan read these.
 pub live fleet = @town.scheme.fleet
+pub live present_plan = @town.plan()
 
 // Starting between two ticks keeps a frame that's a hair early or late from running none or two.
 var unspent_ticks = 0.5

@@ -5,23 +5,10 @@ import ../city/streets { corner_id }
 import ../meddling { any_plan }
 import ../plan { Plan }
 import ../seeing { let_time_pass, open_city }
+import ../using { add_dock, plan_kept, use_on }
 import ../town { first_docks }
 
 with test_tabs
-
-// With no GPU the clock stands still, so these tests go by the keys and the hillside's buttons.
-fn use_on(tab: BrowserTab, name: Str) { tab.click(css(".step[data-tip='{name}']")) }
-
-fn add_dock(tab: BrowserTab, column: Int, row: Int) {
-  tab.press("a")
-  for (key, times) in [("left", 14), ("up", 8), ("right", column), ("down", row)] {
-    for _ in 0..times { tab.press(key) }
-  }
-
-  tab.press("enter")
-}
-
-fn plan_kept(tab: BrowserTab) -> Plan? { json.try_decode<Plan>(try tab.stored(:local, "plan")) }
 
 // Whether the page shows a town that has just opened under this plan.
 fn has_opened_under(tab: BrowserTab, plan: Plan) -> Bool {

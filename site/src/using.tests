@@ -1,0 +1,28 @@
+// Helpers for the tests that use the page with no GPU. The clock then stands still, and they go by
+// the keys and the hillside's buttons.
+import json
+import test_tabs { BrowserTab, becomes_true, css }
+import ./plan { Plan }
+
+pub fn use_on(tab: BrowserTab, name: Str) { tab.click(css(".step[data-tip='{name}']")) }
+
+pub fn add_dock(tab: BrowserTab, column: Int, row: Int) {
+  tab.press("a")
+  for (key, times) in [("left", 14), ("up", 8), ("right", column), ("down", row)] {
+    for _ in 0..times { tab.press(key) }
+  }
+
+  tab.press("enter")
+}
+
+pub fn plan_kept(tab: BrowserTab) -> Plan? { json.try_decode<Plan>(try tab.stored(:local, "plan")) }
+
+pub fn try_a_week(tab: BrowserTab) {
+  tab.click("Try a week")
+  expect becomes_true(1s, () => tab.count(css(".working")) == 0)
+}
+
+pub fn give_round(tab: BrowserTab, van: Str, stops: Str) {
+  tab.click(van)
+  for name in stops.split_text(", ") { use_on(tab, name) }
+}
