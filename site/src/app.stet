@@ -1,4 +1,5 @@
 // The page: a map of the city, beside a panel that explains it.
+import site
 import widgets/dialog
 import widgets/toasts
 import widgets/tooltips
@@ -15,6 +16,9 @@ import ./panel/score { Score }
 import ./panel/time_bar { TimeBar }
 import ./panel/trial_buttons { TrialButtons }
 import ./panel/van_reports { VanReports }
+
+// A trial takes about half a second as Wasm, and five times that as JavaScript.
+const config = site.Config { wasm: ["site/src/trial"] }
 
 view Page() {
   <main class="light" on.keydown={keys.press(event)}>

@@ -10,7 +10,7 @@ const ticks_per_week = 7 * ticks_per_day
 
 pub data Report { plan: Plan, people: Comparison, docks: List<DockAccount>, vans: List<VanAccount> }
 
-pub fn try_week(plan: Plan) -> Report {
+export fn try_week(plan: Plan) -> Report {
   var town = Town.run_from_dawn(city_seed, plan, week_begins)
   var books = Books(town.scheme.fleet)
   for _ in 0..ticks_per_week { books.follow(edit town) }

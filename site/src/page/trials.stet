@@ -1,5 +1,6 @@
 // The trial whose report is open. It's played in a worker, so the city on the map keeps its pace.
 import worker
+import widgets/toasts
 import ../plan { Plan }
 import ../trial { Report, try_week }
 import ./session
@@ -23,5 +24,12 @@ pub fn close() {
   @report = none
 }
 
-// A page that has gone offline may not be able to start a worker, and then does the work itself.
-fn play(take plan: Plan) -> Report { await worker.run(() => try_week(plan)) else try_week(plan) }
+// The worker's code is only fetched for the first trial, and by then the page may be offline.
+fn play(take plan: Plan) -> Report? {
+  played = await worker.run(() => try_week(plan))
+  if played is none {
+    toasts.show("The trial couldn't start. Check your connection, and try again.", kind: :error)
+  }
+
+  played
+}
