@@ -37,6 +37,16 @@ h1 + p { margin-top: -10px; }
 /* Notices go over the panel, since the map's buttons are in their usual corner. */
 .toasts { --toasts-inset: auto auto 1rem 1rem; max-width: 308px; }
 
+/* The keyboard's focus keeps clear of a report's heading, and of a dock's card that lies over it. */
+aside:has(.report) { scroll-padding-top: 72px; }
+aside:has(.report ~ .dock-card) { scroll-padding-bottom: 250px; }
+.report { scroll-margin-top: -72px; }
+
+/* A wide window has room to show a report's accounts as tables. */
+@media (min-width: 1200px) {
+  main:has(.report) { grid-template-columns: 680px minmax(0, 1fr); }
+}
+
 @media (max-width: 760px) {
   main { grid-template: min(112vw, 62dvh) minmax(0, 1fr) / minmax(0, 1fr); }
   aside { order: 1; }

@@ -1,5 +1,6 @@
 // The books that are kept on a town: what became of its people, and where each dock's and van's
 // bikes came from and went.
+import fields { Fields }
 import ./rules/fleet { Fleet, VanId, van_count }
 import ./scheme/scheme { Event }
 import ./scheme/vans { Visit }
@@ -27,6 +28,9 @@ pub data VanAccount {
   left: Int = 0,
   at_end: Int,
 }
+
+pub DockAccount is Fields
+pub VanAccount is Fields
 
 pub type Books {
   pub readonly people: Comparison = Comparison {},

@@ -17,3 +17,6 @@ header button { margin-inline: auto -6px; }
 @media (min-width: 560px) and (max-height: 480px) {
   .dock-card { position: sticky; bottom: 0; }
 }
+
+/* So it would after a report, which is longer than any window. */
+:global(.report) ~ .dock-card { position: sticky; bottom: 0; z-index: 3; flex: none; max-height: 100%; overflow-y: auto; }

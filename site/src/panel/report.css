@@ -28,3 +28,7 @@ header [role="status"] { grid-column: 1 / -1; }
 .let-down div { display: flex; justify-content: space-between; gap: 8px; }
 dt { font-weight: 400; color: inherit; }
 dd { margin: 0; font-weight: 700; font-variant-numeric: tabular-nums; }
+
+@container (min-width: 620px) {
+  .let-down { grid-template-columns: 1fr 1fr; }
+}

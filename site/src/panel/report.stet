@@ -4,6 +4,7 @@ import ../advice { goal_percent, percent_who_rode }
 import ../page/tools
 import ../page/trials
 import ../town { Comparison }
+import ./account_tables { DockAccounts, VanAccounts }
 import ./trial_buttons { start_trial }
 
 // Escape puts down the tool first, as it does everywhere else.
@@ -38,6 +39,8 @@ pub view TrialReport() {
     </div>
     if trials.report is some(report) {
       <Walkers people={report.people}/>
+      <DockAccounts docks={report.docks}/>
+      <VanAccounts vans={report.vans}/>
       <p class="muted">
         "The week runs from 05:00 on day 2 to 05:00 on day 9, with the same people for every plan."
       </p>
@@ -70,10 +73,11 @@ view Walkers(people: Comparison) {
   live tally = people.with_vans
 
   <dl class="let-down">
-    <div><dt>"Found a dock empty"</dt><dd>{@tally.found_empty.with_commas()}</dd></div>
-    <div><dt>"Had no dock in reach"</dt><dd>{@tally.found_no_dock.with_commas()}</dd></div>
+    <div><dt>"Walkers who found a dock empty"</dt><dd>{@tally.found_empty.with_commas()}</dd></div>
+    <div><dt>"Walkers with no dock in reach"</dt><dd>{@tally.found_no_dock.with_commas()}</dd></div>
     <div>
-      <dt>"Had the same dock at both ends"</dt><dd>{@tally.found_same_dock.with_commas()}</dd>
+      <dt>"Walkers with the same dock at both ends"</dt>
+      <dd>{@tally.found_same_dock.with_commas()}</dd>
     </div>
     <div><dt>"Times a rider met a full dock"</dt><dd>{@tally.found_full.with_commas()}</dd></div>
   </dl>

@@ -17,9 +17,9 @@ test "the page says that it's working, and then gives the week's totals" {
     "Of 6,162 people who wanted a bike, 4,152 got one. That is short of the goal of 85%. With no vans, 3,301 would have.",
   ]
   expect tab.texts(css(".let-down dt")) == [
-    "Found a dock empty",
-    "Had no dock in reach",
-    "Had the same dock at both ends",
+    "Walkers who found a dock empty",
+    "Walkers with no dock in reach",
+    "Walkers with the same dock at both ends",
     "Times a rider met a full dock",
   ]
   expect tab.texts(css(".let-down dd")) == ["1,617", "379", "14", "1,087"]

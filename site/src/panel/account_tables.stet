@@ -1,0 +1,91 @@
+// A report's docks and vans, each with its account.
+import fields { Fields }
+import extra/data_table { Column }
+import ../accounts { DockAccount, VanAccount }
+import ../city/streets
+import ../page/liveries
+import ../page/session
+import ../page/tools
+import ../rules/fleet { VanId, van_count }
+import ../trial { percent_of_week }
+
+// The order of the rows is one of the report's rules, so no column sorts them.
+fn column(field: Str, label: Str) -> Column { data_table.column(field, label, sortable: false) }
+
+fn entry(field: Str, label: Str) -> Column {
+  data_table.column(field, label, sortable: false, cell_class: "entry")
+}
+
+pub view DockAccounts(docks: List<DockAccount>) {
+  live columns = [
+    column("corner", "Dock"),
+    column("found_empty", "Found it empty"),
+    column("found_full", "Met it full"),
+    column("ticks_empty", "Had no bike"),
+    entry("at_start", "Bikes at start"),
+    entry("ridden_in", "Ridden in"),
+    entry("ridden_away", "Ridden away"),
+    entry("left_by_vans", "Left by vans"),
+    entry("taken_by_vans", "Taken by vans"),
+    entry("at_end", "Bikes at end"),
+  ]
+  live table = data_table.table(docks, dock => "{dock.corner}", @columns)
+
+  <h3>"Docks"</h3>
+  <data_table.Table table={@table} label="Docks" cards={false} class="accounts docks">
+    view cell(dock, field) {
+      match field {
+        "corner" => <DockName corner={dock.corner}/>
+        "ticks_empty" => "{percent_of_week(dock.ticks_empty)}%"
+        else => "{@table.cell_text(dock, field)}"
+      }
+    }
+  </data_table.Table>
+}
+
+view DockName(corner: Int) {
+  live is_on_map = session.present_plan.docks.has(corner)
+
+  if @is_on_map {
+    <button
+      id="dock-{corner}"
+      class="link"
+      aria-current={tools.chosen_dock == corner}
+      on.click={
+        tools.choose_dock(corner)
+        Window.scroll_into_view("dock-{corner}")
+      }
+    >
+      {streets.name(corner)}
+    </button>
+  } else {
+    <span>{streets.name(corner)}</span>
+  }
+}
+
+data VanRow { id: VanId, account: VanAccount }
+VanRow is Fields
+
+pub view VanAccounts(vans: List<VanAccount>) {
+  live columns = [
+    column("id", "Van"),
+    column("account.stops", "Stops"),
+    column("account.idle_stops", "Stops that moved no bike"),
+    entry("account.at_start", "Load at start"),
+    entry("account.taken", "Taken"),
+    entry("account.left", "Left"),
+    entry("account.at_end", "Load at end"),
+  ]
+  live rows = List.filled_by(van_count, id => VanRow { id, account: vans[id] })
+  live table = data_table.table(@rows, van => "{van.id}", @columns)
+
+  <h3>"Vans"</h3>
+  <data_table.Table table={@table} label="Vans" cards={false} class="accounts vans">
+    view cell(van, field) {
+      match field {
+        "id" => <b style.color={liveries.of(van.id).color}>{liveries.of(van.id).label}</b>
+        else => "{@table.cell_text(van, field)}"
+      }
+    }
+  </data_table.Table>
+}
