@@ -42,6 +42,10 @@ pub fn set_round(van: VanId, stops: [Int]) {
   make(:set_round(van, stops)) catch _ { panic("only a change of docks can be refused") }
 }
 
+pub fn adopt(plan: Plan) {
+  make(:adopt(plan)) catch _ { panic("no plan is refused") }
+}
+
 fn make(change: Change) {
   planning.make(change, edit @town, edit @history)
   keep_plan()
@@ -80,7 +84,7 @@ task report_unusable_plan {
 }
 
 // These are said only once, so they stay until they're dismissed.
-fn warn(text: Str) { toasts.show(text, kind: :warning, duration: 0s) }
+pub fn warn(text: Str) { toasts.show(text, kind: :warning, duration: 0s) }
 
 pub fn pass_time(seconds: F64) {
   @unspent_ticks += seconds * @pace.ticks_per_second

@@ -5,7 +5,7 @@ import ../page/tools
 import ../page/trials
 import ../town { Comparison }
 import ./account_tables { DockAccounts, VanAccounts }
-import ./trial_buttons { start_trial }
+import ./trial_buttons { PinButtons, start_trial }
 
 // Escape puts down the tool first, as it does everywhere else.
 pub view TrialReport() {
@@ -39,6 +39,7 @@ pub view TrialReport() {
     </div>
     if trials.report is some(report) {
       <Walkers people={report.people}/>
+      <PinButtons/>
       <DockAccounts docks={report.docks}/>
       <VanAccounts vans={report.vans}/>
       <p class="muted">
