@@ -22,6 +22,11 @@ pub fn try_a_week(tab: BrowserTab) {
   expect becomes_true(1s, () => tab.count(css(".working")) == 0)
 }
 
+pub fn try_and_pin(tab: BrowserTab) {
+  try_a_week(tab)
+  tab.click("Pin this plan")
+}
+
 pub fn give_round(tab: BrowserTab, van: Str, stops: Str) {
   tab.click(van)
   for name in stops.split_text(", ") { use_on(tab, name) }

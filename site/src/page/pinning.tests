@@ -2,18 +2,13 @@ import json
 import test_tabs { BrowserTab, css, open_tab, wait }
 import ../sample_plans { with_a_dock_moved, with_blue_round }
 import ../town { first_plan }
-import ../using { add_dock, give_round, plan_kept, try_a_week, use_on }
+import ../using { add_dock, give_round, plan_kept, try_and_pin, use_on }
 
 with test_tabs
 
 const back = "Go back to the pinned plan"
 
 fn pin_kept(tab: BrowserTab) -> Plan? { json.try_decode<Plan>(try tab.stored(:local, "pinned")) }
-
-fn try_and_pin(tab: BrowserTab) {
-  try_a_week(tab)
-  tab.click("Pin this plan")
-}
 
 test "it's the report's plan that's pinned, in place of any other, and never as a change for Undo" {
   set_time_limit(12m)

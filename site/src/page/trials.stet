@@ -3,6 +3,7 @@ import worker
 import widgets/toasts
 import ../plan { Plan }
 import ../trial { Report, try_week }
+import ./pinning
 import ./session
 
 pub var report: Report? = none
@@ -11,6 +12,23 @@ pub var report: Report? = none
 pub live is_open = @report is not none or try_present_plan.running
 
 pub live has_plan_changed = @report is some(report) and report.plan != session.present_plan
+
+// Only the pinned plan is kept, and not its figures, so it's tried again when a report needs them.
+var last_pinned_report: Report? = none
+
+pub live pinned_report = if @last_pinned_report?.plan == pinning.pinned {
+  @last_pinned_report
+} else {
+  none
+}
+
+task try_pinned_plan {
+  run while @is_open and @pinned_report is none and pinning.pinned is some(plan)
+  restart on pinning.pinned
+
+  @last_pinned_report = if @report?.plan == plan { @report } else { await play(plan) }
+  if @last_pinned_report is none { close() }
+}
 
 pub action try_present_plan() {
   restart if running

@@ -9,6 +9,11 @@ h3 { margin: 6px 0 -6px; font-size: 14px; }
 button { white-space: nowrap; }
 .accounts :global(.entry) { background: #22304a0c; }
 .accounts :global(tr:has([aria-current="true"])) { background: #cdeae4; }
+.difference { display: inline-block; min-width: 5em; font-size: 12px; text-align: start; color: var(--muted-foreground); }
+.better { font-weight: 700; color: #00736f; }
+.worse { font-weight: 700; color: #c4153a; }
+.badge { color: white; background: var(--outline); }
+.gone { display: grid; gap: 6px; margin: 0; padding: 0 4px; list-style: none; }
 
 /* The table's own cards give each figure a line, which makes a dock taller than a phone's panel. */
 @container (max-width: 619px) {
@@ -18,6 +23,7 @@ button { white-space: nowrap; }
   .accounts :global(td) { display: block; grid-column: span 4; padding: 2px 3px; border: 0; line-height: 1.25; text-align: start; white-space: normal; }
   .accounts :global(td:first-child) { grid-column: 1 / -1; padding-block: 4px; font-size: 14px; }
   .accounts :global(td + td::before) { content: attr(data-label) / ""; display: block; font-size: 11px; color: var(--muted-foreground); }
+  .difference { min-width: 0; }
   .vans :global(td:nth-child(3)) { grid-column: span 8; }
   .vans :global(.entry) { grid-column: span 6; }
 }

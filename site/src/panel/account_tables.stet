@@ -3,11 +3,13 @@ import fields { Fields }
 import extra/data_table { Column }
 import ../accounts { DockAccount, VanAccount }
 import ../city/streets
+import ../contrast
 import ../page/liveries
 import ../page/session
 import ../page/tools
 import ../rules/fleet { VanId, van_count }
-import ../trial { percent_of_week }
+import ../trial { Report, percent_of_week }
+import ./words
 
 // The order of the rows is one of the report's rules, so no column sorts them.
 fn column(field: Str, label: Str) -> Column { data_table.column(field, label, sortable: false) }
@@ -16,7 +18,7 @@ fn entry(field: Str, label: Str) -> Column {
   data_table.column(field, label, sortable: false, cell_class: "entry")
 }
 
-pub view DockAccounts(docks: List<DockAccount>) {
+pub view DockAccounts(tried: Report, pinned: Report?) {
   live columns = [
     column("corner", "Dock"),
     column("found_empty", "Found it empty"),
@@ -29,18 +31,48 @@ pub view DockAccounts(docks: List<DockAccount>) {
     entry("taken_by_vans", "Taken by vans"),
     entry("at_end", "Bikes at end"),
   ]
-  live table = data_table.table(docks, dock => "{dock.corner}", @columns)
+  live table = data_table.table(tried.docks, dock => "{dock.corner}", @columns)
 
   <h3>"Docks"</h3>
   <data_table.Table table={@table} label="Docks" cards={false} class="accounts docks">
     view cell(dock, field) {
       match field {
         "corner" => <DockName corner={dock.corner}/>
+        "found_empty" => {
+          "{dock.found_empty.with_commas()} "
+          if pinned is some(other) {
+            <Difference more={contrast.more_who_found_empty(dock, other)}/>
+          }
+        }
         "ticks_empty" => "{percent_of_week(dock.ticks_empty)}%"
         else => "{@table.cell_text(dock, field)}"
       }
     }
   </data_table.Table>
+  if pinned is some(other) { <GoneDocks docks={contrast.gone_docks(tried, other)}/> }
+}
+
+view Difference(more: Int?) {
+  <small
+    class="difference"
+    class.better={more is some(n) and n < 0}
+    class.worse={more is some(n) and n > 0}
+  >
+    if more is some(n) { "{words.more_or_fewer(n)}" } else { <span class="badge">"new"</span> }
+  </small>
+}
+
+// They're kept out of the table, since their figures are no part of this report's totals.
+view GoneDocks(docks: List<DockAccount>) {
+  if docks.is_empty() { return }
+  <ul class="gone">
+    for dock in docks key dock.corner {
+      <li>
+        <DockName corner={dock.corner}/>" "<span class="badge">"gone"</span>
+        " {dock.found_empty.with_commas()} found it empty under the pinned plan."
+      </li>
+    }
+  </ul>
 }
 
 view DockName(corner: Int) {

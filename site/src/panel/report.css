@@ -18,6 +18,8 @@ h2 { margin: 0; }
 header [role="status"] { grid-column: 1 / -1; }
 .changed { display: flex; align-items: center; justify-content: space-between; gap: 8px; margin-bottom: 4px; padding: 3px 3px 3px 8px; border-radius: 8px; line-height: 1.2; background: #ffe2a8; }
 .changed button { flex: none; }
+.outcome { display: grid; gap: 6px; }
+.against-pin { padding-left: 8px; border-left: 3px solid var(--outline); }
 .working { display: flex; align-items: center; gap: 8px; }
 
 .headline { display: flex; align-items: center; gap: 12px; padding: 8px 12px; border-radius: 10px; background: #efe8d8; }

@@ -1,11 +1,15 @@
 // What a trial found.
 import icons { Icon }
 import ../advice { goal_percent, percent_who_rode }
+import ../contrast
+import ../page/pinning
 import ../page/tools
 import ../page/trials
 import ../town { Comparison }
+import ../trial { Report }
 import ./account_tables { DockAccounts, VanAccounts }
 import ./trial_buttons { PinButtons, start_trial }
+import ./words
 
 // Escape puts down the tool first, as it does everywhere else.
 pub view TrialReport() {
@@ -30,17 +34,22 @@ pub view TrialReport() {
         }
       </div>
     </header>
-    <div role="status">
+    <div class="outcome" role="status">
       if trials.report is some(report) {
         <Headline people={report.people}/>
+        if trials.pinned_report is some(pinned) {
+          <AgainstPin tried={report} pinned={pinned}/>
+        } else if pinning.pinned is not none {
+          <Working>"Working through the pinned plan's week…"</Working>
+        }
       } else {
-        <p class="working"><span class="spinner"></span>"Working through the week…"</p>
+        <Working>"Working through the week…"</Working>
       }
     </div>
     if trials.report is some(report) {
       <Walkers people={report.people}/>
       <PinButtons/>
-      <DockAccounts docks={report.docks}/>
+      <DockAccounts tried={report} pinned={trials.pinned_report}/>
       <VanAccounts vans={report.vans}/>
       <p class="muted">
         "The week runs from 05:00 on day 2 to 05:00 on day 9, with the same people for every plan."
@@ -52,6 +61,10 @@ pub view TrialReport() {
 fn close() {
   trials.close()
   Window.focus("try")
+}
+
+view Working(children: view()) {
+  <p class="working"><span class="spinner"></span>children()</p>
 }
 
 view Headline(people: Comparison) {
@@ -68,6 +81,15 @@ view Headline(people: Comparison) {
       "With no vans, {people.without_vans.rode.with_commas()} would have."
     </p>
   </div>
+}
+
+view AgainstPin(tried: Report, pinned: Report) {
+  <p class="against-pin">
+    "The pinned plan's share is "<b>"{percent_who_rode(pinned.people.with_vans)}%"</b>". "
+    "With this plan, "
+    <b>{words.more_or_fewer_people(contrast.more_who_rode(tried, pinned))}</b>
+    " got a bike."
+  </p>
 }
 
 view Walkers(people: Comparison) {

@@ -1,4 +1,4 @@
-// The sentences in which the panel explains a dock's forecast and a van's choice.
+// The sentences in which the panel explains a dock's forecast, a van's choice and a trial.
 import ../city/streets
 import ../rules/loading { Outlook }
 import ../scheme/forecast { Flow }
@@ -32,4 +32,13 @@ pub fn about_visit(visit: Visit) -> Text {
 
   if before == after { return "{deed} at {place}, which expects {after}." }
   "{deed} at {place}, turning {before} into {after}."
+}
+
+pub fn more_or_fewer(more: Int) -> Text {
+  if more == 0 { return "as many" }
+  "{more.abs().with_commas()} {if more > 0 { "more" } else { "fewer" }}"
+}
+
+pub fn more_or_fewer_people(more: Int) -> Text {
+  "{more_or_fewer(more)} {if more.abs() == 1 { "person" } else { "people" }}"
 }

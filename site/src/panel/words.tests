@@ -12,3 +12,6 @@ expect about_visit(visit(-4, Outlook { overflows: 3 }, Outlook {}))
 
 expect about_visit(visit(0, Outlook {}, Outlook {}))
   == "Moved none at Skylark & 1st, which expects no trouble."
+
+expect [-1117, -1, 0, 1, 155].map(more_or_fewer_people)
+  == ["1,117 fewer people", "1 fewer person", "as many people", "1 more person", "155 more people"]
