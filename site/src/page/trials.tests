@@ -1,6 +1,8 @@
 import json
-import test_tabs { BrowserTab, css, open_tab, role, wait }
+import test_tabs { BrowserTab, becomes_true, css, open_tab, role, wait }
+import ../panel/words
 import ../sample_plans { on_target, with_blue_round }
+import ../seeing { let_time_pass, open_city, pause, pause_after }
 import ../using { add_dock, give_round, plan_kept, try_a_week, try_and_pin, use_on }
 import ../city/streets
 
@@ -99,4 +101,59 @@ test "an open report follows another tab's pin, and never shows the figures of t
 
   wait(1s)
   expect says(tab, "67%", "4,152", "69%", "155 fewer")
+}
+
+fn tick_of(tab: BrowserTab) -> Int {
+  tab.attribute(css(".clock"), "data-tick")?.to_int() else panic("the page has no clock")
+}
+
+test "a day after a trial and a pin, the city is just as it would have been with neither" {
+  set_time_limit(12m)
+  tab = open_city()
+  try_and_pin(tab)
+  expect tab.is_disabled("Undo") and tab.texts(css(".clock"))[0].starts_with("09:0")
+  tab.click("Close the report")
+  tab.click("A day in 15 seconds")
+  let_time_pass(tab, 14s)
+  tab.click("Play")
+  expect becomes_true(30s, () => tick_of(tab) >= 33 * 600)
+
+  // This town has never been near a trial.
+  town = pause(tab)
+  expect tab.texts(css(".clock")) == ["09:00 Day 2"] and tab.texts(css(".share b")) == ["68%"]
+  expect tab.texts(css("text.count")) == town.scheme.fleet.docks.values().map(bikes => "{bikes}")
+  visit = town.scheme.vans[0].last_visit else panic("the first van has made no stop")
+  expect tab.texts(css(".van-report"))[0]
+    == "Plum van, {town.scheme.fleet.loads[0]} of 12. {words.about_visit(visit)}"
+  expect tab.texts(css(".key b")) == ["{town.last_day().with_vans.walked()} walked"]
+}
+
+test "a plan gets the same report on the third day, at top speed and after an Undo" {
+  set_time_limit(12m)
+  tab = open_city()
+  try_a_week(tab)
+  first = tab.texts(css(".report"))
+  expect first[0].contains("4,152 got one") and first[0].contains("Plum van 630 265 0 804 804 0")
+  tab.click("Plum van")
+  tab.click("Clear the round")
+  try_a_week(tab)
+  expect tab.texts(css(".headline strong")) == ["3,301 got one"]
+  expect tab.has_text(css(".headline"), "With no vans, 3,301 would have.")
+  expect tab.texts(css(".docks tbody tr"))[0].starts_with("Belvedere & 3rd 519 ")
+
+  tab.click("Undo")
+  tab.click("A day in 15 seconds")
+  let_time_pass(tab, 25s)
+  try_a_week(tab)
+  expect tab.texts(css(".clock"))[0].ends_with("Day 3") and tab.texts(css(".report")) == first
+}
+
+test "going back to the pinned plan leaves the clock where it is" {
+  set_time_limit(12m)
+  tab = open_city()
+  tab.store(:local, "pinned", json.encode(on_target))
+  _ = pause_after(tab, 2)
+  now = tick_of(tab)
+  tab.click("Go back to the pinned plan")
+  expect tick_of(tab) == now and tab.count(css("text.count")) == 20
 }
