@@ -37,8 +37,12 @@ h1 + p { margin-top: -10px; }
 /* Notices go over the panel, since the map's buttons are in their usual corner. */
 .toasts { --toasts-inset: auto auto 1rem 1rem; max-width: 308px; }
 
+/* A dock's card may lie over a report, but not over the controls above that. */
+.details { display: contents; }
+.details:has(.report) { display: flex; flex: none; flex-direction: column; gap: inherit; }
+
 /* The keyboard's focus keeps clear of a report's heading, and of a dock's card that lies over it. */
-aside:has(.report) { scroll-padding-top: 72px; }
+aside:has(.report) { container-type: size; scroll-padding-top: 72px; }
 aside:has(.report ~ .dock-card) { scroll-padding-bottom: 250px; }
 .report { scroll-margin-top: -72px; }
 

@@ -31,8 +31,10 @@ view Page() {
       <Advocate/>
       <TrialButtons/>
       <Hillside/>
-      if trials.is_open { <TrialReport/> }
-      if tools.chosen_dock is some(dock) { <DockCard dock={dock}/> }
+      <div class="details">
+        if trials.is_open { <TrialReport/> }
+        if tools.chosen_dock is some(dock) { <DockCard dock={dock}/> }
+      </div>
       <Score/>
       <VanReports/>
       <Legend/>

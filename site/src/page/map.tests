@@ -3,6 +3,7 @@ import ../city/streets { corner_count, corner_id }
 import ../draw/docks { dial_center, dial_radius }
 import ../draw/stage { corner_in_picture }
 import ../seeing { open_city, pixel_of }
+import ../using { try_a_week }
 
 with test_tabs
 
@@ -100,6 +101,16 @@ test "in any window and with any tool, a dock on any corner is in sight, and the
       expect boxes_of(tab, corners) == boxes
     }
   }
+}
+
+test "a dock on any corner is still in sight when a report has widened the panel" {
+  set_time_limit(12m)
+  tab = open_city()
+  tab.resize(1200, 620)
+  try_a_week(tab)
+  wait(200ms)
+  expect tab.bounding_box(css("aside")).width > 600.0
+  expect out_of_sight(tab, List.filled_by(corner_count, corner => corner)) == []
 }
 
 test "one Undo gives back the round that a stray drag replaced, and the keys still work after it" {

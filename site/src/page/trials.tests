@@ -25,12 +25,12 @@ test "a round for the Blue van gives 155 more people a bike than the pinned plan
   tab = open_tab("/")
   try_and_pin(tab)
   expect says(tab, "67%", "4,152", "67%", "as many")
-  expect tab.texts(css(".difference")) == ["as many"; 18]
+  expect tab.texts(css(".difference")) == ["(as many)"; 18]
   give_round(tab, "Blue van", "Quay & 9th, Summit & 8th")
   expect tab.is_visible("The plan has changed since this trial.")
   try_a_week(tab)
   expect says(tab, "69%", "4,307", "67%", "155 more")
-  expect has_row(tab, "Summit & 8th 10 387 fewer") and has_row(tab, "Summit & 5th 139 102 more")
+  expect has_row(tab, "Summit & 8th 10 (387 fewer)") and has_row(tab, "Summit & 5th 139 (102 more)")
   expect tab.texts(css(".vans tbody tr:nth-child(2) td:not(:nth-child(3))"))
     == ["Blue van", "385", "10", "421", "419", "12"]
   expect tab.count(css(".badge")) == 0

@@ -2,17 +2,17 @@ h3 { margin: 6px 0 -6px; font-size: 14px; }
 .accounts { font-size: 13px; font-variant-numeric: tabular-nums; }
 .accounts :global(table) { width: 100%; min-width: 0; font-size: inherit; }
 .accounts :global(tr) { height: auto; }
-.accounts :global(:is(th, td)) { height: auto; padding: 4px 5px; background: none; }
+.accounts :global(:is(th, td)) { height: auto; padding: 4px; background: none; }
 .accounts :global(th) { font-size: 11px; line-height: 1.2; white-space: normal; vertical-align: bottom; }
 .accounts :global(th span) { white-space: normal; }
 .accounts :global(:is(th, td):first-child) { text-align: start; }
 button { white-space: nowrap; }
 .accounts :global(.entry) { background: #22304a0c; }
 .accounts :global(tr:has([aria-current="true"])) { background: #cdeae4; }
-.difference { display: inline-block; min-width: 5em; font-size: 12px; text-align: start; color: var(--muted-foreground); }
+.difference { display: inline-block; min-width: 5.6em; font-size: 12px; text-align: start; color: var(--muted-foreground); }
 .better { font-weight: 700; color: #00736f; }
 .worse { font-weight: 700; color: #c4153a; }
-.badge { color: white; background: var(--outline); }
+.badge { padding-block: 0; font-size: 12px; color: white; background: var(--outline); }
 .gone { display: grid; gap: 6px; margin: 0; padding: 0 4px; list-style: none; }
 
 /* The table's own cards give each figure a line, which makes a dock taller than a phone's panel. */

@@ -34,6 +34,7 @@ pub view DockAccounts(tried: Report, pinned: Report?) {
   live table = data_table.table(tried.docks, dock => "{dock.corner}", @columns)
 
   <h3>"Docks"</h3>
+  if pinned is not none { <p class="muted">"The figures in brackets are against the pinned plan."</p> }
   <data_table.Table table={@table} label="Docks" cards={false} class="accounts docks">
     view cell(dock, field) {
       match field {
@@ -58,7 +59,7 @@ view Difference(more: Int?) {
     class.better={more is some(n) and n < 0}
     class.worse={more is some(n) and n > 0}
   >
-    if more is some(n) { "{words.more_or_fewer(n)}" } else { <span class="badge">"new"</span> }
+    if more is some(n) { "({words.more_or_fewer(n)})" } else { <span class="badge">"new"</span> }
   </small>
 }
 

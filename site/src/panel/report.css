@@ -1,5 +1,5 @@
 /* It fills the panel even while it's working, so that nothing jumps when the figures come. */
-.report { flex: none; display: flex; flex-direction: column; gap: 10px; min-height: 100%; font-size: 13px; outline: none; container-type: inline-size; }
+.report { display: flex; flex-direction: column; gap: 10px; min-height: 100cqh; font-size: 13px; outline: none; container-type: inline-size; }
 
 /* The heading stays in sight, and so does the news that the plan has changed. */
 header {
@@ -20,6 +20,7 @@ header [role="status"] { grid-column: 1 / -1; }
 .changed button { flex: none; }
 .outcome { display: grid; gap: 6px; }
 .against-pin { padding-left: 8px; border-left: 3px solid var(--outline); }
+.against-pin b { white-space: nowrap; }
 .working { display: flex; align-items: center; gap: 8px; }
 
 .headline { display: flex; align-items: center; gap: 12px; padding: 8px 12px; border-radius: 10px; background: #efe8d8; }

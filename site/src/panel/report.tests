@@ -1,4 +1,6 @@
-import test_tabs { css, open_tab, wait }
+import json
+import test_tabs { BrowserTab, css, open_blank_tab, open_tab, wait }
+import ../plan { Plan }
 import ../using { give_round, try_a_week }
 
 with test_tabs
@@ -75,4 +77,72 @@ test "the keyboard opens the report and closes it, even while it's working" {
 
   wait(1s)
   expect tab.count(css(".report")) == 0 and tab.is_focused("Try a week")
+}
+
+// Whether all of something is in the part of the panel that shows.
+fn is_in_panel(tab: BrowserTab, target: Str) -> Bool {
+  (panel, box) = (tab.bounding_box(css("aside")), tab.bounding_box(target))
+  panel.x <= box.x <= panel.x + panel.width - box.width
+    and panel.y - 1.0 <= box.y <= panel.y + panel.height - box.height + 1.0
+}
+
+// With these corners bunched in the north, a few docks serve most of the city and have long
+// figures.
+fn bunched(docks: Int, and_also: List<Int>) -> Plan {
+  corners = List.filled_by(docks, corner => corner) + and_also
+  Plan { docks: Set.of(corners), rounds: [corners, and_also, []] }
+}
+
+test "in any window, the longest report opens in sight and fits, and so does a dock's card" {
+  set_time_limit(12m)
+  tab = open_blank_tab()
+  if each(false, true) { tab.add_touch_screen() }
+  tab.store(:local, "plan", json.encode(bunched(21, [42, 115, 128])))
+  tab.store(:local, "pinned", json.encode(bunched(6, [42, 43, 128])))
+  tab.visit("/")
+  for (width, height) in [
+    (320, 568), (360, 740), (390, 664), (568, 320), (740, 360), (844, 390), (660, 900), (768, 1024),
+    (1200, 620), (1920, 1080),
+  ] {
+    tab.resize(width, height)
+    try_a_week(tab)
+    expect tab.count(css(".docks tbody tr")) == 24 and tab.count(css(".dock-card")) == 0
+    expect (width, is_in_panel(tab, css(".headline"))) == (width, true)
+    expect (width, tab.overflows_horizontally(css("aside, .accounts, td, .gone"))) == (width, false)
+    expect not tab.bounding_box(css("aside")).overlaps(tab.bounding_box(css(".map")))
+
+    // The report's heading follows the reader down the list.
+    tab.press_in(css(".docks tr:nth-child(20) button"), "enter")
+    expect (width, is_in_panel(tab, css(".dock-card"))) == (width, true)
+    tab.click("Close")
+    tab.press("2")
+    tab.press_in(css(".step:first-child"), "enter")
+    tab.focus(css(".docks tr:nth-child(20) button"))
+    expect is_in_panel(tab, css(".changed")) and is_in_panel(tab, "Close the report")
+    expect (
+      width,
+      tab.bounding_box(css(".report > header")).overlaps(tab.bounding_box(css(":focus"))),
+    ) == (width, false)
+    tab.press("enter")
+  }
+}
+
+test "Tab reaches every button of a report, in the order that it's read" {
+  set_time_limit(12m)
+  tab = open_tab("/")
+  tab.press_in("Try a week", "enter")
+  wait(1s)
+  for name in ["Close the report", "Pin this plan"] {
+    tab.press("tab")
+    expect tab.is_focused(name)
+  }
+
+  tab.press("enter")
+  var reached = List<Text>()
+  for _ in 0..20 {
+    tab.press("tab")
+    reached.extend(tab.texts(css("button:focus")))
+  }
+
+  expect reached == tab.texts(css(".report button:enabled"))[1..]
 }
