@@ -34,7 +34,9 @@ pub view DockAccounts(tried: Report, pinned: Report?) {
   live table = data_table.table(tried.docks, dock => "{dock.corner}", @columns)
 
   <h3>"Docks"</h3>
-  if pinned is not none { <p class="muted">"The figures in brackets are against the pinned plan."</p> }
+  if pinned is not none {
+    <p class="muted">"The figures in brackets are against the pinned plan."</p>
+  }
   <data_table.Table table={@table} label="Docks" cards={false} class="accounts docks">
     view cell(dock, field) {
       match field {

@@ -19,4 +19,4 @@ header button { margin-inline: auto -6px; }
 }
 
 /* So it would after a report, which is longer than any window. */
-:global(.report) ~ .dock-card { position: sticky; bottom: 0; z-index: 3; max-height: 100cqh; overflow-y: auto; }
+:global(.report) ~ .dock-card { position: sticky; bottom: calc(4px - var(--panel-padding)); z-index: 3; max-height: 100cqh; overflow-y: auto; }

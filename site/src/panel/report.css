@@ -14,6 +14,9 @@ header {
   background: var(--paper);
 }
 
+/* That news pushes the figures down. A browser that held them still would let it cover them. */
+.report > :global(*) { overflow-anchor: none; }
+
 h2 { margin: 0; }
 header [role="status"] { grid-column: 1 / -1; }
 .changed { display: flex; align-items: center; justify-content: space-between; gap: 8px; margin-bottom: 4px; padding: 3px 3px 3px 8px; border-radius: 8px; line-height: 1.2; background: #ffe2a8; }

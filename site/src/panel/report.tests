@@ -127,6 +127,17 @@ test "in any window, the longest report opens in sight and fits, and so does a d
   }
 }
 
+test "the news that the plan has changed doesn't cover the headline" {
+  set_time_limit(12m)
+  tab = open_tab("/")
+  give_round(tab, "Blue van", "Quay & 9th")
+  try_a_week(tab)
+  expect is_in_panel(tab, css(".headline"))
+  tab.click("Undo")
+  expect is_in_panel(tab, css(".changed"))
+  expect not tab.bounding_box(css(".report > header")).overlaps(tab.bounding_box(css(".headline")))
+}
+
 test "Tab reaches every button of a report, in the order that it's read" {
   set_time_limit(12m)
   tab = open_tab("/")
