@@ -2,7 +2,9 @@
 // bikes came from and went.
 import fields { Fields }
 import ./rules/fleet { Fleet, VanId, van_count }
-import ./scheme/scheme { Event }
+import ./scheme/scheme { Event, bikes_brought }
+import ./scheme/stops { bikes_found }
+import ./scheme/tally { Tally }
 import ./scheme/vans { Visit }
 import ./town { Comparison, Town }
 
@@ -19,6 +21,10 @@ pub data DockAccount {
   at_end: Int,
 }
 
+pub spec fn DockAccount.balances(self) -> Bool {
+  @at_start + @ridden_in - @ridden_away + @left_by_vans - @taken_by_vans == @at_end
+}
+
 // An idle stop is one that moved no bike.
 pub data VanAccount {
   stops: Int = 0,
@@ -29,6 +35,17 @@ pub data VanAccount {
   at_end: Int,
 }
 
+pub spec fn VanAccount.balances(self) -> Bool { @at_start + @taken - @left == @at_end }
+
+// Whether the docks' accounts add up to the figures about people, and to the vans' accounts.
+pub spec fn agree(people: Tally, docks: [DockAccount], vans: [VanAccount]) -> Bool {
+  docks.sum(dock => dock.ridden_away) == people.rode
+    and docks.sum(dock => dock.found_empty) == people.found_empty
+    and docks.sum(dock => dock.found_full) == people.found_full
+    and docks.sum(dock => dock.left_by_vans) == vans.sum(van => van.left)
+    and docks.sum(dock => dock.taken_by_vans) == vans.sum(van => van.taken)
+}
+
 pub DockAccount is Fields
 pub VanAccount is Fields
 
@@ -37,10 +54,29 @@ pub type Books {
   pub readonly docks: Map<Int, DockAccount>,
   pub readonly vans: List<VanAccount>,
 } where vans.size == van_count
+  claim every corner, dock in @docks { dock.corner == corner and dock.balances() }
+  claim every van in @vans { van.balances() }
+  claim agree(@people.with_vans, @docks.values(), @vans)
+
+// Whether every account ends with the bikes that are really there.
+pub spec fn Books.end_with(self, fleet: Fleet) -> Bool {
+  @docks.keys() == fleet.docks.keys()
+    and (every corner, dock in @docks { dock.at_end == fleet.docks[corner] })
+    and every van in 0..van_count { @vans[van].at_end == fleet.loads[van] }
+}
 
 pub fn Books.new(fleet: Fleet) -> Books {
+  claim result.end_with(fleet)
+  claim every corner: Int { result.docks.has(corner) == fleet.docks.has(corner) }
+
   var docks = Map<Int, DockAccount>()
-  for corner, bikes in fleet.docks {
+  for place, corner in fleet.docks.keys() {
+    invariant docks.keys() == fleet.docks.keys()[..place]
+    invariant every at, dock in docks {
+      dock == DockAccount { corner: at, at_start: fleet.docks[at], at_end: fleet.docks[at] }
+    }
+
+    bikes = fleet.docks[corner]
     docks[corner] = DockAccount { corner, at_start: bikes, at_end: bikes }
   }
 
@@ -49,16 +85,56 @@ pub fn Books.new(fleet: Fleet) -> Books {
 
 // Runs the town for one tick, and enters all that happened.
 pub fn Books.follow(edit self, edit town: Town) {
+  proved require @end_with(town.scheme.fleet)
+  claim @end_with(town.scheme.fleet) and @docks.keys() == old @docks.keys()
+
   tick = town.now
   happenings = town.step()
   for van in 0..van_count {
+    invariant @docks.keys() == old @docks.keys()
+    invariant every corner, dock in @docks {
+      dock.at_end == bikes_found(old town.scheme, town.scheme.fleet.loads, van, corner)
+    }
+
+    invariant every id in 0..van_count {
+      @vans[id].at_end
+        == if id < van { town.scheme.fleet.loads[id] } else { (old town).scheme.fleet.loads[id] }
+    }
+
     if town.scheme.vans[van].visit_at(tick) is some(visit) { @enter_visit(van, visit) }
   }
 
-  for event in happenings.with_vans { @enter_event(event) }
-  @people.count(happenings)
+  @enter_events(happenings.with_vans)
+  @people.without_vans.count(happenings.without_vans)
+  @note_empty_docks()
+}
+
+fn Books.note_empty_docks(edit self) {
+  claim @docks.keys() == old @docks.keys()
+  claim every corner, dock in @docks {
+    was = (old @docks)[corner]
+    dock == DockAccount { ..was, ticks_empty: dock.ticks_empty }
+      and dock.ticks_empty == was.ticks_empty + if dock.at_end == 0 { 1 } else { 0 }
+  }
+
   for _, edit dock in @docks {
     if dock.at_end == 0 { dock.ticks_empty += 1 }
+  }
+}
+
+fn Books.enter_events(edit self, events: [Event]) {
+  claim @docks.keys() == old @docks.keys()
+  claim every corner, dock in @docks {
+    dock.at_end == (old @docks)[corner].at_end + bikes_brought(events, corner)
+  }
+
+  for done, event in events {
+    invariant @docks.keys() == old @docks.keys()
+    invariant every corner, dock in @docks {
+      dock.at_end == (old @docks)[corner].at_end + bikes_brought(events[..done], corner)
+    }
+
+    @enter_event(event)
   }
 }
 
@@ -78,6 +154,12 @@ fn Books.enter_visit(edit self, id: VanId, visit: Visit) {
 }
 
 fn Books.enter_event(edit self, event: Event) {
+  claim @docks.keys() == old @docks.keys()
+  claim every corner, dock in @docks {
+    dock.at_end == (old @docks)[corner].at_end + bikes_brought([event], corner)
+  }
+
+  @people.with_vans.count([event])
   match event.outcome {
     :hired => {
       @docks[event.corner].ridden_away += 1

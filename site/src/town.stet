@@ -7,8 +7,8 @@ import ./city/streets { corner_id }
 import ./plan { Plan }
 import ./rules/fleet { VanId, fewest_docks, most_docks, van_count }
 import ./scheme/forecast { Forecast }
-import ./scheme/scheme { Event, Scheme, first_dock, lacks_a_dock }
-import ./scheme/stops { is_right_turn }
+import ./scheme/scheme { Event, Scheme, bikes_brought, first_dock, lacks_a_dock }
+import ./scheme/stops { bikes_found, is_right_turn }
 import ./scheme/tally { Tally }
 
 // From the hills down to the water.
@@ -68,6 +68,10 @@ pub type Town {
   claim @vanless.fleet.docks.keys() == @scheme.fleet.docks.keys()
   claim @vanless.vans.all(van => van.round.is_empty()) and @vanless.fleet.loads == [0, 0, 0]
   claim every hour in @hours { hour.is_fair() }
+  // A van's last stop is in the past, so it's never taken for a new one.
+  claim every van in @scheme.vans {
+    if van.last_visit is some(visit) { visit.tick < @now }
+  }
 
 pub fn Town.at_dawn(seed: Int, docks: [Int] = first_docks) -> Town {
   scheme = Scheme(docks)
@@ -226,6 +230,13 @@ pub fn Town.step(edit self) -> ignorable Happenings {
     is_right_turn(old @scheme, @scheme.vans, @scheme.fleet.loads, van, old @now)
   }
 
+  // No bike comes to a dock or leaves it but by a van's stop or an event.
+  claim every dock, bikes in @scheme.fleet.docks {
+    bikes
+      == bikes_found(old @scheme, @scheme.fleet.loads, van_count, dock)
+        + bikes_brought(result.with_vans, dock)
+  }
+
   wishes = demand.wishes(edit @rng, @now)
   happenings = Happenings {
     with_vans: play_tick(edit @scheme, wishes, @now),
@@ -245,10 +256,19 @@ pub fn Town.step(edit self) -> ignorable Happenings {
 fn play_tick(edit scheme: Scheme, wishes: [Wish], now: Tick) -> List<Event> {
   claim scheme.fleet.docks.keys() == old scheme.fleet.docks.keys()
   claim meets(result, wishes, old scheme.forecast)
+  claim every dock, bikes in scheme.fleet.docks {
+    bikes
+      == bikes_found(old scheme, scheme.fleet.loads, van_count, dock) + bikes_brought(result, dock)
+  }
 
   var events = scheme.step(now)
   for done, wish in wishes {
     invariant meets(events, wishes[..done], old scheme.forecast)
+    invariant every dock, bikes in scheme.fleet.docks {
+      bikes
+        == bikes_found(old scheme, scheme.fleet.loads, van_count, dock)
+          + bikes_brought(events, dock)
+    }
 
     events.push(scheme.set_out(wish, now))
   }

@@ -1,5 +1,5 @@
 // Trying a plan for a week, in a town of its own.
-import ./accounts { Books, DockAccount, VanAccount }
+import ./accounts { Books, DockAccount, VanAccount, agree }
 import ./city/clock { ticks_per_day }
 import ./plan { Plan }
 import ./town { Comparison, Town, city_seed, dawn }
@@ -11,13 +11,39 @@ const ticks_per_week = 7 * ticks_per_day
 pub data Report { plan: Plan, people: Comparison, docks: List<DockAccount>, vans: List<VanAccount> }
 
 export fn try_week(plan: Plan) -> Report {
+  claim identical(result.plan, plan)
+  claim result.docks.all(dock => dock.balances()) and result.vans.all(van => van.balances())
+  claim agree(result.people.with_vans, result.docks, result.vans)
+
+  // The list has each of the plan's docks once, and those that most people found empty come first.
+  claim result.docks.all(dock => plan.docks.has(dock.corner))
+  claim every corner in plan.docks { result.docks.any(dock => dock.corner == corner) }
+  claim every place in 1..result.docks.size {
+    (above, below) = (result.docks[place - 1], result.docks[place])
+    above.found_empty > below.found_empty
+      or (above.found_empty == below.found_empty and above.corner < below.corner)
+  }
+
   var town = Town.run_from_dawn(city_seed, plan, week_begins)
   var books = Books(town.scheme.fleet)
-  for _ in 0..ticks_per_week { books.follow(edit town) }
+  for _ in 0..ticks_per_week {
+    invariant books.end_with(town.scheme.fleet)
+    invariant every corner: Int { books.docks.has(corner) == plan.docks.has(corner) }
 
-  // Corners are numbered by street from the north, and then from the west.
+    books.follow(edit town)
+  }
+
+  Report { plan, people: books.people, docks: ranked(books), vans: books.vans }
+}
+
+// Corners are numbered by street from the north, and then from the west.
+fn ranked(books: Books) -> List<DockAccount> {
+  claim is_permutation(result, books.docks.values())
+  claim every corner, _ in books.docks { result.any(dock => dock.corner == corner) }
+
   docks = books.docks.values().sorted_by(dock => (-dock.found_empty, dock.corner))
-  Report { plan, people: books.people, docks, vans: books.vans }
+  prove every _, dock in books.docks { docks.has(dock) }
+  docks
 }
 
 pub fn percent_of_week(ticks: Int) -> Int { ticks * 100 / ticks_per_week }

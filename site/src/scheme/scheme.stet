@@ -28,6 +28,12 @@ pub type Outcome =
 // Something that has just happened to a person on a corner.
 pub data Event { outcome: Outcome, corner: Int, tick: Tick }
 
+// The bikes that these people brought to a dock, less those that they rode away.
+pub spec fn bikes_brought(events: [Event], dock: Int) -> Int {
+  events.count(event => event.outcome == :parked and event.corner == dock)
+    - events.count(event => event.outcome == :hired and event.corner == dock)
+}
+
 pub type Scheme {
   pub readonly fleet: Fleet,
   pub readonly forecast: Forecast,
@@ -180,6 +186,9 @@ pub fn Scheme.step(edit self, tick: Tick) -> List<Event> {
   claim @footprints.keeps(old @footprints)
   claim @fleet.docks.keys() == old @fleet.docks.keys()
   claim every event in result { event.outcome is :parked | :found_full | :staff_found_full }
+  claim every dock, bikes in @fleet.docks {
+    bikes == bikes_found(old self, @fleet.loads, van_count, dock) + bikes_brought(result, dock)
+  }
 
   @drive_vans(tick)
   for edit walker in @walkers { @footprints.walk(edit walker.journey, walking_speed, tick) }
@@ -187,6 +196,10 @@ pub fn Scheme.step(edit self, tick: Tick) -> List<Event> {
 
   var events = List<Event>()
   for index in reverse 0..@riders.size {
+    invariant every dock, bikes in @fleet.docks {
+      bikes == bikes_found(old self, @fleet.loads, van_count, dock) + bikes_brought(events, dock)
+    }
+
     @riders[index].pedal()
     if @riders[index].has_arrived() and @arrive(index, tick) is some(event) { events.push(event) }
   }
@@ -197,6 +210,9 @@ pub fn Scheme.step(edit self, tick: Tick) -> List<Event> {
 fn Scheme.drive_vans(edit self, tick: Tick) {
   claim @fleet.docks.keys() == old @fleet.docks.keys()
   claim every van in 0..van_count { is_right_turn(old self, @vans, @fleet.loads, van, tick) }
+  claim every dock, bikes in @fleet.docks {
+    bikes == bikes_found(old self, @fleet.loads, van_count, dock)
+  }
 
   for van in 0..van_count {
     // The keys can be inferred, but the proof then takes ten times as long.
