@@ -6,7 +6,7 @@ import ./scheme/scheme { Event, bikes_brought }
 import ./scheme/stops { bikes_found }
 import ./scheme/tally { Tally }
 import ./scheme/vans { Visit }
-import ./town { Comparison, Town }
+import ./town { Comparison, Town, people_at }
 
 pub data DockAccount {
   corner: Int,
@@ -66,7 +66,7 @@ pub spec fn Books.end_with(self, fleet: Fleet) -> Bool {
 }
 
 pub fn Books.new(fleet: Fleet) -> Books {
-  claim result.end_with(fleet)
+  claim result.end_with(fleet) and result.people == Comparison {}
   claim every corner: Int { result.docks.has(corner) == fleet.docks.has(corner) }
 
   var docks = Map<Int, DockAccount>()
@@ -87,6 +87,13 @@ pub fn Books.new(fleet: Fleet) -> Books {
 pub fn Books.follow(edit self, edit town: Town) {
   proved require @end_with(town.scheme.fleet)
   claim @end_with(town.scheme.fleet) and @docks.keys() == old @docks.keys()
+  claim town.now == old town.now + 1
+  claim if old town.has_usual_people() {
+    newcomers = people_at(old town.now).size
+    town.has_usual_people()
+      and @people.with_vans.wanted() == old @people.with_vans.wanted() + newcomers
+      and @people.without_vans.wanted() == old @people.without_vans.wanted() + newcomers
+  }
 
   tick = town.now
   happenings = town.step()
@@ -123,6 +130,12 @@ fn Books.note_empty_docks(edit self) {
 }
 
 fn Books.enter_events(edit self, events: [Event]) {
+  claim @people.with_vans.wanted()
+    == old @people.with_vans.wanted()
+      + events.count(event => event.outcome == :hired)
+      + events.count(event => event.outcome == :found_empty)
+      + events.count(event => event.outcome == :found_no_dock)
+      + events.count(event => event.outcome == :found_same_dock)
   claim @docks.keys() == old @docks.keys()
   claim every corner, dock in @docks {
     dock.at_end == (old @docks)[corner].at_end + bikes_brought(events, corner)

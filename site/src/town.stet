@@ -73,6 +73,27 @@ pub type Town {
     if van.last_visit is some(visit) { visit.tick < @now }
   }
 
+// The people of one tick, and the random numbers that are left for the next.
+fn draw_people(take rng: Rng, tick: Tick) -> (List<Wish>, Rng) {
+  wishes = demand.wishes(edit rng, tick)
+  (wishes, rng)
+}
+
+// The city's random numbers as they stand at a tick. No dock or round comes into this.
+spec fn chances_at(tick: Tick) -> Rng {
+  decreases max(tick, 0)
+
+  if tick <= dawn { random.new(city_seed) } else { draw_people(chances_at(tick - 1), tick - 1).1 }
+}
+
+// The people who come to want a bike in the city during a tick.
+pub spec fn people_at(tick: Tick) -> [Wish] { draw_people(chances_at(tick), tick).0 }
+
+// Whether those are the people that the town will meet.
+pub spec fn Town.has_usual_people(self) -> Bool {
+  @now >= dawn and identical(@rng, chances_at(@now))
+}
+
 pub fn Town.at_dawn(seed: Int, docks: [Int] = first_docks) -> Town {
   scheme = Scheme(docks)
   Town { scheme, vanless: scheme, rng: random.new(seed) }
@@ -82,6 +103,7 @@ pub fn Town.at_dawn(seed: Int, docks: [Int] = first_docks) -> Town {
 // north, so it's the hills that get any bikes that are left over.
 pub fn Town.run_from_dawn(seed: Int, plan: Plan, until: Tick) -> Town {
   claim result.follows(plan) and result.now == max(until, dawn)
+  claim if seed == city_seed { result.has_usual_people() }
 
   var town = Town.at_dawn(seed, docks: plan.docks.keys().sorted())
   town.adopt(plan)
@@ -97,6 +119,7 @@ pub fn Town.at_opening_time(seed: Int, plan: Plan = first_plan) -> Town {
 
 fn Town.run_until(edit self, tick: Tick) {
   claim @now == max(tick, old @now)
+  claim if old @has_usual_people() { @has_usual_people() }
   claim @scheme.fleet.docks.keys() == old @scheme.fleet.docks.keys()
   claim every van in 0..van_count { @scheme.vans[van].round == old @scheme.vans[van].round }
 
@@ -230,6 +253,13 @@ pub fn Town.step(edit self) -> ignorable Happenings {
     is_right_turn(old @scheme, @scheme.vans, @scheme.fleet.loads, van, old @now)
   }
 
+  // Both schemes meet the usual people, whatever their docks and rounds.
+  claim if old @has_usual_people() {
+    @has_usual_people()
+      and meets(result.with_vans, people_at(old @now), old @scheme.forecast)
+      and meets(result.without_vans, people_at(old @now), old @vanless.forecast)
+  }
+
   // No bike comes to a dock or leaves it but by a van's stop or an event.
   claim every dock, bikes in @scheme.fleet.docks {
     bikes
@@ -237,7 +267,8 @@ pub fn Town.step(edit self) -> ignorable Happenings {
         + bikes_brought(result.with_vans, dock)
   }
 
-  wishes = demand.wishes(edit @rng, @now)
+  (wishes, rng) = draw_people(@rng, @now)
+  @rng = rng
   happenings = Happenings {
     with_vans: play_tick(edit @scheme, wishes, @now),
     without_vans: play_tick(edit @vanless, wishes, @now),
@@ -256,6 +287,15 @@ pub fn Town.step(edit self) -> ignorable Happenings {
 fn play_tick(edit scheme: Scheme, wishes: [Wish], now: Tick) -> List<Event> {
   claim scheme.fleet.docks.keys() == old scheme.fleet.docks.keys()
   claim meets(result, wishes, old scheme.forecast)
+  claim scheme.footprints.keeps(old scheme.footprints)
+  claim every van in 0..van_count {
+    is_right_turn(old scheme, scheme.vans, scheme.fleet.loads, van, now)
+  }
+
+  claim if (old scheme).vans.all(van => van.round.is_empty()) {
+    scheme.vans.all(van => van.round.is_empty()) and scheme.fleet.loads == old scheme.fleet.loads
+  }
+
   claim every dock, bikes in scheme.fleet.docks {
     bikes
       == bikes_found(old scheme, scheme.fleet.loads, van_count, dock) + bikes_brought(result, dock)

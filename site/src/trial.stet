@@ -1,8 +1,8 @@
 // Trying a plan for a week, in a town of its own.
 import ./accounts { Books, DockAccount, VanAccount, agree }
-import ./city/clock { ticks_per_day }
+import ./city/clock { Tick, ticks_per_day, ticks_per_hour }
 import ./plan { Plan }
-import ./town { Comparison, Town, city_seed, dawn }
+import ./town { Comparison, Town, city_seed, dawn, people_at }
 
 // The first day isn't counted, since evenly stocked docks flatter a plan.
 const week_begins = dawn + ticks_per_day
@@ -10,10 +10,20 @@ const ticks_per_week = 7 * ticks_per_day
 
 pub data Report { plan: Plan, people: Comparison, docks: List<DockAccount>, vans: List<VanAccount> }
 
+spec fn people_between(from: Tick, to: Tick) -> Int {
+  decreases max(to - from, 0)
+
+  if to <= from { 0 } else { people_between(from, to - 1) + people_at(to - 1).size }
+}
+
 export fn try_week(plan: Plan) -> Report {
   claim identical(result.plan, plan)
   claim result.docks.all(dock => dock.balances()) and result.vans.all(van => van.balances())
   claim agree(result.people.with_vans, result.docks, result.vans)
+
+  // Every plan meets the same people: those from 05:00 on day 2 to 05:00 on day 9.
+  spec people = people_between(29 * ticks_per_hour, 197 * ticks_per_hour)
+  claim result.people.with_vans.wanted() == people and result.people.without_vans.wanted() == people
 
   // The list has each of the plan's docks once, and those that most people found empty come first.
   claim result.docks.all(dock => plan.docks.has(dock.corner))
@@ -26,7 +36,10 @@ export fn try_week(plan: Plan) -> Report {
 
   var town = Town.run_from_dawn(city_seed, plan, week_begins)
   var books = Books(town.scheme.fleet)
-  for _ in 0..ticks_per_week {
+  for played in 0..ticks_per_week {
+    invariant town.now == week_begins + played and town.has_usual_people()
+    invariant books.people.with_vans.wanted() == people_between(week_begins, town.now)
+    invariant books.people.without_vans.wanted() == people_between(week_begins, town.now)
     invariant books.end_with(town.scheme.fleet)
     invariant every corner: Int { books.docks.has(corner) == plan.docks.has(corner) }
 

@@ -75,7 +75,7 @@ view Headline(people: Comparison) {
   <div class="headline" class.on-target={@meets_goal}>
     <b>"{@percent}%"</b>
     <p>
-      "Of {(@tally.rode + @tally.walked()).with_commas()} people who wanted a bike, "
+      "Of {@tally.wanted().with_commas()} people who wanted a bike, "
       <strong>"{@tally.rode.with_commas()} got one"</strong>
       ". That {if @meets_goal { "meets" } else { "is short of" }} the goal of {goal_percent}%. "
       "With no vans, {people.without_vans.rode.with_commas()} would have."

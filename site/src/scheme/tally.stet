@@ -13,6 +13,8 @@ pub data Tally {
 
 pub fn Tally.walked(self) -> Int { @found_empty + @found_no_dock + @found_same_dock }
 
+pub fn Tally.wanted(self) -> Int { @rode + @walked() }
+
 pub fn Tally.add(edit self, other: Tally) {
   @rode += other.rode
   @found_empty += other.found_empty
