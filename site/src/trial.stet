@@ -54,9 +54,7 @@ fn ranked(books: Books) -> List<DockAccount> {
   claim is_permutation(result, books.docks.values())
   claim every corner, _ in books.docks { result.any(dock => dock.corner == corner) }
 
-  docks = books.docks.values().sorted_by(dock => (-dock.found_empty, dock.corner))
-  prove every _, dock in books.docks { docks.has(dock) }
-  docks
+  books.docks.values().sorted_by(dock => (-dock.found_empty, dock.corner))
 }
 
 pub fn percent_of_week(ticks: Int) -> Int { ticks * 100 / ticks_per_week }
