@@ -6,9 +6,9 @@ import ./draw/people { Pose }
 import ./draw/plots
 import ./draw/stage { corner_in_picture, in_picture }
 import ./draw/vans
-import ./scheme/footprints { Print }
 import ./seeing {
   click_on, color_of, is_like, let_time_pass, mostly_shows, open_city, pause, pause_after, redraw,
+  sole_of,
 }
 
 with test_tabs
@@ -163,8 +163,6 @@ test "footprints stay in the picture when docks and rounds change, and when the 
   redraw(tab)
   expect mostly_shows(tab, fresh.map(sole_of), 0xe0244a)
 }
-
-fn sole_of(print: Print) -> Vec2 { in_picture(print.at) + print.heading * 0.18 }
 
 test "night darkens the land, and lights the lamps" {
   set_time_limit(12m)

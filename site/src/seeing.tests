@@ -1,7 +1,9 @@
 // Helpers for the tests that open the page and look at its picture.
 import shading { Vec2 }
 import test_tabs { BrowserTab, TestColor, css, open_blank_tab, wait }
+import ./draw/stage { in_picture }
 import ./page/viewport { Viewport }
+import ./scheme/footprints { Print }
 import ./town { Town }
 
 // The GPU is slow in a test, so it only draws when `redraw` asks it to.
@@ -55,6 +57,8 @@ pub fn mostly_shows(tab: BrowserTab, places: [Vec2], hex: Int) -> Bool {
   sample = List.filled_by(count, k => places[k * places.size / count])
   2 * sample.count(place => is_like(color_of(tab, place), hex)) > sample.size
 }
+
+pub fn sole_of(print: Print) -> Vec2 { in_picture(print.at) + print.heading * 0.18 }
 
 // Where a place in the picture is on the canvas, while the map is zoomed right out.
 pub fn pixel_of(tab: BrowserTab, place: Vec2) -> (F64, F64) {

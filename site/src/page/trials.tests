@@ -2,7 +2,7 @@ import json
 import test_tabs { BrowserTab, becomes_true, css, open_tab, role, wait }
 import ../panel/words
 import ../sample_plans { on_target, with_blue_round }
-import ../seeing { let_time_pass, open_city, pause, pause_after }
+import ../seeing { let_time_pass, mostly_shows, open_city, pause, pause_after, redraw, sole_of }
 import ../using { add_dock, give_round, plan_kept, try_a_week, try_and_pin, use_on }
 import ../city/streets
 
@@ -126,6 +126,11 @@ test "a day after a trial and a pin, the city is just as it would have been with
   expect tab.texts(css(".van-report"))[0]
     == "Plum van, {town.scheme.fleet.loads[0]} of 12. {words.about_visit(visit)}"
   expect tab.texts(css(".key b")) == ["{town.last_day().with_vans.walked()} walked"]
+
+  tab.resize(1900, 1200)
+  redraw(tab)
+  fresh = town.scheme.footprints.prints.values().filter(print => print.freshness(town.now) > 8)
+  expect mostly_shows(tab, fresh.map(sole_of), 0xe0244a)
 }
 
 test "a plan gets the same report on the third day, at top speed and after an Undo" {
