@@ -1,6 +1,7 @@
 // Follows a running town with a plain ledger, which knows only the reports and the events that the
 // user is shown. It works out each stop by brute force, and shares no code with the vans.
 import random
+import shading { Vec2 }
 import ./city/clock { ticks_per_hour }
 import ./city/streets { corners }
 import ./meddling { Meddling, any_change, meddle }
@@ -24,6 +25,7 @@ data Ledger {
   forecast: Forecast,
   vans: List<LedgerVan> = [LedgerVan {}, LedgerVan {}, LedgerVan {}],
   visits: List<Visit> = [],
+  hand_ins: List<Visit> = [],
 }
 
 fn Ledger.at_dawn() -> Ledger {
@@ -46,25 +48,44 @@ fn let_down(bikes: Int, changes: [Int]) -> (Int, Int) {
   (shortages, overflows)
 }
 
+// A van that has bikes and nowhere to take them chooses the emptiest dock, and then the nearest.
+fn Ledger.choose_dock(edit self, id: Int, place: Vec2) {
+  if @vans[id].bound_for is not none or @vans[id].load == 0 { return }
+  fewest = @docks.values().min()
+  emptiest = @docks.keys().filter(dock => @docks[dock] == fewest)
+  @vans[id].bound_for = emptiest.min_by(dock => (corners[dock].at - place).length())
+  @vans[id].ticks_driven = 0
+}
+
 fn Ledger.check_stop(edit self, id: Int, visit: Visit) {
   edit van = @vans[id]
   expect visit.dock == van.bound_for
   (found, changes) = (@docks[visit.dock], @forecast.changes(visit.dock, visit.tick))
   choices = List.filled_by(13, kept => van.load - kept).filter(left => 0 <= found + left <= 24)
-  expect visit.left == choices.min_by(left => {
-    (shortages, overflows) = let_down(found + left, changes)
-    (shortages + overflows, (found + left - 12).abs())
-  })
+  if van.round.is_empty() {
+    expect visit.left == choices.max()
+  } else {
+    expect visit.left == choices.min_by(left => {
+      (shortages, overflows) = let_down(found + left, changes)
+      (shortages + overflows, (found + left - 12).abs())
+    })
+  }
 
   expect (visit.before.shortages, visit.before.overflows) == let_down(found, changes)
   expect (visit.after.shortages, visit.after.overflows) == let_down(found + visit.left, changes)
 
   @docks[visit.dock] += visit.left
   van.load -= visit.left
-  place = van.round.find(visit.dock) else panic("the stop isn't on the round")
-  van.bound_for = van.round[(place + 1) % van.round.size]
   van.ticks_driven = 0
   @visits.push(visit)
+  if van.round.is_empty() {
+    van.bound_for = none
+    @hand_ins.push(visit)
+    return @choose_dock(id, corners[visit.dock].at)
+  }
+
+  place = van.round.find(visit.dock) else panic("the stop isn't on the round")
+  van.bound_for = van.round[(place + 1) % van.round.size]
 }
 
 // Runs the town for one tick. No bike may move without a report or an event that says so.
@@ -79,7 +100,7 @@ fn Ledger.follow(edit self, edit town: Town) {
       @check_stop(id, visit)
     }
 
-    if not van.round.is_empty() { @vans[id].ticks_driven += 1 }
+    if @vans[id].bound_for is not none { @vans[id].ticks_driven += 1 }
     expect @vans[id].ticks_driven < longest_drive
     expect town.scheme.fleet.loads[id] == @vans[id].load
   }
@@ -119,6 +140,12 @@ fn Ledger.change(edit self, edit town: Town, meddling: Meddling) {
       bound_for: if van.round.has(bound_for) { bound_for } else { van.round.first() },
     }
   }
+
+  for id, van in town.scheme.vans {
+    if @vans[id].bound_for is some(dock) and not docks.has(dock) { @vans[id].bound_for = none }
+    @choose_dock(id, van.journey.position())
+    expect van.hand_in_dock == if van.round.is_empty() { @vans[id].bound_for } else { none }
+  }
 }
 
 fn expect_none_lost(before: Footprints, after: Footprints) {
@@ -143,6 +170,7 @@ test "through two days of changes, every stop is the best, and no footprint is l
   // The run has to have been busy, or it would show nothing.
   expect ledger.visits.count(visit => visit.left > 0) > 20
   expect ledger.visits.count(visit => visit.left < 0) > 20
+  expect not ledger.hand_ins.is_empty()
   expect town.scheme.footprints.prints.size > 1000
 }
 

@@ -8,7 +8,7 @@ pub fn corner(name: Str) -> Int {
     else panic("there's no such corner")
 }
 
-fn round(names: Str) -> List<Int> { names.split_text(", ").list().map(name => corner(name)) }
+pub fn round(names: Str) -> List<Int> { names.split_text(", ").list().map(name => corner(name)) }
 
 pub const no_rounds = Plan { ..first_plan, rounds: [[], [], []] }
 

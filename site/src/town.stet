@@ -150,40 +150,48 @@ pub fn Town.adopt(edit self, plan: Plan) {
     bikes == ((old @scheme.fleet.docks).get(dock) else 0)
   }
 
-  @adopt_docks(plan) catch _ { panic("a plan has a number of docks that the city may have") }
+  adopt_docks(plan, edit @scheme, edit @vanless) catch _ {
+    panic("a plan has a number of docks that the city may have")
+  }
+
   for van in 0..van_count {
     invariant every done in 0..van { @scheme.vans[done].round == plan.rounds[done] }
 
-    @set_round(van, plan.rounds[van])
+    @scheme.set_round(van, plan.rounds[van])
   }
+
+  @scheme.send_in_stranded_vans()
 }
 
 // Docks are opened first, unless there's no room, so there are never too few or too many.
-fn Town.adopt_docks(edit self, plan: Plan) {
+fn adopt_docks(plan: Plan, edit scheme: Scheme, edit twin: Scheme) {
   claim if succeeds {
-    every corner: Int { @scheme.fleet.docks.has(corner) == plan.docks.has(corner) }
+    every corner: Int { scheme.fleet.docks.has(corner) == plan.docks.has(corner) }
   }
 
-  claim every dock, bikes in @scheme.fleet.docks {
-    bikes == ((old @scheme.fleet.docks).get(dock) else 0)
+  claim every dock, bikes in scheme.fleet.docks {
+    bikes == ((old scheme.fleet.docks).get(dock) else 0)
   }
 
   loop {
-    invariant every dock, bikes in @scheme.fleet.docks {
-      bikes == ((old @scheme.fleet.docks).get(dock) else 0)
+    invariant every dock, bikes in scheme.fleet.docks {
+      bikes == ((old scheme.fleet.docks).get(dock) else 0)
     }
 
-    invariant every dock, _ in old @scheme.fleet.docks {
-      @scheme.fleet.docks.has(dock) or not plan.docks.has(dock)
+    invariant every dock, _ in old scheme.fleet.docks {
+      scheme.fleet.docks.has(dock) or not plan.docks.has(dock)
     }
 
-    docks = @scheme.fleet.docks.keys()
-    missing = plan.docks.keys().first_where(corner => not docks.has(corner))
+    docks = scheme.fleet.docks.keys()
+    missing = plan.docks.keys().first_where(dock => not docks.has(dock))
     spare = docks.first_where(dock => not plan.docks.has(dock))
     if spare is some(dock) and (missing is none or docks.size == most_docks) {
-      @close_dock(dock)
+      scheme.close_dock(dock)
+      twin.close_dock(dock)
     } else {
-      @open_dock(missing else return)
+      corner = missing else return
+      scheme.open_dock(corner)
+      twin.open_dock(corner)
     }
   }
 }
@@ -216,6 +224,7 @@ pub fn Town.close_dock(edit self, dock: Int) {
 
   @scheme.close_dock(dock)
   @vanless.close_dock(dock)
+  @scheme.send_in_stranded_vans()
 }
 
 pub fn Town.set_round(edit self, van: VanId, stops: [Int]) {
@@ -226,6 +235,7 @@ pub fn Town.set_round(edit self, van: VanId, stops: [Int]) {
   claim identical(@scheme.footprints, old @scheme.footprints)
 
   @scheme.set_round(van, stops)
+  @scheme.send_in_stranded_vans()
 }
 
 // The totals of the hours that are remembered.

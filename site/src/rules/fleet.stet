@@ -120,6 +120,14 @@ pub fn Fleet.serve(edit self, van: VanId, dock: Int, changes: [Int]) {
   @docks[dock] = level
 }
 
+// A van leaves all of its bikes at a dock, or as many as there's room for.
+pub fn Fleet.unload(edit self, van: VanId, dock: Int) {
+  bikes = @docks[dock]
+  left = min(Int(@loads[van]), dock_capacity - bikes)
+  @loads[van] -= left
+  @docks[dock] = bikes + left
+}
+
 // A new dock is empty, until a rider or a van brings it a bike.
 pub fn Fleet.open_dock(edit self, corner: Int) {
   claim succeeds == (not (old @docks).has(corner) and old @docks.size < most_docks)

@@ -89,7 +89,7 @@ pub fn Scheme.close_dock(edit self, dock: Int) {
   bikes = @fleet.close_dock(dock)
   @riders.append(List.filled_by(bikes, place => Rider.of_staff(dock, place)))
   @forecast = Forecast(@fleet.docks.keys())
-  for edit van in @vans { van.set_round(van.round.filter(stop => stop != dock)) }
+  for edit van in @vans { van.drop_dock(dock) }
 }
 
 // Corners that have no dock are left out of the round, and so is any second call at a dock.
@@ -108,6 +108,19 @@ pub fn Scheme.set_round(edit self, van: VanId, stops: [Int]) {
   }
 
   @vans[van].set_round(round)
+}
+
+// Vans that have bikes and nowhere to take them each choose a dock. `close_dock` and `set_round`
+// leave this to their caller, since they may be just one part of a larger change.
+pub fn Scheme.send_in_stranded_vans(edit self) {
+  for van in 0..van_count { @send_in_if_stranded(van) }
+}
+
+fn Scheme.send_in_if_stranded(edit self, id: VanId) {
+  edit van = @vans[id]
+  if van.round.is_empty() and van.hand_in_dock is none and @fleet.loads[id] > 0 {
+    van.start_handing_in(@fleet)
+  }
 }
 
 // The dock where someone would get a bike. It's none unless their trip is between two docks.
@@ -226,7 +239,11 @@ fn Scheme.drive_vans(edit self, tick: Tick) {
       bikes == bikes_found(old self, @fleet.loads, van, dock)
     }
 
-    if @vans[van].drive(tick) is some(dock) { @call_at(van, dock, tick) }
+    dock = @vans[van].drive(tick) else continue
+    @call_at(van, dock, tick)
+
+    // The dock may not have had room for all that the van came to hand in.
+    @send_in_if_stranded(van)
   }
 }
 
@@ -281,7 +298,12 @@ fn Scheme.call_at(edit self, van: VanId, dock: Int, tick: Tick) {
 
   changes = @forecast.changes(dock, tick)
   found = @bikes_at(dock)
-  @fleet.serve(van, dock, changes)
+  if @vans[van].round.is_empty() {
+    @fleet.unload(van, dock)
+  } else {
+    @fleet.serve(van, dock, changes)
+  }
+
   level = @bikes_at(dock)
   (before, after) = (loading.outlook(found, changes), loading.outlook(level, changes))
   @vans[van].finish_stop(Visit { dock, tick, left: level - found, before, after })

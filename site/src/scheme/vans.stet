@@ -1,6 +1,8 @@
 // A van, and the round of docks that it drives.
 import ../city/clock { Tick }
 import ../city/journey { Journey, route }
+import ../city/streets { corners }
+import ../rules/fleet { Fleet }
 import ../rules/loading { Outlook }
 
 // In units for each tick. A van doesn't mind the hills.
@@ -17,22 +19,25 @@ pub data Visit { dock: Int, tick: Tick, left: Int, before: Outlook, after: Outlo
 pub fn Visit.ends(self) -> Tick { @tick + ticks_to_stop + @left.abs() * ticks_per_bike }
 
 // The van is on its way to `round[next]`, and goes back to the first stop after the last.
-// `circuit` has every corner that it passes on the way round.
+// `circuit` has every corner that it passes on the way round. A van with no round may be on its way
+// to `hand_in_dock`, to leave its bikes there.
 pub type Van {
   pub readonly round: List<Int> = [],
   pub readonly circuit: List<Int> = [],
   next: Int = 0,
   pub readonly journey: Journey,
   pub readonly last_visit: Visit? = none,
+  pub readonly hand_in_dock: Int? = none,
 }
   claim @round.is_empty() or @round.get(@next) == @journey.destination()
   // No dock is on a round twice, so a van's place in it is known from where it's going.
   claim @round.all_distinct(stop => stop)
+  claim if @hand_in_dock is some(dock) { @round.is_empty() and @journey.destination() == dock }
 
 pub fn Van.new(corner: Int) -> Van { Van { journey: Journey(corner, corner) } }
 
 pub spec fn Van.next_stop(self) -> Int? {
-  if @round.is_empty() { none } else { @journey.destination() }
+  if @round.is_empty() { @hand_in_dock } else { @journey.destination() }
 }
 
 pub spec fn stop_after(dock: Int, round: [Int]) -> Int? {
@@ -41,24 +46,23 @@ pub spec fn stop_after(dock: Int, round: [Int]) -> Int? {
 
 // Where a van should head once its round has become `round`.
 pub spec fn Van.next_stop_on(self, round: [Int]) -> Int? {
+  if round.is_empty() { return @hand_in_dock }
   bound_for = @journey.destination()
   if round.has(bound_for) { return bound_for }
   loses_just_that = @round.has(bound_for) and round == @round.filter(stop => stop != bound_for)
-  if loses_just_that and not round.is_empty() {
-    stop_after(bound_for, @round)
-  } else {
-    round.first()
-  }
+  if loses_just_that { stop_after(bound_for, @round) } else { round.first() }
 }
 
 // The van keeps going to the same dock if that's still on its round. If the round has lost just
-// that stop, it goes on to the one after, and otherwise to the first. With no round, it parks at
-// the next corner.
+// that stop, it goes on to the one after, and otherwise to the first. If it loses its whole
+// round, it makes for the next corner, and if it had none to lose, it carries on as it was.
 pub fn Van.set_round(edit self, take round: List<Int>) {
   proved require round.all_distinct(stop => stop)
   claim @round == old round and @last_visit == old @last_visit
   claim @next_stop() == (old self).next_stop_on(@round)
 
+  if round.is_empty() and @round.is_empty() { return }
+  @hand_in_dock = none
   bound_for = @journey.destination()
   proof if not @round.is_empty() { dropping_a_stop_closes_the_gap(@round, @next) }
   has_successor = @next < round.size and round == @round.filter(stop => stop != bound_for)
@@ -67,6 +71,25 @@ pub fn Van.set_round(edit self, take round: List<Int>) {
   @circuit = circuit_through(round)
   @round = round
 }
+
+// The van no longer calls at a dock that has closed, whether on its round or to hand in.
+pub fn Van.drop_dock(edit self, dock: Int) {
+  if @hand_in_dock == dock { @hand_in_dock = none }
+  @set_round(@round.filter(stop => stop != dock))
+}
+
+// Heads for the dock that has the fewest bikes, and the nearest of those that have equally few.
+pub fn Van.start_handing_in(edit self, fleet: Fleet) {
+  proved require @round.is_empty()
+
+  chosen = fleet.docks.keys().min_by(dock => (fleet.docks[dock], @distance_to(dock)))
+    else panic("the city always has docks")
+  @journey.divert(chosen)
+  @hand_in_dock = chosen
+}
+
+// As the crow flies.
+fn Van.distance_to(self, corner: Int) -> F32 { (corners[corner].at - @journey.position()).length() }
 
 proof fn dropping_a_stop_closes_the_gap(round: [Int], place: Int) {
   require round.all_distinct(stop => stop), 0 <= place < round.size
@@ -100,7 +123,7 @@ pub fn Van.drive(edit self, now: Tick) -> Int? {
 
   if @is_loading(now) { return none }
   @journey.advance(speed)
-  if @journey.has_arrived() { @round.get(@next) } else { none }
+  if @journey.has_arrived() { @round.get(@next) else @hand_in_dock } else { none }
 }
 
 pub fn Van.finish_stop(edit self, take visit: Visit) {
@@ -108,7 +131,12 @@ pub fn Van.finish_stop(edit self, take visit: Visit) {
   claim @round == old @round and @last_visit == old visit
   claim @next_stop() == stop_after(old visit.dock, @round)
 
-  @next = (@next + 1) % @round.size
-  @journey = Journey(visit.dock, @round[@next])
+  if @round.is_empty() {
+    @hand_in_dock = none
+  } else {
+    @next = (@next + 1) % @round.size
+    @journey = Journey(visit.dock, @round[@next])
+  }
+
   @last_visit = visit
 }

@@ -1,0 +1,131 @@
+// A van that loses its round while it has bikes aboard, from the first plan at 09:00 on day 1.
+import extra/undo { History }
+import ./city/clock { ticks_per_day, time_text }
+import ./city/streets { corners }
+import ./plan { Plan }
+import ./planning { Change }
+import ./sample_plans { corner, round, with_blue_round }
+import ./town { Town, first_plan }
+
+const plum = 0
+const blue = 1
+
+// `stops` has those of the van that's being watched, as in "09:06 Quay & 9th -12".
+data Watch { van: Int, town: Town, history: History<Plan>, stops: List<Text> = [] }
+
+fn Watch.new(van: Int) -> Watch {
+  Watch { van, town: Town.at_opening_time(1), history: History<Plan>.new() }
+}
+
+fn Watch.make(edit self, change: Change) { planning.make(change, edit @town, edit @history) }
+fn Watch.undo(edit self) { planning.take_back(edit @town, edit @history) }
+
+fn Watch.step(edit self) {
+  tick = @town.now
+  @town.step()
+  if @town.scheme.vans[@van].visit_at(tick) is some(visit) {
+    @stops.push("{time_text(tick)} {streets.name(visit.dock)} {visit.left}")
+  }
+}
+
+fn Watch.run_to(edit self, time: Str) {
+  while time_text(@town.now) != time { @step() }
+}
+
+fn Watch.load(self) -> Int { @town.scheme.fleet.loads[@van] }
+
+fn Watch.hands_in_at(self) -> Text? { @town.scheme.vans[@van].hand_in_dock.map(streets.name) }
+
+fn Watch.is_at(self, name: Str) -> Bool {
+  @town.scheme.vans[@van].journey.position() == corners[corner(name)].at
+}
+
+// The Blue van has taken 12 bikes at the first stop of this round.
+fn loaded_blue_van(stops: Str, until: Str) -> Watch {
+  var watch = Watch(blue)
+  watch.make(:set_round(blue, round(stops)))
+  watch.run_to(until)
+  expect watch.stops == ["09:06 Quay & 9th -12"]
+  watch.stops.clear()
+  watch
+}
+
+fn on_the_way_to_hand_in() -> Watch {
+  var watch = loaded_blue_van("Quay & 9th, Summit & 8th", "09:17")
+  watch.make(:set_round(blue, []))
+  watch.run_to("09:25")
+  watch
+}
+
+test "a van whose round is cleared or undone leaves its bikes at the nearest empty dock, and stays" {
+  var watch = loaded_blue_van("Quay & 9th, Summit & 8th", "09:17")
+  expect watch.town.scheme.fleet.docks.count((_, bikes) => bikes == 0) == 5
+  is_undone = each(false, true)
+  if is_undone { watch.undo() } else { watch.make(:set_round(blue, [])) }
+  expect watch.hands_in_at() == "Ladder & 12th" and watch.load() == 12
+
+  watch.run_to("10:00")
+  expect watch.hands_in_at() is none and watch.load() == 0
+  for _ in 0..ticks_per_day { watch.step() }
+  expect watch.stops == ["09:34 Ladder & 12th 12"] and watch.is_at("Ladder & 12th")
+  expect watch.town.plan() == first_plan and watch.history.can_undo() == not is_undone
+}
+
+test "going back to a plan in which the van has no round makes it hand in" {
+  var watch = loaded_blue_van("Quay & 9th, Summit & 8th", "09:25")
+  watch.make(:adopt(first_plan))
+  watch.run_to("12:00")
+  expect watch.stops == ["09:36 Summit & 8th 12"]
+}
+
+test "a van finishes its loading before it goes to hand in" {
+  var watch = Watch(plum)
+  watch.run_to("09:10")
+  visit = watch.town.scheme.vans[plum].last_visit else panic("the van has made no stop")
+  expect visit.left == -5 and watch.town.now < visit.ends()
+  watch.stops.clear()
+  watch.make(:set_round(plum, []))
+  while watch.town.now < visit.ends() { watch.step() }
+  expect watch.is_at("Orchard & 7th")
+  watch.run_to("12:00")
+  expect watch.stops == ["09:21 Ladder & 5th 5"]
+}
+
+test "an empty van parks at the next corner, and makes no stop" {
+  var watch = Watch(plum)
+  watch.make(:set_round(plum, []))
+  expect watch.load() == 0 and watch.hands_in_at() is none
+  watch.run_to("12:00")
+  expect watch.stops.is_empty() and watch.is_at("Terrace & 7th")
+}
+
+test "a van whose only stop is removed hands in" {
+  var watch = loaded_blue_van("Quay & 9th", "09:10")
+  watch.make(:close_dock(corner("Quay & 9th")))
+  watch.run_to("12:00")
+  expect watch.stops == ["09:33 Ladder & 12th 12"]
+}
+
+test "a van chooses again if its dock is removed before it arrives" {
+  var watch = on_the_way_to_hand_in()
+  watch.make(:close_dock(corner("Ladder & 12th")))
+  expect watch.hands_in_at() == "Belvedere & 13th"
+  watch.run_to("12:00")
+  expect watch.stops == ["09:43 Belvedere & 13th 12"]
+}
+
+test "a van that gets its round back on the way heads for the first stop, with its bikes" {
+  var watch = on_the_way_to_hand_in()
+  watch.undo()
+  expect watch.town.plan() == with_blue_round and watch.hands_in_at() is none
+  watch.run_to("09:43")
+  expect watch.stops == ["09:42 Quay & 9th 0"] and watch.load() == 12
+}
+
+test "a van keeps on to its dock if that's on the round that it's given" {
+  var watch = on_the_way_to_hand_in()
+  watch.make(:set_round(blue, round("Quay & 9th, Ladder & 12th")))
+  watch.run_to("09:35")
+  expect watch.stops == ["09:34 Ladder & 12th 12"]
+  expect watch.town.scheme.vans[blue].journey.destination() == corner("Quay & 9th")
+}
