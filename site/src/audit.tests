@@ -4,7 +4,7 @@ import random
 import shading { Vec2 }
 import ./city/clock { ticks_per_hour }
 import ./city/streets { corners }
-import ./meddling { Meddling, any_change, meddle }
+import ./meddling { Meddling, any_change, any_plan, meddle }
 import ./scheme/footprints { Footprints }
 import ./scheme/forecast { Forecast }
 import ./scheme/vans { Visit }
@@ -32,6 +32,20 @@ fn Ledger.at_dawn() -> Ledger {
   Ledger { docks: Map.of(first_docks, dock => (dock, 12)), forecast: Forecast(first_docks) }
 }
 
+// Takes up a town that's already running, while none of its vans is handing in.
+fn Ledger.of(town: Town) -> Ledger {
+  (fleet, vans) = (town.scheme.fleet, town.scheme.vans)
+  Ledger {
+    docks: Map.of(fleet.docks.keys(), dock => (dock, Int(fleet.docks[dock]))),
+    forecast: Forecast(fleet.docks.keys()),
+    vans: List.filled_by(3, id => LedgerVan {
+      load: fleet.loads[id],
+      round: vans[id].round,
+      bound_for: if vans[id].round.is_empty() { none } else { vans[id].journey.destination() },
+    }),
+  }
+}
+
 // Counts the shortages and the overflows, as people come one by one.
 fn let_down(bikes: Int, changes: [Int]) -> (Int, Int) {
   var level = bikes, shortages = 0, overflows = 0
@@ -49,12 +63,19 @@ fn let_down(bikes: Int, changes: [Int]) -> (Int, Int) {
 }
 
 // A van that has bikes and nowhere to take them chooses the emptiest dock, and then the nearest.
-fn Ledger.choose_dock(edit self, id: Int, place: Vec2) {
+fn Ledger.choose_dock(edit self, id: Int, place: Vec2, docks: [Int]) {
   if @vans[id].bound_for is not none or @vans[id].load == 0 { return }
-  fewest = @docks.values().min()
-  emptiest = @docks.keys().filter(dock => @docks[dock] == fewest)
+  fewest = docks.map(dock => @docks[dock]).min()
+  emptiest = docks.filter(dock => @docks[dock] == fewest)
   @vans[id].bound_for = emptiest.min_by(dock => (corners[dock].at - place).length())
   @vans[id].ticks_driven = 0
+}
+
+// Whether one more bike would fit in a dock, and do it no harm.
+fn Ledger.would_take_one(self, dock: Int, tick: Int) -> Bool {
+  (bikes, changes) = (@docks[dock], @forecast.changes(dock, tick))
+  (without, with_it) = (let_down(bikes, changes), let_down(bikes + 1, changes))
+  bikes < 24 and with_it.0 + with_it.1 <= without.0 + without.1
 }
 
 fn Ledger.check_stop(edit self, id: Int, visit: Visit) {
@@ -62,14 +83,10 @@ fn Ledger.check_stop(edit self, id: Int, visit: Visit) {
   expect visit.dock == van.bound_for
   (found, changes) = (@docks[visit.dock], @forecast.changes(visit.dock, visit.tick))
   choices = List.filled_by(13, kept => van.load - kept).filter(left => 0 <= found + left <= 24)
-  if van.round.is_empty() {
-    expect visit.left == choices.max()
-  } else {
-    expect visit.left == choices.min_by(left => {
-      (shortages, overflows) = let_down(found + left, changes)
-      (shortages + overflows, (found + left - 12).abs())
-    })
-  }
+  expect visit.left == choices.min_by(left => {
+    (shortages, overflows) = let_down(found + left, changes)
+    (shortages + overflows, if van.round.is_empty() { -left } else { (found + left - 12).abs() })
+  })
 
   expect (visit.before.shortages, visit.before.overflows) == let_down(found, changes)
   expect (visit.after.shortages, visit.after.overflows) == let_down(found + visit.left, changes)
@@ -81,7 +98,9 @@ fn Ledger.check_stop(edit self, id: Int, visit: Visit) {
   if van.round.is_empty() {
     van.bound_for = none
     @hand_ins.push(visit)
-    return @choose_dock(id, corners[visit.dock].at)
+    willing = @docks.keys().filter(dock => @would_take_one(dock, visit.tick))
+    docks = if willing.is_empty() { @docks.keys() } else { willing }
+    return @choose_dock(id, corners[visit.dock].at, docks)
   }
 
   place = van.round.find(visit.dock) else panic("the stop isn't on the round")
@@ -143,7 +162,7 @@ fn Ledger.change(edit self, edit town: Town, meddling: Meddling) {
 
   for id, van in town.scheme.vans {
     if @vans[id].bound_for is some(dock) and not docks.has(dock) { @vans[id].bound_for = none }
-    @choose_dock(id, van.journey.position())
+    @choose_dock(id, van.journey.position(), docks)
     expect van.hand_in_dock == if van.round.is_empty() { @vans[id].bound_for } else { none }
   }
 }
@@ -190,4 +209,20 @@ test "vans that reach a dock in the same tick each go by what the last one left"
   // All three came empty, and the first took all that the dock could spare.
   expect ledger.visits.map(visit => visit.left) == [-12, 0, 0]
   expect town.scheme.fleet.loads == [12, 0, 0]
+}
+
+test "under any plan and at any hour, vans that all lose their rounds hand in every bike" {
+  set_time_limit(2m)
+  var user = random.new(each(1..=24))
+  var town = Town.at_opening_time(1, plan: any_plan(edit user))
+  for _ in 0..user.below(24 * ticks_per_hour) { town.step() }
+  var ledger = Ledger.of(town)
+  for van in 0..3 { ledger.change(edit town, :draw(van, [])) }
+
+  // Nine docks have no slot to spare, so at night it can take until the morning to find room.
+  deadline = town.now + 12 * ticks_per_hour
+  while town.scheme.fleet.loads != [0, 0, 0] {
+    expect town.now < deadline
+    ledger.follow(edit town)
+  }
 }

@@ -4,7 +4,7 @@ import ./city/clock { ticks_per_day, time_text }
 import ./city/streets { corners }
 import ./plan { Plan }
 import ./planning { Change }
-import ./sample_plans { corner, round, with_blue_round }
+import ./sample_plans { corner, no_rounds, round, with_blue_round }
 import ./town { Town, first_plan }
 
 const plum = 0
@@ -128,4 +128,29 @@ test "a van keeps on to its dock if that's on the round that it's given" {
   watch.run_to("09:35")
   expect watch.stops == ["09:34 Ladder & 12th 12"]
   expect watch.town.scheme.vans[blue].journey.destination() == corner("Quay & 9th")
+}
+
+test "a van keeps the bikes that would flood its dock, and takes them on to one that needs them" {
+  var watch = Watch(plum)
+  watch.run_to("03:40")
+  watch.stops.clear()
+  watch.make(:set_round(plum, []))
+  expect watch.hands_in_at() == "Orchard & 7th" and watch.load() == 12
+  watch.run_to("12:00")
+  expect watch.stops == ["03:42 Orchard & 7th 0", "04:09 Summit & 11th 12"]
+}
+
+test "when three full vans choose one dock, it doesn't overfill, and the last goes on to another" {
+  var watch = Watch(plum)
+  waterfront = round("Quay & 9th, Rope Walk & 11th, Rope Walk & 14th, Quay & 7th")
+  for van in 0..3 { watch.make(:set_round(van, waterfront)) }
+  while watch.town.scheme.fleet.loads != [12, 12, 12] { watch.step() }
+  watch.stops.clear()
+  watch.make(:adopt(no_rounds))
+  expect watch.town.scheme.vans.all(van => van.hand_in_dock == corner("Ladder & 12th"))
+  watch.run_to("09:58")
+  expect watch.town.scheme.bikes_at(corner("Ladder & 12th")) == 24
+  watch.run_to("12:00")
+  expect watch.stops == ["09:57 Ladder & 12th 1", "10:09 Belvedere & 13th 11"]
+  expect watch.town.scheme.fleet.loads == [0, 0, 0]
 }

@@ -1,6 +1,6 @@
 // Where every bike is. Other modules can only move bikes through these methods, so the rules here
 // hold whatever the riders, the vans and the user do.
-import ./loading { DockLevel, VanLoad, dock_capacity, is_best }
+import ./loading { DockLevel, Errand, VanLoad, dock_capacity, is_best }
 
 pub const fleet_size = 216
 pub const van_count = 3
@@ -99,10 +99,10 @@ pub fn Fleet.park(edit self, dock: Int) -> Bool {
 
 // A van picks up or leaves the number of bikes that minimizes the dock's forecast shortages and
 // overflows, within what it can carry.
-pub fn Fleet.serve(edit self, van: VanId, dock: Int, changes: [Int]) {
+pub fn Fleet.serve(edit self, van: VanId, dock: Int, changes: [Int], errand: Errand = :round) {
   claim never panics except [loading.outlook, loading.Outlook.trouble]
   claim if (old @docks).get(dock) is some(found) {
-    @docks.get(dock) is some(left) and is_best(left, found, old @loads[van], changes)
+    @docks.get(dock) is some(left) and is_best(left, found, old @loads[van], changes, errand)
   } else {
     identical(self, old self)
   }
@@ -115,17 +115,9 @@ pub fn Fleet.serve(edit self, van: VanId, dock: Int, changes: [Int]) {
   claim @ridden == old @ridden
 
   bikes = @docks.get(dock) else return
-  level = loading.best_level(bikes, @loads[van], changes)
+  level = loading.best_level(bikes, @loads[van], changes, errand: errand)
   @loads[van] += bikes - level
   @docks[dock] = level
-}
-
-// A van leaves all of its bikes at a dock, or as many as there's room for.
-pub fn Fleet.unload(edit self, van: VanId, dock: Int) {
-  bikes = @docks[dock]
-  left = min(Int(@loads[van]), dock_capacity - bikes)
-  @loads[van] -= left
-  @docks[dock] = bikes + left
 }
 
 // A new dock is empty, until a rider or a van brings it a bike.

@@ -6,6 +6,9 @@ pub const van_capacity = 12
 pub type DockLevel = Int where 0 <= it <= dock_capacity
 pub type VanLoad = Int where 0 <= it <= van_capacity
 
+// Why a van is stopping. It only matters where several numbers of bikes are equally good.
+pub type Errand = round | hand_in
+
 // What a forecast means for a dock. A shortage is a person who finds no bike, and an overflow is a
 // rider who finds no slot. `levels` has the bikes in the dock at the end of each hour.
 pub data Outlook { levels: List<DockLevel> = [], shortages: Int = 0, overflows: Int = 0 }
@@ -68,13 +71,20 @@ pub spec fn is_reachable(level: Int, bikes: Int, load: Int) -> Bool {
 }
 
 // Whether a van that found `bikes` and carried `load` was right to leave the dock at this level. No
-// other that it could reach has less trouble, and none that has as little is nearer to half full.
-pub spec fn is_best(level: Int, bikes: Int, load: Int, changes: [Int]) -> Bool {
+// other that it could reach has less trouble, and none that has as little suits its errand better.
+pub spec fn is_best(level: Int, bikes: Int, load: Int, changes: [Int], errand: Errand) -> Bool {
   is_reachable(level, bikes, load) and every other in 0..=dock_capacity {
     if is_reachable(other, bikes, load) {
       (trouble, others) = (trouble_from(level, changes), trouble_from(other, changes))
-      trouble < others or (trouble == others and from_half_full(level) <= from_half_full(other))
+      trouble < others or (trouble == others and suits_as_well(level, other, errand))
     }
+  }
+}
+
+pub spec fn suits_as_well(level: Int, other: Int, errand: Errand) -> Bool {
+  match errand {
+    :round => from_half_full(level) <= from_half_full(other)
+    :hand_in => level >= other
   }
 }
 
@@ -82,9 +92,15 @@ pub spec fn is_best(level: Int, bikes: Int, load: Int, changes: [Int]) -> Bool {
 pub spec fn from_half_full(level: Int) -> Int { (level - (dock_capacity - level)).abs() }
 
 // The number of bikes that a van should leave a dock with. Of levels that are equally good, it
-// chooses the nearest to half full, since riders never quite follow the forecast.
-pub fn best_level(bikes: DockLevel, load: VanLoad, changes: [Int]) -> DockLevel {
-  claim is_best(result, bikes, load, changes)
+// chooses the nearest to half full, since riders never quite follow the forecast, or the
+// fullest if it has come to hand its bikes in.
+pub fn best_level(
+  bikes: DockLevel,
+  load: VanLoad,
+  changes: [Int],
+  errand: Errand = :round,
+) -> DockLevel {
+  claim is_best(result, bikes, load, changes, errand)
 
   // A dock is never worse off than if the van had driven past.
   claim trouble_from(result, changes) <= trouble_from(bikes, changes)
@@ -94,9 +110,8 @@ pub fn best_level(bikes: DockLevel, load: VanLoad, changes: [Int]) -> DockLevel 
   var best = lowest, least = outlook(lowest, changes).trouble()
   for level in lowest..=highest {
     trouble = outlook(level, changes).trouble()
-    if trouble < least or (trouble == least and imbalance(level) < imbalance(best)) {
-      (best, least) = (level, trouble)
-    }
+    wins_ties = errand == :hand_in or imbalance(level) < imbalance(best)
+    if trouble < least or (trouble == least and wins_ties) { (best, least) = (level, trouble) }
   }
 
   best

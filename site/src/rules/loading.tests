@@ -20,6 +20,13 @@ test "with no trouble in sight, a van brings a dock toward half full" {
   expect best_level(3, 4, [1, -1]) == 7
 }
 
+test "a van that's handing in leaves all that it can without adding to the trouble" {
+  expect best_level(8, 12, [], errand: :hand_in) == 20
+  expect best_level(20, 12, [], errand: :hand_in) == 24
+  expect best_level(0, 12, [19], errand: :hand_in) == 5
+  expect best_level(2, 8, [30], errand: :hand_in) == 0
+}
+
 // Counts the people who are let down, as they come one by one.
 fn count_let_down(bikes: Int, changes: [Int]) -> Int {
   var level = bikes, let_down = 0
@@ -35,7 +42,8 @@ fn count_let_down(bikes: Int, changes: [Int]) -> Int {
 
 test "no other load lets fewer people down" (bikes: DockLevel, load: VanLoad, hours: List<Change>) {
   changes = hours.map(change => Int(change))
-  chosen = count_let_down(best_level(bikes, load, changes), changes)
+  chosen =
+    count_let_down(best_level(bikes, load, changes, errand: each(Errand.round, :hand_in)), changes)
   for new_load in 0..=12 {
     level = bikes + load - new_load
     if 0 <= level <= 24 { expect chosen <= count_let_down(level, changes) }

@@ -113,14 +113,13 @@ pub fn Scheme.set_round(edit self, van: VanId, stops: [Int]) {
 // Vans that have bikes and nowhere to take them each choose a dock. `close_dock` and `set_round`
 // leave this to their caller, since they may be just one part of a larger change.
 pub fn Scheme.send_in_stranded_vans(edit self) {
-  for van in 0..van_count { @send_in_if_stranded(van) }
+  for van in 0..van_count {
+    if @is_stranded(van) { @vans[van].head_for_emptiest(@fleet.docks.keys(), @fleet) }
+  }
 }
 
-fn Scheme.send_in_if_stranded(edit self, id: VanId) {
-  edit van = @vans[id]
-  if van.round.is_empty() and van.hand_in_dock is none and @fleet.loads[id] > 0 {
-    van.start_handing_in(@fleet)
-  }
+fn Scheme.is_stranded(self, van: VanId) -> Bool {
+  @vans[van].round.is_empty() and @vans[van].hand_in_dock is none and @fleet.loads[van] > 0
 }
 
 // The dock where someone would get a bike. It's none unless their trip is between two docks.
@@ -241,10 +240,23 @@ fn Scheme.drive_vans(edit self, tick: Tick) {
 
     dock = @vans[van].drive(tick) else continue
     @call_at(van, dock, tick)
-
-    // The dock may not have had room for all that the van came to hand in.
-    @send_in_if_stranded(van)
+    if @is_stranded(van) { @send_on(van, tick) }
   }
+}
+
+// A van that couldn't hand in all of its bikes takes the rest to a dock that would have some now,
+// if there is one. The dock that has just turned them down may well still be the emptiest.
+fn Scheme.send_on(edit self, van: VanId, tick: Tick) {
+  proved require @vans[van].round.is_empty()
+
+  docks = @fleet.docks.keys()
+  willing = docks.filter(dock => @would_take_bikes(dock, van, tick))
+  @vans[van].head_for_emptiest(if willing.is_empty() { docks } else { willing }, @fleet)
+}
+
+fn Scheme.would_take_bikes(self, dock: Int, van: VanId, tick: Tick) -> Bool {
+  (bikes, changes) = (@bikes_at(dock), @forecast.changes(dock, tick))
+  loading.best_level(bikes, @fleet.loads[van], changes, errand: :hand_in) > bikes
 }
 
 // A rider parks if there's room, and otherwise rides on.
@@ -282,7 +294,7 @@ fn Scheme.call_at(edit self, van: VanId, dock: Int, tick: Tick) {
   claim @vans[van].last_visit is some(visit)
     and visit.dock == dock
     and visit.tick == tick
-    and is_right_stop(visit, bikes, load, @forecast)
+    and is_right_stop(visit, bikes, load, @forecast, @vans[van].errand())
     and @fleet.docks[dock] == bikes + visit.left
     and @fleet.loads[van] == load - visit.left
 
@@ -298,12 +310,7 @@ fn Scheme.call_at(edit self, van: VanId, dock: Int, tick: Tick) {
 
   changes = @forecast.changes(dock, tick)
   found = @bikes_at(dock)
-  if @vans[van].round.is_empty() {
-    @fleet.unload(van, dock)
-  } else {
-    @fleet.serve(van, dock, changes)
-  }
-
+  @fleet.serve(van, dock, changes, errand: @vans[van].errand())
   level = @bikes_at(dock)
   (before, after) = (loading.outlook(found, changes), loading.outlook(level, changes))
   @vans[van].finish_stop(Visit { dock, tick, left: level - found, before, after })

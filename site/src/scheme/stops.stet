@@ -1,19 +1,19 @@
 // What the claims mean when they say that a van did the right thing. None of this runs.
 import ../city/clock { Tick }
 import ../rules/fleet { van_count }
-import ../rules/loading { VanLoad, is_best, overflows_from, shortages_from }
+import ../rules/loading { Errand, VanLoad, is_best, overflows_from, shortages_from }
 import ./forecast { Forecast }
 import ./scheme { Scheme }
 import ./vans { Van, Visit, stop_after }
 
 // Whether a van that found `bikes` and carried `load` moved the best number for that dock and that
 // hour, and reported the trouble that there was and the trouble that's left.
-pub spec fn is_right_stop(visit: Visit, bikes: Int, load: Int, forecast: Forecast) -> Bool {
+pub spec fn is_right_stop(visit: Visit, bikes: Int, load: Int, forecast: Forecast, errand: Errand) -> Bool {
   opaque
 
   changes = forecast.changes(visit.dock, visit.tick)
   level = bikes + visit.left
-  is_best(level, bikes, load, changes)
+  is_best(level, bikes, load, changes, errand)
     and visit.before.shortages == shortages_from(bikes, changes)
     and visit.before.overflows == overflows_from(bikes, changes)
     and visit.after.shortages == shortages_from(level, changes)
@@ -39,10 +39,11 @@ pub spec fn is_right_turn(
       and (van.round.is_empty() or not is_kept_waiting)
   }
 
+  errand: Errand = if was.round.is_empty() { :hand_in } else { :round }
   van.last_visit is some(visit)
     and visit.tick == tick
     and visit.dock == was.next_stop()
-    and is_right_stop(visit, bikes_found(before, loads, id, visit.dock), load, before.forecast)
+    and is_right_stop(visit, bikes_found(before, loads, id, visit.dock), load, before.forecast, errand)
     and loads[id] == load - visit.left
     and van.next_stop() == stop_after(visit.dock, was.round)
 }

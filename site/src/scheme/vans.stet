@@ -3,7 +3,7 @@ import ../city/clock { Tick }
 import ../city/journey { Journey, route }
 import ../city/streets { corners }
 import ../rules/fleet { Fleet }
-import ../rules/loading { Outlook }
+import ../rules/loading { Errand, Outlook }
 
 // In units for each tick. A van doesn't mind the hills.
 const speed: F32 = 0.27
@@ -35,6 +35,8 @@ pub type Van {
   claim if @hand_in_dock is some(dock) { @round.is_empty() and @journey.destination() == dock }
 
 pub fn Van.new(corner: Int) -> Van { Van { journey: Journey(corner, corner) } }
+
+pub fn Van.errand(self) -> Errand { if @round.is_empty() { :hand_in } else { :round } }
 
 pub spec fn Van.next_stop(self) -> Int? {
   if @round.is_empty() { @hand_in_dock } else { @journey.destination() }
@@ -78,12 +80,12 @@ pub fn Van.drop_dock(edit self, dock: Int) {
   @set_round(@round.filter(stop => stop != dock))
 }
 
-// Heads for the dock that has the fewest bikes, and the nearest of those that have equally few.
-pub fn Van.start_handing_in(edit self, fleet: Fleet) {
-  proved require @round.is_empty()
+// Heads for whichever of these docks has the fewest bikes, and the nearest if several have as few.
+pub fn Van.head_for_emptiest(edit self, docks: [Int], fleet: Fleet) {
+  proved require @round.is_empty() and not docks.is_empty()
 
-  chosen = fleet.docks.keys().min_by(dock => (fleet.docks[dock], @distance_to(dock)))
-    else panic("the city always has docks")
+  chosen = docks.min_by(dock => (fleet.docks[dock], @distance_to(dock)))
+    else panic("there's a dock to choose")
   @journey.divert(chosen)
   @hand_in_dock = chosen
 }
