@@ -154,3 +154,70 @@ test "when three full vans choose one dock, it doesn't overfill, and the last go
   expect watch.stops == ["09:57 Ladder & 12th 1", "10:09 Belvedere & 13th 11"]
   expect watch.town.scheme.fleet.loads == [0, 0, 0]
 }
+
+// It's nearer than any other empty dock to the Blue van, from 09:10 to 09:25.
+const new_site = corner("Orchard & 9th")
+
+fn with_docks(plan: Plan, added: [Int], removed: [Int]) -> Plan {
+  Plan { ..plan, docks: Set.of(plan.docks.keys().filter(dock => not removed.has(dock)) + added) }
+}
+
+test "a van chooses from the docks that there are once the whole change is made" {
+  var watch = loaded_blue_van("Quay & 9th", "09:10")
+
+  // With 24 docks, the van's only stop has to close before the new dock can open.
+  for column in 0..6 { watch.make(:open_dock(streets.corner_id(column, 0))) }
+  watch.make(
+    :adopt(
+      with_docks(
+        Plan { ..watch.town.plan(), rounds: first_plan.rounds },
+        [new_site],
+        round("Quay & 9th"),
+      )
+    )
+  )
+  expect watch.hands_in_at() == "Orchard & 9th"
+}
+
+test "a van that loses its only stop and gains a round in one change never sets out to hand in" {
+  var watch = loaded_blue_van("Quay & 9th", "09:10")
+  plan = Plan { ..first_plan, rounds: [[], round("Summit & 8th, Ladder & 12th"), []] }
+  watch.make(:adopt(with_docks(plan, [], round("Quay & 9th"))))
+  expect watch.town.scheme.vans[blue].journey.destination() == corner("Summit & 8th")
+}
+
+test "a van that loses its dock and gains a round in one change heads for the first stop" {
+  var watch = on_the_way_to_hand_in()
+  (_, next_corner) = watch.town.scheme.vans[blue].journey.street()
+  stops = [corner("Quay & 9th"), corner("Belvedere & 13th"), next_corner]
+  plan = Plan {
+    ..with_docks(first_plan, [next_corner], round("Ladder & 12th, Ladder & 15th")),
+    rounds: [[], stops, []],
+  }
+
+  watch.make(:adopt(plan))
+  expect watch.town.scheme.vans[blue].journey.destination() == corner("Quay & 9th")
+}
+
+test "no other change turns a van aside, even one that opens an empty dock nearer to it" {
+  var watch = on_the_way_to_hand_in()
+  change: Change = each(
+    :open_dock(new_site),
+    :close_dock(corner("Summit & 8th")),
+    :set_round(blue, []),
+    :adopt(with_docks(no_rounds, [new_site], round("Quay & 9th"))),
+  )
+  watch.make(change)
+  watch.run_to("12:00")
+  expect watch.stops == ["09:34 Ladder & 12th 12"]
+}
+
+test "unloading takes as long as at any stop, even if the van is given a round meanwhile" {
+  var watch = on_the_way_to_hand_in()
+  while watch.stops.is_empty() { watch.step() }
+  watch.make(:set_round(blue, round("Quay & 9th, Summit & 8th")))
+  for _ in 1..14 + 12 * 4 { watch.step() }
+  expect watch.is_at("Ladder & 12th")
+  watch.step()
+  expect not watch.is_at("Ladder & 12th")
+}
