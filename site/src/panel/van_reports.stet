@@ -1,4 +1,5 @@
-// What each van is carrying, and what it chose to do at its last stop.
+// What each van is carrying, and what it chose to do at its last stop or where it's handing in.
+import ../city/streets
 import ../page/liveries
 import ../page/session
 import ../rules/fleet { VanId, van_count }
@@ -18,7 +19,9 @@ view VanReport(id: VanId) {
 
   <p class="van-report" style.--ink={liveries.of(id).color}>
     <b>"{liveries.of(id).label}, {session.fleet.loads[id]} of {van_capacity}. "</b>
-    if @van.round.is_empty() {
+    if @van.hand_in_dock is some(dock) {
+      "Handing in its bikes at {streets.name(dock)}."
+    } else if @van.round.is_empty() {
       "Parked, with no round."
     } else if @van.last_visit is some(visit) {
       {words.about_visit(visit)}
