@@ -8,7 +8,7 @@ import ./plan { Plan }
 import ./rules/fleet { VanId, fewest_docks, most_docks, van_count }
 import ./scheme/forecast { Forecast }
 import ./scheme/scheme { Event, Scheme, bikes_brought, first_dock, lacks_a_dock }
-import ./scheme/stops { bikes_found, is_right_turn }
+import ./scheme/stops { bikes_found, is_right_turn, is_rightly_sent, keeps_its_dock }
 import ./scheme/tally { Tally }
 
 // From the hills down to the water.
@@ -68,6 +68,10 @@ pub type Town {
   claim @vanless.fleet.docks.keys() == @scheme.fleet.docks.keys()
   claim @vanless.vans.all(van => van.round.is_empty()) and @vanless.fleet.loads == [0, 0, 0]
   claim every hour in @hours { hour.is_fair() }
+  // No bike is ever locked in a van that has no dock to go to.
+  claim every van in 0..van_count {
+    @scheme.fleet.loads[van] == 0 or @scheme.vans[van].next_stop() is not none
+  }
   // A van's last stop is in the past, so it's never taken for a new one.
   claim every van in @scheme.vans {
     if van.last_visit is some(visit) { visit.tick < @now }
@@ -142,6 +146,7 @@ pub fn Town.plan(self) -> Plan {
 pub fn Town.adopt(edit self, plan: Plan) {
   claim @follows(plan)
   claim @now == old @now and @hours == old @hours
+  claim every van in 0..van_count { is_rightly_sent((old @scheme).vans[van], @scheme, van) }
   claim @scheme.fleet.loads == old @scheme.fleet.loads
   claim identical(@scheme.footprints, old @scheme.footprints)
 
@@ -156,6 +161,9 @@ pub fn Town.adopt(edit self, plan: Plan) {
 
   for van in 0..van_count {
     invariant every done in 0..van { @scheme.vans[done].round == plan.rounds[done] }
+    invariant every id in 0..van_count {
+      not @scheme.vans[id].round.is_empty() or keeps_its_dock((old @scheme).vans[id], @scheme, id)
+    }
 
     @scheme.set_round(van, plan.rounds[van])
   }
@@ -165,6 +173,18 @@ pub fn Town.adopt(edit self, plan: Plan) {
 
 // Docks are opened first, unless there's no room, so there are never too few or too many.
 fn adopt_docks(plan: Plan, edit scheme: Scheme, edit twin: Scheme) {
+  proved require twin.fleet.docks.keys() == scheme.fleet.docks.keys()
+  proved require twin.vans.all(van => van.round.is_empty())
+  claim if succeeds {
+    twin.fleet.docks.keys() == scheme.fleet.docks.keys()
+      and twin.vans.all(van => van.round.is_empty())
+  }
+
+  // A van forgets the dock where it was to hand in just when that closes.
+  claim if succeeds {
+    every van in 0..van_count { keeps_its_dock((old scheme).vans[van], scheme, van) }
+  }
+
   claim if succeeds {
     every corner: Int { scheme.fleet.docks.has(corner) == plan.docks.has(corner) }
   }
@@ -174,6 +194,13 @@ fn adopt_docks(plan: Plan, edit scheme: Scheme, edit twin: Scheme) {
   }
 
   loop {
+    invariant twin.fleet.docks.keys() == scheme.fleet.docks.keys()
+    invariant twin.vans.all(van => van.round.is_empty())
+    invariant every van in 0..van_count { keeps_its_dock((old scheme).vans[van], scheme, van) }
+    invariant every van in (old scheme).vans {
+      if van.hand_in_dock is some(dock) { (old scheme).fleet.docks.has(dock) }
+    }
+
     invariant every dock, bikes in scheme.fleet.docks {
       bikes == ((old scheme.fleet.docks).get(dock) else 0)
     }
@@ -206,6 +233,7 @@ pub fn Town.open_dock(edit self, corner: Int) {
 
   claim @scheme.fleet.loads == old @scheme.fleet.loads
   claim identical(@scheme.footprints, old @scheme.footprints)
+  claim identical(@scheme.vans, old @scheme.vans)
 
   @scheme.open_dock(corner)
   @vanless.open_dock(corner)
@@ -221,6 +249,7 @@ pub fn Town.close_dock(edit self, dock: Int) {
 
   claim @scheme.fleet.loads == old @scheme.fleet.loads
   claim identical(@scheme.footprints, old @scheme.footprints)
+  claim every van in 0..van_count { is_rightly_sent((old @scheme).vans[van], @scheme, van) }
 
   @scheme.close_dock(dock)
   @vanless.close_dock(dock)
@@ -233,6 +262,8 @@ pub fn Town.set_round(edit self, van: VanId, stops: [Int]) {
   }
 
   claim identical(@scheme.footprints, old @scheme.footprints)
+  claim @scheme.fleet.loads == old @scheme.fleet.loads
+  claim every id in 0..van_count { is_rightly_sent((old @scheme).vans[id], @scheme, id) }
 
   @scheme.set_round(van, stops)
   @scheme.send_in_stranded_vans()
@@ -302,7 +333,7 @@ fn play_tick(edit scheme: Scheme, wishes: [Wish], now: Tick) -> List<Event> {
     is_right_turn(old scheme, scheme.vans, scheme.fleet.loads, van, now)
   }
 
-  claim if (old scheme).vans.all(van => van.round.is_empty()) {
+  claim if (old scheme).vans.all(van => van.next_stop() is none) {
     scheme.vans.all(van => van.round.is_empty()) and scheme.fleet.loads == old scheme.fleet.loads
   }
 

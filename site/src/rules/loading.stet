@@ -109,6 +109,12 @@ pub fn best_level(
   highest: DockLevel = min(bikes + load, dock_capacity)
   var best = lowest, least = outlook(lowest, changes).trouble()
   for level in lowest..=highest {
+    invariant lowest <= best <= highest and best <= level and least == trouble_from(best, changes)
+    invariant every other in lowest..level {
+      others = trouble_from(other, changes)
+      least < others or (least == others and suits_as_well(best, other, errand))
+    }
+
     trouble = outlook(level, changes).trouble()
     wins_ties = errand == :hand_in or imbalance(level) < imbalance(best)
     if trouble < least or (trouble == least and wins_ties) { (best, least) = (level, trouble) }

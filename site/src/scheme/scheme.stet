@@ -8,7 +8,7 @@ import ../rules/loading
 import ./footprints { Footprints }
 import ./forecast { Forecast }
 import ./riders { Rider, is_nearest_with_room }
-import ./stops { bikes_found, is_right_stop, is_right_turn }
+import ./stops { bikes_found, is_right_stop, is_right_turn, is_rightly_sent }
 import ./vans { Van, Visit, stop_after }
 
 const walking_speed: F32 = 0.06
@@ -50,6 +50,10 @@ pub type Scheme {
   claim every van in @vans {
     every stop in van.round { @fleet.docks.has(stop) }
   }
+  // Nor does it go to hand in where there's none, or with nothing to hand in.
+  claim every van in 0..van_count {
+    if @vans[van].hand_in_dock is some(dock) { @fleet.docks.has(dock) and @fleet.loads[van] > 0 }
+  }
 
 pub fn Scheme.new(docks: [Int]) -> Scheme {
   fleet = Fleet.shared_between(docks) else panic("the city can't have these docks")
@@ -59,12 +63,23 @@ pub fn Scheme.new(docks: [Int]) -> Scheme {
 }
 
 pub fn Scheme.open_dock(edit self, corner: Int) {
+  claim if succeeds { @fleet.docks.keys() == old @fleet.docks.keys() + [corner] }
+  claim if fails { identical(self, old self) } else { @fleet.docks.get(corner) == 0 }
+  claim every other: Int {
+    other == corner or @fleet.docks.get(other) == (old @fleet).docks.get(other)
+  }
+
   @fleet.open_dock(corner)
   @forecast = Forecast(@fleet.docks.keys())
 }
 
 // The scheme's staff ride the dock's bikes to others, and the vans stop calling there.
 pub fn Scheme.close_dock(edit self, dock: Int) {
+  claim if fails { identical(self, old self) } else { not @fleet.docks.has(dock) }
+  claim every other: Int {
+    other == dock or @fleet.docks.get(other) == (old @fleet).docks.get(other)
+  }
+
   claim if succeeds {
     @fleet.docks.keys() == order_without(dock, old @fleet.docks.keys())
   }
@@ -78,6 +93,13 @@ pub fn Scheme.close_dock(edit self, dock: Int) {
         } else {
           van.next_stop() == was.next_stop()
         }
+    }
+  }
+
+  claim if succeeds {
+    every id, van in @vans {
+      chosen = (old @vans)[id].hand_in_dock
+      van.hand_in_dock == if chosen == dock { none } else { chosen }
     }
   }
 
@@ -113,6 +135,15 @@ pub fn Scheme.set_round(edit self, van: VanId, stops: [Int]) {
 // Vans that have bikes and nowhere to take them each choose a dock. `close_dock` and `set_round`
 // leave this to their caller, since they may be just one part of a larger change.
 pub fn Scheme.send_in_stranded_vans(edit self) {
+  claim identical(self, Scheme { ..old self, vans: @vans })
+  claim every id, van in @vans {
+    was = (old @vans)[id]
+    is_rightly_sent(was, self, id)
+      and van.last_visit == was.last_visit
+      and van.round == was.round
+      and (was.round.is_empty() or identical(van, was))
+  }
+
   for van in 0..van_count {
     if @is_stranded(van) { @vans[van].head_for_emptiest(@fleet.docks.keys(), @fleet) }
   }
@@ -247,7 +278,10 @@ fn Scheme.drive_vans(edit self, tick: Tick) {
 // A van that couldn't hand in all of its bikes takes the rest to a dock that would have some now,
 // if there is one. The dock that has just turned them down may well still be the emptiest.
 fn Scheme.send_on(edit self, van: VanId, tick: Tick) {
-  proved require @vans[van].round.is_empty()
+  proved require @is_stranded(van)
+  claim identical(self, Scheme { ..old self, vans: @vans })
+  claim every other in 0..van_count { other == van or identical(@vans[other], (old @vans)[other]) }
+  claim @vans[van].hand_in_dock is not none and @vans[van].last_visit == old @vans[van].last_visit
 
   docks = @fleet.docks.keys()
   willing = docks.filter(dock => @would_take_bikes(dock, van, tick))
@@ -311,7 +345,7 @@ fn Scheme.call_at(edit self, van: VanId, dock: Int, tick: Tick) {
   changes = @forecast.changes(dock, tick)
   found = @bikes_at(dock)
   @fleet.serve(van, dock, changes, errand: @vans[van].errand())
-  level = @bikes_at(dock)
+  level = @fleet.docks[dock]
   (before, after) = (loading.outlook(found, changes), loading.outlook(level, changes))
   @vans[van].finish_stop(Visit { dock, tick, left: level - found, before, after })
 }

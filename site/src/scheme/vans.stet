@@ -36,7 +36,9 @@ pub type Van {
 
 pub fn Van.new(corner: Int) -> Van { Van { journey: Journey(corner, corner) } }
 
-pub fn Van.errand(self) -> Errand { if @round.is_empty() { :hand_in } else { :round } }
+pub fn Van.errand(self) -> Errand {
+  if @round.is_empty() { :hand_in } else { :round }
+}
 
 pub spec fn Van.next_stop(self) -> Int? {
   if @round.is_empty() { @hand_in_dock } else { @journey.destination() }
@@ -80,12 +82,22 @@ pub fn Van.drop_dock(edit self, dock: Int) {
   @set_round(@round.filter(stop => stop != dock))
 }
 
+pub spec fn is_emptiest(dock: Int, docks: [Int], fleet: Fleet) -> Bool {
+  docks.has(dock) and every other in docks { fleet.docks[dock] <= fleet.docks[other] }
+}
+
 // Heads for whichever of these docks has the fewest bikes, and the nearest if several have as few.
 pub fn Van.head_for_emptiest(edit self, docks: [Int], fleet: Fleet) {
   proved require @round.is_empty() and not docks.is_empty()
+  claim @round == old @round and @last_visit == old @last_visit
+  claim @hand_in_dock is some(dock) and is_emptiest(dock, docks, fleet) and every other in docks {
+    fleet.docks[other] > fleet.docks[dock]
+      or not ((old self).distance_to(other) < (old self).distance_to(dock))
+  }
 
-  chosen = docks.min_by(dock => (fleet.docks[dock], @distance_to(dock)))
-    else panic("there's a dock to choose")
+  fewest = docks.min_by(dock => fleet.docks[dock]) else panic("there's a dock to choose")
+  emptiest = docks.filter(dock => fleet.docks[dock] == fleet.docks[fewest])
+  chosen = emptiest.min_by(dock => @distance_to(dock)) else panic("one of them has the fewest")
   @journey.divert(chosen)
   @hand_in_dock = chosen
 }
