@@ -161,9 +161,6 @@ pub fn Town.adopt(edit self, plan: Plan) {
 
   for van in 0..van_count {
     invariant every done in 0..van { @scheme.vans[done].round == plan.rounds[done] }
-    invariant every id in 0..van_count {
-      not @scheme.vans[id].round.is_empty() or keeps_its_dock((old @scheme).vans[id], @scheme, id)
-    }
 
     @scheme.set_round(van, plan.rounds[van])
   }

@@ -47,6 +47,7 @@ pub fn outlook(bikes: DockLevel, changes: [Int]) -> Outlook {
 
   var seen = Outlook {}, level = bikes
   for hour, change in changes {
+    // The level is the one that the hours so far have left.
     invariant level == level_after(bikes, changes[..hour])
 
     // The shortages so far are those of the hours that have been played.

@@ -269,9 +269,19 @@ fn Scheme.drive_vans(edit self, tick: Tick) {
       bikes == bikes_found(old self, @fleet.loads, van, dock)
     }
 
-    dock = @vans[van].drive(tick) else continue
-    @call_at(van, dock, tick)
-    if @is_stranded(van) { @send_on(van, tick) }
+    spec before = self
+    if @vans[van].drive(tick) is some(dock) {
+      @call_at(van, dock, tick)
+      if @is_stranded(van) { @send_on(van, tick) }
+    }
+
+    // This van's turn was right, and it left the others alone. These only make the proof quicker.
+    prove is_right_turn(old self, @vans, @fleet.loads, van, tick)
+
+    // So the earlier turns are still right.
+    prove every done in 0..van {
+      identical(@vans[done], before.vans[done]) and @fleet.loads[done] == before.fleet.loads[done]
+    }
   }
 }
 
