@@ -32,3 +32,40 @@ Through 3,600 random Undos and changes from one whole plan to another, made on t
 - **On the page:** trying and pinning twice, replacing the pin, and Start over with a report open. A full browser with a hidden tab and a second one. Keys behind the Start over dialog, Undo during a drag, a drag that ends off the map, and right and double clicks. Losing the GPU and getting it back, and a phone in dark mode.
 - **Served, in Chromium:** coming back to the page after another tab had changed the plan, and trials of ten extreme plans, each of which took under a second.
 - **Not tried:** a real GPU, or any other browser.
+
+## 2027-01-08, a second look, at 59df4f9
+
+Two more small bugs, both in what the page shows. No lost plan, panic or wrong figure was found. The code hasn't changed since the review above, so its two bugs still stand.
+
+### Bugs
+
+**3. On an upright phone, tapping a dock opens its forecast out of sight.** Open the page in a touch window of 390 by 844, and tap Quay & 9th, as the hint says: "Click a dock to see its forecast".
+
+- **The right answer:** the card is in sight, as it is on a phone on its side, or while a report is open. README.md says "Click it to see the six hours of rises and falls", and that a dock's card opens in sight in windows from 320 pixels wide. Its test tries that only with a report open.
+- **What it did:** the card began 929 pixels down, below the foot of the window, and the panel didn't scroll. The dock was marked on the map and the hillside, but nothing said that there was a card to scroll to.
+
+None of the card showed in any of eight upright windows, from 320 by 568 to 744 by 1,133, or at 1,024 by 500. At 1,280 by 550, only its top 35 pixels did. At 1,300 by 720, with Keys open and the panel scrolled to its foot, it opened above the top of the window.
+
+**4. The hills' names are written across some docks' numbers.** From the first plan, in a window of 1,300 by 720, add a dock at Skylark & 13th.
+
+- **The right answer:** its number can be read, like any other's. README.md says that a dock on any corner is in sight.
+- **What it did:** its white 0 was lost in the white "W" of "Windmill Heights", which covered the middle of the dial.
+
+That name crosses the number at Skylark & 14th too, as "Castle Hill" does at Skylark & 2nd, and "Observatory Rise" at Skylark & 6th. The docks still work.
+
+### For the owner to decide
+
+- **Is the forecast near enough?** README.md and the card both say that it counts trips that will find no bike, and this is what that costs. With the first docks and no rounds, at 06:00 on day 3, Quay & 9th expects 49 overflows in six hours, and riders meet it full 12 times. Over a trial's week, forecasts taken every six hours add up to 1,927 overflows against 1,083 real ones, and 1,910 shortages against 2,468. A van weighs the two alike.
+- **Should a very quick drag pick up the docks that it passes over?** At 390 by 844, trace the six docks from Rope Walk & 2nd along the waterfront to Rope Walk & 14th with a van in hand. In 12 even moves the round has all six. In 9, which is 0.15 seconds at 60 frames a second, it lacks Rope Walk & 5th and Quay & 9th. A device with fewer frames might do that to a slower drag.
+- **Should the advocate ask for docks when all 24 are placed?** "Add some near the red dots" came up within two days under 8 of 16 random plans that had 24, though no dock can be added until one is removed. Its "Most walkers have no dock in reach" can also be said of just half, such as 113 of 226.
+
+### What was tried
+
+All but the figures on the forecast and the advocate came from the built site, served to Chromium.
+
+- **The map against the report,** since one runs as JavaScript and the other as Wasm. Under six plans, every dock had just the report's bikes at 05:00 on days 2 and 9.
+- **Two tabs, against a separate model of the plan and of each tab's Undo.** They agreed through 948 random steps, which took in edits, Undo, pinning, going back, reloads and Start over.
+- **Limits:** 1,005 changes gave exactly 1,000 Undos. After 100 city days there were still 216 bikes, and the heap was still about 7 MB.
+- **Failures:** a trial with the server down and then back, trials restarted and closed midway with a plan pinned, storage that's blocked outright, and Start over after a damaged plan.
+- **Input and picture:** the Tab order, held keys, the focus after a button goes, and a broad finger on the northern and southern docks in six phone windows. A cluster of docks on the hills, and a window 2,560 by 600 at night.
+- **Not tried:** a real phone, a real GPU, a screen reader, or any other browser.
