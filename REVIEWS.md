@@ -69,3 +69,10 @@ All but the figures on the forecast and the advocate came from the built site, s
 - **Failures:** a trial with the server down and then back, trials restarted and closed midway with a plan pinned, storage that's blocked outright, and Start over after a damaged plan.
 - **Input and picture:** the Tab order, held keys, the focus after a button goes, and a broad finger on the northern and southern docks in six phone windows. A cluster of docks on the hills, and a window 2,560 by 600 at night.
 - **Not tried:** a real phone, a real GPU, a screen reader, or any other browser.
+
+### The gate can fail with no fault in the page
+
+With only this file changed, two of four full runs of the tests failed with "waited 30000 ms for load", at `page/map.tests:116` and `:79`. The cause wasn't found, and no test was changed.
+
+- **It's a stall, and not a slow load.** In the one that was logged, Chromium was handed the page's script, and the tab then fell silent without running it or painting. The other 89 loads of that run took at most 5.4 seconds.
+- **The one lead:** both were loads with a touch screen, just after the mouse's run of the test of 13 windows (`page/map.tests:79`). That sequence didn't stall in over 30 more tries, most of them with fewer tools, and nor did some 900 other loads.
