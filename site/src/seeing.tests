@@ -90,3 +90,9 @@ pub fn click_on(tab: BrowserTab, place: Vec2) {
   tab.pointer_down()
   tab.pointer_up()
 }
+
+pub fn tap_on(tab: BrowserTab, place: Vec2) {
+  (x, y) = pixel_of(tab, place)
+  tab.finger_down(css("canvas"), x, y)
+  tab.finger_up()
+}
