@@ -1,8 +1,12 @@
+import random { Rng }
 import test_tabs { BrowserTab, css, wait }
+import ../city/streets { corner_count }
 import ../draw/docks { dial_center }
 import ../draw/stage { corner_in_picture }
 import ../sample_plans { corner }
 import ../seeing { click_on, let_time_pass, open_city, tap_on }
+import ../town { first_docks }
+import ../using { try_a_week }
 
 with test_tabs
 
@@ -57,4 +61,77 @@ test "the panel can be scrolled away from a card, until its dock is chosen again
   expect tab.bounding_box(css("aside > :last-child")) == foot and not shows_whole_card(tab)
   click_on(tab, quay)
   expect shows_whole_card(tab)
+}
+
+// Whether as much of the card shows as the panel has room for, beginning with its top.
+fn shows_all_that_fits(tab: BrowserTab) -> Bool {
+  (panel, card) = (tab.bounding_box(css("aside")), tab.bounding_box(css(".dock-card")))
+
+  // Where a card scrolls inside its own box, that box says nothing of what's in it.
+  first = tab.bounding_box(css(".dock-card > :first-child"))
+  last = tab.bounding_box(css(".dock-card > :last-child"))
+  (top, bottom) = (min(card.y, first.y), max(card.y + card.height, last.y + last.height))
+
+  // A browser scrolls by whole pixels.
+  room = min(bottom - top, panel.height - 1.0)
+  panel.y - 1.0 < top and top + room < panel.y + panel.height + 1.0
+}
+
+type Way = on_the_map | on_the_hillside | in_the_report | by_adding
+
+fn choose_a_dock(tab: BrowserTab, way: Way, is_finger: Bool, edit user: Rng) {
+  place = user.below(first_docks.size)
+  match way {
+    :on_the_map => tab.click("Look")
+    :on_the_hillside => tab.focus(css(".step:nth-child({place + 1})"))
+    :in_the_report => tab.focus(css(".docks tr:nth-child({place + 1}) button"))
+    :by_adding => tab.press("a")
+  }
+
+  // The panel is left at its foot, at its top, or anywhere between.
+  scroll_to_foot(tab)
+  tab.scroll_by(css("aside"), 0.0, -F64([0, 9000, user.below(1000)][user.below(3)]))
+  free = List.filled_by(corner_count, id => id).filter(id => not first_docks.has(id))
+  spot = match way {
+    :on_the_hillside | :in_the_report => return tab.press("enter")
+    :on_the_map => dial_center(first_docks[place])
+    :by_adding => corner_in_picture(free[user.below(free.size)])
+  }
+
+  if is_finger { tap_on(tab, spot) } else { click_on(tab, spot) }
+}
+
+test "in any window, however the panel is scrolled and a dock is chosen, its card comes into sight" {
+  set_time_limit(12m)
+  (has_report, is_finger) = (each(false, true), each(false, true))
+  var user = random.new(if is_finger { 1 } else { 2 })
+  tab = open_city(has_touch_screen: is_finger)
+  tab.click("Pause")
+  if has_report { try_a_week(tab) }
+  ways = Way.all.filter(way => has_report or way != :in_the_report)
+  smallest: List<(Int, Int)> = [(320, 280), (320, 568), (568, 280), (1200, 280)]
+  for (width, height) in smallest
+      + List.filled_by(6, _ => (320 + user.below(1100), 280 + user.below(700))) {
+    tab.resize(width, height)
+    wait(200ms)
+    map = tab.bounding_box(css(".map"))
+    for way in ways {
+      choose_a_dock(tab, way, is_finger, edit user)
+      expect (width, height, way, shows_all_that_fits(tab)) == (width, height, way, true)
+      expect tab.bounding_box(css(".map")) == map
+        and not tab.bounding_box(css("aside")).overlaps(map)
+    }
+
+    tab.click("Undo")
+  }
+}
+
+test "in a short window, the panel's top can be reached while a card is open" {
+  set_time_limit(12m)
+  tab = open_city()
+  tab.resize(740, 280)
+  wait(200ms)
+  click_on(tab, dial_center(corner("Quay & 9th")))
+  tab.scroll_by(css("aside"), 0.0, -9000.0)
+  expect tab.bounding_box(css(".dock-card")).y >= 280.0
 }
