@@ -7,6 +7,7 @@ import ../draw/guides { Guides }
 import ../draw/stage { corner_in_picture }
 import ../rules/fleet { Refusal, VanId, fewest_docks, most_docks }
 import ./picking
+import ./scrolling
 import ./session
 
 pub type Tool = look | add_dock | remove_dock | round(VanId)
@@ -54,7 +55,11 @@ pub fn take_up(chosen: Tool) {
   if chosen == :add_dock { Window.focus("map") }
 }
 
-pub fn choose_dock(dock: Int?) { @picked_dock = dock }
+// Choosing a dock brings its card into sight, even if it was the chosen one already.
+pub fn choose_dock(dock: Int?) {
+  @picked_dock = dock
+  if dock is not none { scrolling.show_dock_card() }
+}
 
 pub fn point_at(place: Vec2?) { @pointer = place }
 
@@ -92,13 +97,13 @@ pub fn tap(place: Vec2) {
   } else if picking.dock_at(place, session.fleet) is some(dock) {
     use_on(dock)
   } else {
-    @picked_dock = none
+    choose_dock(none)
   }
 }
 
 pub fn use_on(dock: Int) {
   match @tool {
-    :look | :add_dock => @picked_dock = dock
+    :look | :add_dock => choose_dock(dock)
     :remove_dock => remove_dock(dock)
     :round(van) => session.set_round(
       van,
@@ -109,7 +114,7 @@ pub fn use_on(dock: Int) {
 
 fn add_dock(corner: Int) {
   session.open_dock(corner) catch refusal { return toasts.show(explain(refusal)) }
-  @picked_dock = corner
+  choose_dock(corner)
 }
 
 fn remove_dock(dock: Int) {

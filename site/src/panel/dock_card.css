@@ -13,10 +13,17 @@ header button { margin-inline: auto -6px; }
 .over .gauge div { background: #ffbd78; }
 .over .change { color: #b85c00; }
 
-/* On a phone on its side, the card would open below the foot of the window. */
-@media (min-width: 560px) and (max-height: 480px) {
-  .dock-card { position: sticky; bottom: 0; }
+/* A finger's larger button would make the card too tall for the panel of a small phone. */
+@media (pointer: coarse) {
+  header button { margin-block: -5px; }
 }
 
-/* So it would after a report, which is longer than any window. */
-:global(.report) ~ .dock-card { position: sticky; bottom: calc(4px - var(--panel-padding)); z-index: 3; max-height: 100cqh; overflow-y: auto; }
+/* A report is longer than any window, so the card lies over it, and may fill the panel. */
+:global(.report) ~ .dock-card {
+  position: sticky;
+  top: calc(-1 * var(--panel-padding));
+  bottom: calc(4px - var(--panel-padding));
+  z-index: 3;
+  max-height: calc(100cqh + 2 * var(--panel-padding));
+  overflow-y: auto;
+}
