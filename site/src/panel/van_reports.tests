@@ -5,7 +5,7 @@ import ../plan { Plan }
 import ../sample_plans { corner, round }
 import ../seeing { point_to }
 import ../town { first_plan }
-import ../using { plan_kept, try_a_week, use_on }
+import ../using { add_dock, give_round, plan_kept, try_a_week, use_on }
 
 with test_tabs
 
@@ -19,8 +19,7 @@ fn play_until(tab: BrowserTab, time: Str) {
   expect tab.texts(css(".clock strong")) == [time]
 }
 
-test "a van whose round is undone says where it's handing in, which is nothing to Undo or a trial" {
-  set_time_limit(12m)
+fn open_paused() -> BrowserTab {
   tab = open_blank_tab()
   tab.add_gpu()
   tab.resize(1100, 620)
@@ -30,7 +29,12 @@ test "a van whose round is undone says where it's handing in, which is nothing t
   tab.click("Pause")
   wait(200ms)
   expect tab.attribute(css(".clock"), "data-tick") == "5400"
+  tab
+}
 
+test "a van whose round is undone says where it's handing in, which is nothing to Undo or a trial" {
+  set_time_limit(12m)
+  tab = open_paused()
   tab.click("Blue van")
   point_to(tab, dial_center(corner("Quay & 9th")))
   tab.pointer_down()
@@ -91,4 +95,22 @@ test "however a van loses its round, the panel names its dock at once, and anoth
   for _ in 0..2 { tab.click("Undo") }
   expect tab.is_disabled("Undo") and plan_kept(tab) == at_the_quay
   expect blue_line(tab).starts_with("Blue van, 12 of 12. Moved none at Quay & 9th")
+}
+
+test "after going back to the pinned plan in this tab or another, a van reports from its first stop" {
+  set_time_limit(12m)
+  tab = open_paused()
+  tab.store(:local, "pinned", json.encode(first_plan))
+  add_dock(tab, 1, 1)
+  tab.click("Plum van")
+  tab.click("Clear the round")
+  give_round(tab, "Plum van", "Summit & 2nd, Summit & 5th")
+  if each(false, true) {
+    tab.store(:local, "plan", json.encode(first_plan))
+  } else {
+    tab.click("Go back to the pinned plan")
+  }
+
+  play_until(tab, "09:18")
+  expect tab.texts(css(".van-report"))[0].starts_with("Plum van, 12 of 12. Took 12 at Quay & 7th")
 }
