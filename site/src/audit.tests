@@ -4,7 +4,8 @@ import random
 import shading { Vec2 }
 import ./city/clock { ticks_per_hour }
 import ./city/streets { corners }
-import ./meddling { Meddling, any_change, any_plan, meddle }
+import ./meddling { Meddling, any_change, any_plan, any_plan_near, meddle }
+import ./plan { Plan }
 import ./scheme/footprints { Footprints }
 import ./scheme/forecast { Forecast }
 import ./scheme/vans { Visit }
@@ -138,10 +139,24 @@ fn Ledger.follow(edit self, edit town: Town) {
   expect town.scheme.fleet.docks.all((dock, bikes) => @docks.get(dock) == Int(bikes))
 }
 
-// Makes a change, and copies just the new docks and rounds to the ledger.
 fn Ledger.change(edit self, edit town: Town, meddling: Meddling) {
   heading_to = town.scheme.vans.map(van => van.journey.destination())
   meddle(edit town, meddling)
+  @copy_plan(town, heading_to)
+}
+
+fn Ledger.adopt(edit self, edit town: Town, plan: Plan) {
+  journeys = town.scheme.vans.map(van => van.journey)
+  town.adopt(plan)
+  @copy_plan(town, journeys.map(journey => journey.destination()))
+  for id, van in town.scheme.vans {
+    expect van.journey.position() == journeys[id].position()
+    if not van.round.is_empty() { expect van.journey.destination() == @vans[id].bound_for }
+  }
+}
+
+// Copies just the new docks and rounds to the ledger, once a change is complete.
+fn Ledger.copy_plan(edit self, town: Town, heading_to: [Int]) {
   docks = town.scheme.fleet.docks.keys()
   @docks = Map.of(docks, dock => (dock, @docks.get(dock) else 0))
   @forecast = Forecast(docks)
@@ -191,6 +206,17 @@ test "through two days of changes, every stop is the best, and no footprint is l
   expect ledger.visits.count(visit => visit.left < 0) > 20
   expect not ledger.hand_ins.is_empty()
   expect town.scheme.footprints.prints.size > 1000
+}
+
+test "when docks and rounds all change at once, each van goes by its round before and after" {
+  set_time_limit(2m)
+  var user = random.new(each(1..=6))
+  var town = Town.at_opening_time(1, plan: any_plan(edit user))
+  var ledger = Ledger.of(town)
+  for _ in 0..60 {
+    ledger.adopt(edit town, any_plan_near(town.plan(), edit user))
+    for _ in 0..user.below(ticks_per_hour / 3) { ledger.follow(edit town) }
+  }
 }
 
 test "vans that reach a dock in the same tick each go by what the last one left" {

@@ -31,6 +31,32 @@ pub fn any_plan(edit rng: Rng) -> Plan {
   Plan { docks: Set.of(docks), rounds }
 }
 
+// Two plans that are drawn apart seldom share a stop, so this one keeps most of another's docks.
+// Each round loses the stops whose docks have gone, and may then lose more, or be drawn afresh.
+pub fn any_plan_near(plan: Plan, edit rng: Rng) -> Plan {
+  var docks = plan.docks.keys()
+  rng.shuffle(edit docks)
+  docks.truncate(docks.size - rng.below(5))
+  size = (plan.docks.size + rng.below(5) - 2).clamp(9, 24)
+  while docks.size < size {
+    corner = rng.below(corner_count)
+    if not docks.has(corner) { docks.push(corner) }
+  }
+
+  rounds = plan.rounds.map(round => {
+    kept = round.filter(stop => docks.has(stop))
+    rng.shuffle(edit docks)
+    match rng.below(4) {
+      0 => kept
+      1 => kept.filter(stop => stop != kept[0])
+      2 => kept.reversed()
+      else => docks[..rng.below(7)].map(corner => corner)
+    }
+  })
+
+  Plan { docks: Set.of(docks), rounds }
+}
+
 // Generated steps seldom last long enough for a van to get anywhere, so the long runs draw theirs.
 pub fn any_change(edit rng: Rng) -> Meddling {
   match rng.below(4) {

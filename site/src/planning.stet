@@ -1,7 +1,8 @@
 // Changing a town's plan, and taking the changes back.
 import extra/undo { History }
 import ./plan { Plan }
-import ./rules/fleet { VanId }
+import ./rules/fleet { VanId, van_count }
+import ./scheme/stops { is_rightly_sent }
 import ./town { Town, first_plan }
 
 pub type Change =
@@ -26,6 +27,9 @@ pub fn make(change: Change, edit town: Town, edit history: History<Plan>) {
   // Unless the plan is as it was, Undo would bring back the one that the town had.
   claim town.follows((old town).plan())
     or (last_plan(history) is some(plan) and (old town).follows(plan))
+  claim every van in 0..van_count {
+    is_rightly_sent((old town).scheme.vans[van], town.scheme, van)
+  }
 
   before = town.plan()
   match change {
@@ -49,6 +53,10 @@ pub fn take_back(edit town: Town, edit history: History<Plan>) {
   // A dock that comes back is empty, and one that stays keeps its bikes.
   claim every dock, bikes in town.scheme.fleet.docks {
     bikes == ((old town.scheme.fleet.docks).get(dock) else 0)
+  }
+
+  claim every van in 0..van_count {
+    is_rightly_sent((old town).scheme.vans[van], town.scheme, van)
   }
 
   var earlier = town.plan()

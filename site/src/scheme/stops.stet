@@ -75,12 +75,16 @@ pub spec fn bikes_found(before: Scheme, loads: [VanLoad], id: Int, dock: Int) ->
   bikes_found(before, loads, earlier, dock) + left
 }
 
-// Whether a van is rightly bound once a change to the plan is complete. If it has bikes and no
-// round, it keeps on to any dock that it had chosen and that's still there, or chooses the
-// emptiest.
+// Whether a van is rightly bound once a change to the plan is complete, given how it `was` before
+// any of it. If it has a round, that and the one before say where. If it has bikes and no round, it
+// keeps on to any dock that it had chosen and that's still there, or chooses the emptiest.
 pub spec fn is_rightly_sent(was: Van, after: Scheme, id: Int) -> Bool {
   (van, fleet) = (after.vans[id], after.fleet)
-  if not van.round.is_empty() or fleet.loads[id] == 0 { return van.hand_in_dock is none }
+  if not van.round.is_empty() {
+    return van.hand_in_dock is none and van.next_stop() == was.next_stop_on(van.round)
+  }
+
+  if fleet.loads[id] == 0 { return van.hand_in_dock is none }
   if was.hand_in_dock is some(chosen) and fleet.docks.has(chosen) {
     return van.hand_in_dock == chosen
   }
