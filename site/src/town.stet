@@ -142,7 +142,7 @@ pub fn Town.plan(self) -> Plan {
   Plan { docks: Set.of(@scheme.fleet.docks.keys()), rounds: @scheme.vans.map(van => van.round) }
 }
 
-// Changes the town to a plan, as the user would with the tools. Time doesn't move.
+// Changes the town to a plan, as one change. Time doesn't move.
 pub fn Town.adopt(edit self, plan: Plan) {
   claim @follows(plan)
   claim @now == old @now and @hours == old @hours
@@ -155,6 +155,7 @@ pub fn Town.adopt(edit self, plan: Plan) {
     bikes == ((old @scheme.fleet.docks).get(dock) else 0)
   }
 
+  vans_before = copy @scheme.vans
   adopt_docks(plan, edit @scheme, edit @vanless) catch _ {
     panic("a plan has a number of docks that the city may have")
   }
@@ -162,7 +163,7 @@ pub fn Town.adopt(edit self, plan: Plan) {
   for van in 0..van_count {
     invariant every done in 0..van { @scheme.vans[done].round == plan.rounds[done] }
 
-    @scheme.set_round(van, plan.rounds[van])
+    @scheme.resume_with_round(van, vans_before[van], plan.rounds[van])
   }
 
   @scheme.send_in_stranded_vans()

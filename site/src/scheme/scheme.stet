@@ -132,6 +132,19 @@ pub fn Scheme.set_round(edit self, van: VanId, stops: [Int]) {
   @vans[van].set_round(round)
 }
 
+// Gives a van its round at the end of a change of several docks. Each one that closed may have
+// turned it aside, so it goes by how it `was` before any of them.
+pub fn Scheme.resume_with_round(edit self, van: VanId, take was: Van, round: [Int]) {
+  proved require round.all_distinct(stop => stop) and round.all(stop => @fleet.docks.has(stop))
+  claim identical(self, Scheme { ..old self, vans: @vans })
+  claim every other in 0..van_count { other == van or identical(@vans[other], (old @vans)[other]) }
+  claim @vans[van].round == round
+
+  // One that gets no round isn't put back, since its dock for handing in may have closed.
+  if not round.is_empty() { @vans[van] = was }
+  @vans[van].set_round(round)
+}
+
 // Vans that have bikes and nowhere to take them each choose a dock. `close_dock` and `set_round`
 // leave this to their caller, since they may be just one part of a larger change.
 pub fn Scheme.send_in_stranded_vans(edit self) {
