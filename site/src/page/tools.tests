@@ -3,8 +3,10 @@ import test_tabs { BrowserTab, css, open_tab, wait }
 import ../city/streets { corner_id }
 import ../draw/docks { dial_center }
 import ../draw/stage { corner_in_picture }
+import ../sample_plans { round }
 import ../seeing { click_on, color_of, is_like, open_city, pixel_of, point_to, redraw }
 import ../town { first_docks }
+import ../using { plan_kept }
 
 with test_tabs
 
@@ -100,6 +102,28 @@ test "a drag through docks becomes a round, and clicks add and drop its stops" {
   expect tab.count(css(".stop")) == 0
   tab.click("Plum van")
   expect tab.count(css(".stop")) == 5
+}
+
+test "a drag of a single move takes in the docks that it passes over, and one Undo takes it back" {
+  set_time_limit(12m)
+  tab = open_city()
+  tab.click("Pause")
+  tab.click("Blue van")
+  for names in [
+    "Rope Walk & 2nd, Rope Walk & 5th, Quay & 7th, Quay & 9th",
+    "Quay & 9th, Quay & 7th, Rope Walk & 5th, Rope Walk & 2nd",
+    "Rope Walk & 11th, Orchard & 10th, Terrace & 9th, Summit & 8th",
+    "Quay & 9th, Summit & 8th",
+  ] {
+    docks = round(names)
+    point_to(tab, dial_center(docks[0]))
+    tab.pointer_down()
+    point_to(tab, dial_center(docks[docks.size - 1]))
+    tab.pointer_up()
+    expect plan_kept(tab)?.rounds[1].map(streets.name).join(", ") == names
+    tab.click("Undo")
+    expect tab.count(css(".stop")) == 0 and tab.is_disabled("Undo")
+  }
 }
 
 // A dock here stands just behind the summit's, whose dial hides the foot of its post.
