@@ -1,8 +1,13 @@
-import shading { vec2 }
+import json
+import random
+import shading { Vec2, vec2 }
 import test_tabs { BrowserTab, css, open_tab, wait }
 import ../city/streets { corner_id }
 import ../draw/docks { dial_center }
 import ../draw/stage { corner_in_picture }
+import ../meddling { any_plan }
+import ../plan { Plan }
+import ../rules/fleet { Fleet }
 import ../sample_plans { round }
 import ../seeing { click_on, color_of, is_like, open_city, pixel_of, point_to, redraw }
 import ../town { first_docks }
@@ -124,6 +129,46 @@ test "a drag of a single move takes in the docks that it passes over, and one Un
     tab.click("Undo")
     expect tab.count(css(".stop")) == 0 and tab.is_disabled("Undo")
   }
+}
+
+// The docks that come under a pointer as it creeps from each of these places to the next.
+fn docks_of_slow_drag(places: [Vec2], fleet: Fleet) -> List<Int> {
+  var docks = List<Int>()
+  for leg in 1..places.size {
+    for step in 0..=5000 {
+      dock =
+        picking.dock_at(places[leg - 1].mix(places[leg], F32(step) / 5000), fleet) else continue
+      if not docks.has(dock) { docks.push(dock) }
+    }
+  }
+
+  docks
+}
+
+test "under any plan, a drag of a few long moves gives the round that a slow one would" {
+  set_time_limit(12m)
+  tab = open_city()
+  tab.click("Pause")
+  tab.click("Blue van")
+  var user = random.new(1), longest = 0
+  for _ in 0..24 {
+    plan = Plan { ..any_plan(edit user), rounds: [[], [], []] }
+    tab.store(:local, "plan", json.encode(plan))
+    docks = plan.docks.keys()
+    start = dial_center(docks[user.below(docks.size)])
+    turns = List.filled_by(1 + user.below(3), _ => vec2(F32(user.below(140)), F32(user.below(95))))
+    point_to(tab, start)
+    tab.pointer_down()
+    for place in turns { point_to(tab, place) }
+    tab.pointer_up()
+
+    fleet = Fleet.shared_between(docks) else panic("a plan has enough docks")
+    passed = docks_of_slow_drag([start] + turns, fleet)
+    expect plan_kept(tab)?.rounds[1] == if passed.size > 1 { passed } else { [] }
+    longest = max(longest, passed.size)
+  }
+
+  expect longest >= 6
 }
 
 // A dock here stands just behind the summit's, whose dial hides the foot of its post.
