@@ -15,7 +15,10 @@ pub const lift: F32 = 0.115
 
 pub fn in_picture(at: Vec2) -> Vec2 { at - vec2(0, terrain.height(at) * lift) }
 
-pub fn corner_in_picture(corner: Int) -> Vec2 { in_picture(corners[corner].at) }
+// A drag asks for these thousands of times, so they're worked out once.
+const corners_in_picture: List<Vec2> = corners.map(corner => in_picture(corner.at))
+
+pub fn corner_in_picture(corner: Int) -> Vec2 { corners_in_picture[corner] }
 
 // `pixel` is the width of one pixel in the map's units. `sun` points across the map toward the sun,
 // and `night` goes from 0 by day to 1 once it's dark.

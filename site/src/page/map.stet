@@ -70,6 +70,8 @@ fn move(event: PointerEvent) {
 }
 
 fn lift(event: PointerEvent) {
+  // A flick may be let go beyond the last place where it was seen to move.
+  if tools.is_sketching { move(event) }
   tools.finish_sketch()
   if @pointers.lift(event) { tools.tap(place_of(event)) }
 }

@@ -16,6 +16,21 @@ pub fn dock_at(place: Vec2, fleet: Fleet) -> Int? {
   if distance_to_dock(place, nearest) < dial_radius + 0.5 { nearest } else { none }
 }
 
+// In the map's units. It's about a pixel when a large window is zoomed right in.
+const stride: F32 = 0.025
+
+// The docks that come under a pointer as it goes straight from one place to another, in that order.
+pub fn docks_along(from: Vec2, to: Vec2, fleet: Fleet) -> List<Int> {
+  strides = (F64((to - from).length() / stride).to_int() else panic("a place is finite")) + 1
+  var docks = List<Int>()
+  for taken in 1..=strides {
+    dock = dock_at(from.mix(to, F32(taken) / F32(strides)), fleet) else continue
+    if not docks.has(dock) { docks.push(dock) }
+  }
+
+  docks
+}
+
 fn distance_to_dock(place: Vec2, dock: Int) -> F32 {
   line(place, dial_center(dock), corner_in_picture(dock) - vec2(0, 1), 0)
 }

@@ -29,6 +29,9 @@ var pointer: Vec2? = none
 // The docks that a drag has passed through so far, which become a round when it ends.
 var sketch: List<Int> = []
 
+// How far that drag has been followed. It's behind the pointer while a press may still be a tap.
+var sketch_end = Vec2.zero()
+
 pub live is_sketching = not @sketch.is_empty()
 
 // The stops of the round that's being drawn or changed.
@@ -76,12 +79,19 @@ pub fn add_dock_at_site() { add_dock(@chosen_site else return) }
 // With a van in hand, a drag that starts on a dock draws its round.
 pub fn press(place: Vec2) {
   @pointer = place
-  if @tool is :round(_) and @hovered_dock is some(dock) { @sketch = [dock] }
+  if @tool is :round(_) and @hovered_dock is some(dock) {
+    @sketch = [dock]
+    @sketch_end = place
+  }
 }
 
+// A quick drag is seen in only a few places, and is taken to go straight between them.
 pub fn sketch_to(place: Vec2) {
-  dock = picking.dock_at(place, session.fleet) else return
-  if not @sketch.has(dock) { @sketch.push(dock) }
+  for dock in picking.docks_along(@sketch_end, place, session.fleet) {
+    if not @sketch.has(dock) { @sketch.push(dock) }
+  }
+
+  @sketch_end = place
 }
 
 pub fn finish_sketch() {
