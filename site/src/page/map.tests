@@ -2,7 +2,8 @@ import test_tabs { BoundingBox, BrowserTab, css, wait }
 import ../city/streets { corner_count, corner_id }
 import ../draw/docks { dial_center, dial_radius }
 import ../draw/stage { corner_in_picture }
-import ../seeing { open_city, pixel_of }
+import ../sample_plans { round }
+import ../seeing { click_on, open_city, pixel_of }
 import ../using { try_a_week }
 
 with test_tabs
@@ -25,17 +26,21 @@ fn boxes_of(tab: BrowserTab, docks: [Int]) -> List<BoundingBox> {
   })
 }
 
+// Whether something is all on the map, and under none of its controls.
+fn is_clear(box: BoundingBox, map: BoundingBox, controls: [BoundingBox]) -> Bool {
+  map.x <= box.x <= map.x + map.width - box.width
+    and map.y <= box.y <= map.y + map.height - box.height
+    and not controls.any(control => control.overlaps(box))
+}
+
+const map_controls = ".hint, .tools, .map button"
+
 // The names of those that are off the map, or under one of its controls.
 fn out_of_sight(tab: BrowserTab, docks: [Int]) -> List<Text> {
-  map = tab.bounding_box(css("canvas"))
-  controls = tab.bounding_boxes(css(".hint, .tools, .map button"))
+  (map, controls) = (tab.bounding_box(css("canvas")), tab.bounding_boxes(css(map_controls)))
   var names = List<Text>()
   for k, box in boxes_of(tab, docks) {
-    is_on_map = map.x <= box.x <= map.x + map.width - box.width
-      and map.y <= box.y <= map.y + map.height - box.height
-    if not is_on_map or controls.any(control => control.overlaps(box)) {
-      names.push(streets.name(docks[k]))
-    }
+    if not is_clear(box, map, controls) { names.push(streets.name(docks[k])) }
   }
 
   names
@@ -123,4 +128,37 @@ test "one Undo gives back the round that a stray drag replaced, and the keys sti
   expect tab.count(css(".stop")) == 5 and tab.is_disabled("Undo")
   tab.press("2")
   expect tab.attribute("Blue van", "aria-pressed") == "true"
+}
+
+// The docks whose dials would have a place's name across them.
+fn under_a_name(tab: BrowserTab, docks: [Int]) -> List<Text> {
+  names = tab.bounding_boxes(css(".district"))
+  var crossed = List<Text>()
+  for k, box in boxes_of(tab, docks) {
+    dial = BoundingBox { ..box, height: box.width }
+    if names.any(name => name.overlaps(dial)) { crossed.push(streets.name(docks[k])) }
+  }
+
+  crossed
+}
+
+fn shows_every_name(tab: BrowserTab) -> Bool {
+  (map, controls) = (tab.bounding_box(css("canvas")), tab.bounding_boxes(css(map_controls)))
+  tab.texts(css(".district"))
+      == ["Castle Hill", "Observatory Rise", "Windmill Heights", "The Harbor"]
+    and tab.bounding_boxes(css(".district")).all(name => is_clear(name, map, controls))
+}
+
+test "the four names show in full, and none crosses a dock that's added on a hilltop" {
+  set_time_limit(12m)
+  tab = open_city()
+  tab.click("Pause")
+  tab.resize(1300, 720)
+  wait(200ms)
+  expect shows_every_name(tab)
+  hilltops = round("Skylark & 2nd, Skylark & 6th, Skylark & 13th, Skylark & 14th")
+  tab.click("Add dock")
+  for site in hilltops { click_on(tab, corner_in_picture(site)) }
+  expect tab.texts(css("text.count"))[18..] == ["0"; 4]
+  expect under_a_name(tab, hilltops) == []
 }
