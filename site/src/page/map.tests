@@ -81,15 +81,17 @@ test "on a phone on its side, a waterfront dock can be seen and tapped, and a ro
   }
 }
 
+const windows: List<(Int, Int)> = [
+  (740, 360), (667, 375), (568, 320), (844, 390), (932, 430), (740, 280), (320, 568), (360, 740),
+  (700, 600), (768, 1024), (1024, 500), (1100, 620), (1920, 1080),
+]
+
 test "in any window and with any tool, a dock on any corner is in sight, and the map holds still" {
   set_time_limit(12m)
   tab = open_city(has_touch_screen: each(false, true))
   tab.click("Pause")
   corners = List.filled_by(corner_count, corner => corner)
-  for (width, height) in [
-    (740, 360), (667, 375), (568, 320), (844, 390), (932, 430), (740, 280), (320, 568), (360, 740),
-    (700, 600), (768, 1024), (1024, 500), (1100, 620), (1920, 1080),
-  ] {
+  for (width, height) in windows {
     tab.resize(width, height)
     wait(200ms)
     boxes = boxes_of(tab, corners)
@@ -161,4 +163,17 @@ test "the four names show in full, and none crosses a dock that's added on a hil
   for site in hilltops { click_on(tab, corner_in_picture(site)) }
   expect tab.texts(css("text.count"))[18..] == ["0"; 4]
   expect under_a_name(tab, hilltops) == []
+}
+
+test "in any window, no name crosses the dial of a dock on any corner, and each shows in full" {
+  set_time_limit(12m)
+  tab = open_city(has_touch_screen: each(false, true))
+  tab.click("Pause")
+  corners = List.filled_by(corner_count, corner => corner)
+  for (width, height) in windows {
+    tab.resize(width, height)
+    wait(200ms)
+    expect (width, height, under_a_name(tab, corners)) == (width, height, [])
+    expect (width, height, shows_every_name(tab)) == (width, height, true)
+  }
 }
