@@ -7,11 +7,13 @@ import ./liveries
 import ./session
 import ./tools
 
-table District | label: Str         | x: Int | y: Int {
-  castle       | "Castle Hill"      | 22     | 11
-  observatory  | "Observatory Rise" | 52     | 6
-  windmill     | "Windmill Heights" | 119    | 9
-  harbor       | "The Harbor"       | 72     | 88
+// The hills' names are above the skyline, where no dock's dial can reach. Those at the sides also
+// have to stay below the map's buttons, which leaves them little room.
+table District | label: Str         | x: F64 | y: F64 {
+  castle       | "Castle Hill"      | 17.0   | 6.4
+  observatory  | "Observatory Rise" | 66.0   | -2.2
+  windmill     | "Windmill Heights" | 126.0  | 5.2
+  harbor       | "The Harbor"       | 72.0   | 88.0
 }
 
 pub view Lettering(camera: Camera2d) {
