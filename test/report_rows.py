@@ -9,6 +9,8 @@ import subprocess
 import sys
 import zlib
 
+# A report's rows are cards at 320 and 1,000, where the panel is narrow, and a table's at the rest.
+WIDTHS = [320, 740, 1000, 1200, 1300, 1920]
 PAPER = bytes([0xFF, 0xFA, 0xF0])
 ROWS = {"dock": ".docks tbody tr:nth-child(5)", "van": ".vans tbody tr:nth-child(1)"}
 
@@ -22,6 +24,8 @@ fn photograph(width: Int, row: Str, name: Str) -> Text {
   tab.hover(css(row))
   expect tab.count(css("tr:hover")) == 1
   tab.screenshot("{name}-pointed")
+  tab.point_at(css("canvas"), 2.0, 2.0)
+  tab.screenshot("{name}-plain")
   box = tab.bounding_box(css(row))
   "{name} is at {box.x} {box.y} {box.x + box.width} {box.y + box.height}"
 }
@@ -77,9 +81,15 @@ def predict(method, left, up, corner):
     return (0, left, up, (left + up) // 2)[method]
 
 
+def outside(lines, left, top, right, bottom):
+    return lines[:top] + [line[:left] + line[right:] for line in lines[top:bottom]] + lines[bottom:]
+
+
 faults = []
-for name, (left, top, right, bottom) in photograph([1300]):
-    pointed = read_picture(f"{name}-pointed", right + 16)
+for name, (left, top, right, bottom) in photograph(WIDTHS):
+    pointed, plain = (read_picture(f"{name}-{how}", right + 16) for how in ["pointed", "plain"])
+    if outside(pointed, left, top, right, bottom) != outside(plain, left, top, right, bottom):
+        faults.append(f"{name}: pointing at the row changes what's outside it")
     if any(set(line[left - 16 : left] + line[right:]) != {PAPER} for line in pointed[top:bottom]):
         faults.append(f"{name}: the panel isn't plain beside the row's ends")
 
