@@ -15,12 +15,15 @@ button { white-space: nowrap; }
 .badge { padding-block: 0; font-size: 12px; color: white; background: var(--outline); }
 .gone { display: grid; gap: 6px; margin: 0; padding: 0 4px; list-style: none; }
 
+/* The table extends a row's highlight beyond its ends with these, and the rows here have none. */
+.accounts :global(td) { box-shadow: none; }
+
 /* The table's own cards give each figure a line, which makes a dock taller than a phone's panel. */
 @container (max-width: 619px) {
   .accounts :global(:is(table, tbody)) { display: block; }
   .accounts :global(thead) { position: absolute; width: 1px; height: 1px; overflow: hidden; clip-path: inset(50%); }
   .accounts :global(tbody tr) { display: grid; grid-template-columns: repeat(12, minmax(0, 1fr)); padding: 4px 0 8px; border-bottom: 1px solid #22304a30; }
-  .accounts :global(td) { display: block; grid-column: span 4; padding: 2px 3px; border: 0; box-shadow: none; line-height: 1.25; text-align: start; white-space: normal; }
+  .accounts :global(td) { display: block; grid-column: span 4; padding: 2px 3px; border: 0; line-height: 1.25; text-align: start; white-space: normal; }
   .accounts :global(td:first-child) { grid-column: 1 / -1; padding-block: 4px; font-size: 14px; }
   .accounts :global(td + td::before) { content: attr(data-label) / ""; display: block; font-size: 11px; color: var(--muted-foreground); }
   .difference { min-width: 0; }
