@@ -1,5 +1,7 @@
 # Reviews
 
+The four bugs below have been fixed, and the owner has settled the questions. README.md says what holds today.
+
 ## 2027-01-08, at d4ba223
 
 Two small bugs. No lost plan, panic or wrong figure was found.
