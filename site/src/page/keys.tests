@@ -23,10 +23,15 @@ test "the keyboard can put a dock on every free corner, and take it away again" 
   for corner in 0..corner_count {
     if first_docks.has(corner) { continue }
     tab.press("a")
-    press_times(tab, "left", columns)
-    press_times(tab, "up", rows)
-    press_times(tab, "right", corner % columns)
-    press_times(tab, "down", corner / columns)
+
+    // The arrows start from the middle of the city, and choose no corner until one is pressed.
+    (across, down) = (corner % columns - columns / 2, corner / columns - rows / 2)
+    if (across, down) == (0, 0) {
+      for key in ["up", "down"] { tab.press(key) }
+    }
+
+    press_times(tab, if across < 0 { "left" } else { "right" }, across.abs())
+    press_times(tab, if down < 0 { "up" } else { "down" }, down.abs())
     tab.press("enter")
     expect tab.texts(css(".dock-card h2")) == [streets.name(corner)]
 
