@@ -1,5 +1,6 @@
 import ./city/clock { ticks_per_day }
-import ./city/streets { corner_id }
+import ./city/naming { corner, corners_at }
+import ./sample_plans { on_target }
 
 expect percent_who_rode(Tally {}) == 100
 
@@ -10,41 +11,28 @@ test "the advocate asks for a round for each van, and then for a stop on the hil
   var town = Town.at_opening_time(1)
   for _ in 0..ticks_per_day / 6 { town.step() }
   expect advise(town) == :draw_round(1)
-  town.set_round(1, [corner_id(8, 8), corner_id(7, 1)])
+  town.set_round(1, corners_at("Quay & 9th, Summit & 8th"))
   expect advise(town) == :draw_round(2)
-  town.set_round(2, [corner_id(10, 7), corner_id(10, 1), corner_id(11, 4)])
-  expect advise(town) == :call_at(corner_id(12, 2))
+  town.set_round(2, corners_at("Rope Walk & 11th, Summit & 11th, Ladder & 12th"))
+  expect advise(town) == :call_at(corner("Belvedere & 13th"))
 }
 
 test "the advocate asks for docks by the red dots, and stops asking once there are none" {
   var town = Town.at_opening_time(1)
-  town.set_round(1, [corner_id(8, 8), corner_id(7, 1)])
-  town.set_round(2, [corner_id(10, 7), corner_id(10, 1)])
-  outskirts = [corner_id(12, 2), corner_id(1, 7), corner_id(13, 7)]
+  town.set_round(1, corners_at("Quay & 9th, Summit & 8th"))
+  town.set_round(2, corners_at("Rope Walk & 11th, Summit & 11th"))
+  outskirts = corners_at("Belvedere & 13th, Rope Walk & 2nd, Rope Walk & 14th")
   for dock in outskirts { town.close_dock(dock) }
   for _ in 0..ticks_per_day / 2 { town.step() }
   expect advise(town) == :fill_gaps
 
-  for corner in outskirts[..] + [corner_id(0, 0), corner_id(13, 0)] { town.open_dock(corner) }
+  for site in outskirts + corners_at("Skylark & 1st, Skylark & 14th") { town.open_dock(site) }
   expect advise(town) is :call_at(_)
 }
 
 test "the advocate's goal can be reached" {
   var town = Town.at_opening_time(1)
-  town.open_dock(corner_id(1, 1))
-  town.open_dock(corner_id(13, 1))
-  town.set_round(0, [
-    corner_id(1, 7), corner_id(1, 4), corner_id(1, 1), corner_id(2, 2), corner_id(4, 4),
-    corner_id(4, 7),
-  ])
-  town.set_round(1, [
-    corner_id(6, 8), corner_id(6, 5), corner_id(4, 1), corner_id(8, 3), corner_id(7, 1),
-    corner_id(8, 8),
-  ])
-  town.set_round(2, [
-    corner_id(10, 7), corner_id(13, 7), corner_id(12, 2), corner_id(13, 1), corner_id(10, 1),
-    corner_id(9, 5),
-  ])
+  town.adopt(on_target)
   for _ in 0..2 * ticks_per_day { town.step() }
   expect advise(town) == :celebrate
 }

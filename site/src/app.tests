@@ -1,7 +1,8 @@
 import shading { Vec2, direction, vec2 }
 import test_tabs { becomes_true, css, open_tab, wait }
 import ./city/journey { Journey }
-import ./city/streets { corner_id, corners }
+import ./city/naming { corner }
+import ./city/streets { corners }
 import ./draw/people { Pose }
 import ./draw/plots
 import ./draw/stage { corner_in_picture, in_picture }
@@ -19,7 +20,7 @@ test "the picture has the sea, the beach, the hills and the streets" {
   redraw(tab)
   expect is_like(color_of(tab, vec2(72, 108)), 0x2f86ab)
   expect is_like(color_of(tab, vec2(2, 96)), 0xf4e3b8)
-  expect is_like(color_of(tab, corner_in_picture(corner_id(0, 0))), 0xfdf6e4)
+  expect is_like(color_of(tab, corner_in_picture(corner("Skylark & 1st"))), 0xfdf6e4)
   expect is_like(color_of(tab, vec2(112, 32)), 0xe3cd74)
 }
 
@@ -151,7 +152,7 @@ test "footprints stay in the picture when docks and rounds change, and when the 
   tab.click("Remove dock")
   for _ in 0..3 { tab.click(css(".step:first-child")) }
   tab.click("Add dock")
-  click_on(tab, corner_in_picture(corner_id(0, 0)))
+  click_on(tab, corner_in_picture(corner("Skylark & 1st")))
   expect tab.count(css(".step")) == 16
   tab.click("Plum van")
   tab.click("Clear the round")
@@ -170,7 +171,8 @@ test "night darkens the land, and lights the lamps" {
   tab.click("A day in 15 seconds")
   let_time_pass(tab, 10s)
   redraw(tab)
-  (hill, lamp) = (color_of(tab, vec2(112, 32)), color_of(tab, corner_in_picture(corner_id(0, 8))))
+  (hill, lamp) =
+    (color_of(tab, vec2(112, 32)), color_of(tab, corner_in_picture(corner("Quay & 1st"))))
   expect hill.r < 70 and hill.b > hill.g
   expect lamp.r > 130 and lamp.r > lamp.b
 }

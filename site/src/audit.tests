@@ -3,9 +3,11 @@
 import random
 import shading { Vec2 }
 import ./city/clock { ticks_per_hour }
+import ./city/naming { corner }
 import ./city/streets { corners }
 import ./meddling { Meddling, any_change, any_plan, any_plan_near, meddle }
 import ./plan { Plan }
+import ./rules/fleet { VanId }
 import ./scheme/footprints { Footprints }
 import ./scheme/forecast { Forecast }
 import ./scheme/vans { Visit }
@@ -145,6 +147,12 @@ fn Ledger.change(edit self, edit town: Town, meddling: Meddling) {
   @copy_plan(town, heading_to)
 }
 
+fn Ledger.set_round(edit self, edit town: Town, id: VanId, stops: [Int]) {
+  heading_to = town.scheme.vans.map(van => van.journey.destination())
+  town.set_round(id, stops)
+  @copy_plan(town, heading_to)
+}
+
 fn Ledger.adopt(edit self, edit town: Town, plan: Plan) {
   journeys = town.scheme.vans.map(van => van.journey)
   town.adopt(plan)
@@ -220,15 +228,17 @@ test "when docks and rounds all change at once, each van goes by its round befor
 }
 
 test "vans that reach a dock in the same tick each go by what the last one left" {
-  // They're all parked on one corner first, and so drive to the harbor side by side.
+  // They're all parked on one corner first, and so drive to the waterfront side by side.
   var town = Town.at_dawn(1), ledger = Ledger.at_dawn()
-  (summit, harbor): (u8, u8) = (4, 15)
-  for van in 0..3 { ledger.change(edit town, :draw(van, [summit])) }
+  for van in 0..3 {
+    ledger.set_round(edit town, van, [corner("Belvedere & 13th")])
+  }
+
   for _ in 0..4 * ticks_per_hour { ledger.follow(edit town) }
-  for van in 0..3 { ledger.change(edit town, :draw(van, [])) }
+  for van in 0..3 { ledger.set_round(edit town, van, []) }
   for _ in 0..ticks_per_hour { ledger.follow(edit town) }
 
-  for van in 0..3 { ledger.change(edit town, :draw(van, [harbor])) }
+  for van in 0..3 { ledger.set_round(edit town, van, [corner("Quay & 9th")]) }
   ledger.visits.clear()
   while ledger.visits.is_empty() { ledger.follow(edit town) }
 
@@ -243,7 +253,7 @@ test "under any plan and at any hour, vans that all lose their rounds hand in ev
   var town = Town.at_opening_time(1, plan: any_plan(edit user))
   for _ in 0..user.below(24 * ticks_per_hour) { town.step() }
   var ledger = Ledger.of(town)
-  for van in 0..3 { ledger.change(edit town, :draw(van, [])) }
+  for van in 0..3 { ledger.set_round(edit town, van, []) }
 
   // Nine docks have no slot to spare, so at night it can take until the morning to find room.
   deadline = town.now + 12 * ticks_per_hour

@@ -1,10 +1,11 @@
 // A van that loses its round while it has bikes aboard, from the first plan at 09:00 on day 1.
 import extra/undo { History }
 import ./city/clock { ticks_per_day, time_text }
+import ./city/naming { corner, corners_along, corners_at }
 import ./city/streets { corners }
 import ./plan { Plan }
 import ./planning { Change }
-import ./sample_plans { corner, no_rounds, round, with_blue_round }
+import ./sample_plans { no_rounds, with_blue_round }
 import ./town { Town, first_plan }
 
 const plum = 0
@@ -43,7 +44,7 @@ fn Watch.is_at(self, name: Str) -> Bool {
 // The Blue van has taken 12 bikes at the first stop of this round.
 fn loaded_blue_van(stops: Str, until: Str) -> Watch {
   var watch = Watch(blue)
-  watch.make(:set_round(blue, round(stops)))
+  watch.make(:set_round(blue, corners_at(stops)))
   watch.run_to(until)
   expect watch.stops == ["09:06 Quay & 9th -12"]
   watch.stops.clear()
@@ -124,7 +125,7 @@ test "a van that gets its round back on the way heads for the first stop, with i
 
 test "a van keeps on to its dock if that's on the round that it's given" {
   var watch = on_the_way_to_hand_in()
-  watch.make(:set_round(blue, round("Quay & 9th, Ladder & 12th")))
+  watch.make(:set_round(blue, corners_at("Quay & 9th, Ladder & 12th")))
   watch.run_to("09:35")
   expect watch.stops == ["09:34 Ladder & 12th 12"]
   expect watch.town.scheme.vans[blue].journey.destination() == corner("Quay & 9th")
@@ -142,7 +143,7 @@ test "a van keeps the bikes that would flood its dock, and takes them on to one 
 
 test "when three full vans choose one dock, it doesn't overfill, and the last goes on to another" {
   var watch = Watch(plum)
-  waterfront = round("Quay & 9th, Rope Walk & 11th, Rope Walk & 14th, Quay & 7th")
+  waterfront = corners_at("Quay & 9th, Rope Walk & 11th, Rope Walk & 14th, Quay & 7th")
   for van in 0..3 { watch.make(:set_round(van, waterfront)) }
   while watch.town.scheme.fleet.loads != [12, 12, 12] { watch.step() }
   watch.stops.clear()
@@ -166,13 +167,13 @@ test "a van chooses from the docks that there are once the whole change is made"
   var watch = loaded_blue_van("Quay & 9th", "09:10")
 
   // With 24 docks, the van's only stop has to close before the new dock can open.
-  for column in 0..6 { watch.make(:open_dock(streets.corner_id(column, 0))) }
+  for site in corners_along("Skylark")[..6] { watch.make(:open_dock(site)) }
   watch.make(
     :adopt(
       with_docks(
         Plan { ..watch.town.plan(), rounds: first_plan.rounds },
         [new_site],
-        round("Quay & 9th"),
+        corners_at("Quay & 9th"),
       )
     )
   )
@@ -181,8 +182,8 @@ test "a van chooses from the docks that there are once the whole change is made"
 
 test "a van that loses its only stop and gains a round in one change never sets out to hand in" {
   var watch = loaded_blue_van("Quay & 9th", "09:10")
-  plan = Plan { ..first_plan, rounds: [[], round("Summit & 8th, Ladder & 12th"), []] }
-  watch.make(:adopt(with_docks(plan, [], round("Quay & 9th"))))
+  plan = Plan { ..first_plan, rounds: [[], corners_at("Summit & 8th, Ladder & 12th"), []] }
+  watch.make(:adopt(with_docks(plan, [], corners_at("Quay & 9th"))))
   expect watch.town.scheme.vans[blue].journey.destination() == corner("Summit & 8th")
 }
 
@@ -191,7 +192,7 @@ test "a van that loses its dock and gains a round in one change heads for the fi
   (_, next_corner) = watch.town.scheme.vans[blue].journey.street()
   stops = [corner("Quay & 9th"), corner("Belvedere & 13th"), next_corner]
   plan = Plan {
-    ..with_docks(first_plan, [next_corner], round("Ladder & 12th, Ladder & 15th")),
+    ..with_docks(first_plan, [next_corner], corners_at("Ladder & 12th, Ladder & 15th")),
     rounds: [[], stops, []],
   }
 
@@ -205,7 +206,7 @@ test "no other change turns a van aside, even one that opens an empty dock neare
     :open_dock(new_site),
     :close_dock(corner("Summit & 8th")),
     :set_round(blue, []),
-    :adopt(with_docks(no_rounds, [new_site], round("Quay & 9th"))),
+    :adopt(with_docks(no_rounds, [new_site], corners_at("Quay & 9th"))),
   )
   watch.make(change)
   watch.run_to("12:00")
@@ -215,7 +216,7 @@ test "no other change turns a van aside, even one that opens an empty dock neare
 test "unloading takes as long as at any stop, even if the van is given a round meanwhile" {
   var watch = on_the_way_to_hand_in()
   while watch.stops.is_empty() { watch.step() }
-  watch.make(:set_round(blue, round("Quay & 9th, Summit & 8th")))
+  watch.make(:set_round(blue, corners_at("Quay & 9th, Summit & 8th")))
   for _ in 1..14 + 12 * 4 { watch.step() }
   expect watch.is_at("Ladder & 12th")
   watch.step()

@@ -1,9 +1,9 @@
 // Where a van heads after a change of the whole plan, from the first plan at 09:00 on day 1.
 import extra/undo { History }
 import ./city/clock { time_text }
+import ./city/naming { corner, corners_at }
 import ./plan { Plan }
 import ./planning { make, take_back }
-import ./sample_plans { corner, round }
 import ./town { Town, first_plan }
 import ./city/streets
 
@@ -14,7 +14,7 @@ fn redraw_with_summit_and_2nd(edit town: Town, edit history: History<Plan>, roun
   make(:open_dock(corner("Summit & 2nd")), edit town, edit history)
   make(:set_round(plum, []), edit town, edit history)
   for stops in rounds {
-    make(:set_round(plum, round(stops)), edit town, edit history)
+    make(:set_round(plum, corners_at(stops)), edit town, edit history)
   }
 }
 

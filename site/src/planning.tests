@@ -1,10 +1,11 @@
 import random { Rng }
 import ./city/clock { ticks_per_hour }
-import ./city/streets { corner_count, corner_id }
+import ./city/naming { corner }
+import ./city/streets { corner_count }
 import ./rules/fleet { Refusal }
 import ./town { first_plan }
 
-const belvedere_and_3rd = corner_id(2, 2)
+const belvedere_and_3rd = corner("Belvedere & 3rd")
 
 fn run(edit town: Town, ticks: Int) {
   for _ in 0..ticks { town.step() }
@@ -21,7 +22,7 @@ test "Undo skips a refusal, gives a round back, and then a dock, empty and in it
   expect town.scheme.bikes_at(belvedere_and_3rd) > 0
   make(:close_dock(belvedere_and_3rd), edit town, edit history)
   make(:set_round(0, []), edit town, edit history)
-  expect make(:open_dock(corner_id(8, 8)), edit town, edit history) fails Refusal.already_there
+  expect make(:open_dock(corner("Quay & 9th")), edit town, edit history) fails Refusal.already_there
   run(edit town, ticks_per_hour)
 
   take_back(edit town, edit history)
@@ -34,19 +35,19 @@ test "Undo skips a refusal, gives a round back, and then a dock, empty and in it
 
 test "undoing an added dock is the same as removing it" {
   var town = Town.at_opening_time(1), history = History<Plan>.new()
-  make(:open_dock(corner_id(7, 8)), edit town, edit history)
+  make(:open_dock(corner("Quay & 8th")), edit town, edit history)
   run(edit town, 3 * ticks_per_hour)
-  expect town.scheme.bikes_at(corner_id(7, 8)) > 0
+  expect town.scheme.bikes_at(corner("Quay & 8th")) > 0
 
   var by_hand = copy town
-  by_hand.close_dock(corner_id(7, 8))
+  by_hand.close_dock(corner("Quay & 8th"))
   take_back(edit town, edit history)
   expect town.scheme == by_hand.scheme
 }
 
 test "undoing the stop that a van is heading for sends it to the one after" {
   var town = Town.at_opening_time(1), history = History<Plan>.new()
-  (first, added, last) = (corner_id(8, 8), corner_id(7, 1), corner_id(10, 1))
+  (first, added, last) = (corner("Quay & 9th"), corner("Summit & 8th"), corner("Summit & 11th"))
   make(:set_round(1, [first, last]), edit town, edit history)
   make(:set_round(1, [first, added, last]), edit town, edit history)
   while town.scheme.vans[1].journey.destination() != added { town.step() }

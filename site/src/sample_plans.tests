@@ -1,20 +1,13 @@
 // Plans that several files' tests try.
-import ./city/streets { corner_count }
+import ./city/naming { corner, corners_at }
 import ./plan { Plan }
 import ./town { first_docks, first_plan }
-
-pub fn corner(name: Str) -> Int {
-  List.filled_by(corner_count, id => streets.name(id)).find(name)
-    else panic("there's no such corner")
-}
-
-pub fn round(names: Str) -> List<Int> { names.split_text(", ").list().map(name => corner(name)) }
 
 pub const no_rounds = Plan { ..first_plan, rounds: [[], [], []] }
 
 pub const with_blue_round = Plan {
   ..first_plan,
-  rounds: [first_plan.rounds[0], round("Quay & 9th, Summit & 8th"), []],
+  rounds: [first_plan.rounds[0], corners_at("Quay & 9th, Summit & 8th"), []],
 }
 
 pub const with_a_dock_moved = Plan {
@@ -25,13 +18,13 @@ pub const with_a_dock_moved = Plan {
 }
 
 pub const on_target = Plan {
-  docks: Set.of(first_docks + round("Summit & 2nd, Summit & 14th")),
+  docks: Set.of(first_docks + corners_at("Summit & 2nd, Summit & 14th")),
   rounds: [
-    round(
+    corners_at(
       "Rope Walk & 2nd, Ladder & 2nd, Summit & 2nd, Belvedere & 3rd, Ladder & 5th, Rope Walk & 5th"
     ),
-    round("Quay & 7th, Orchard & 7th, Summit & 5th, Terrace & 9th, Summit & 8th, Quay & 9th"),
-    round(
+    corners_at("Quay & 7th, Orchard & 7th, Summit & 5th, Terrace & 9th, Summit & 8th, Quay & 9th"),
+    corners_at(
       "Rope Walk & 11th, Rope Walk & 14th, Belvedere & 13th, Summit & 14th, Summit & 11th, Orchard & 10th"
     ),
   ],

@@ -1,3 +1,4 @@
+import ./city/naming { corner, corners_at }
 import ./city/streets { corners }
 import ./meddling { Meddling, any_change, any_plan, meddle }
 
@@ -7,8 +8,11 @@ fn run(edit town: Town, hours: Int) {
 
 fn give_every_hill_a_van(edit town: Town) {
   town.set_round(0, first_round)
-  town.set_round(1, [corner_id(8, 8), corner_id(6, 5), corner_id(7, 1), corner_id(10, 1)])
-  town.set_round(2, [corner_id(10, 7), corner_id(13, 7), corner_id(12, 2), corner_id(11, 4)])
+  town.set_round(1, corners_at("Quay & 9th, Orchard & 7th, Summit & 8th, Summit & 11th"))
+  town.set_round(
+    2,
+    corners_at("Rope Walk & 11th, Rope Walk & 14th, Belvedere & 13th, Ladder & 12th"),
+  )
 }
 
 fn mean_bikes_between(town: Town, lowest: F32, highest: F32) -> Int {
@@ -107,16 +111,16 @@ test "the last day is this hour and the 23 before it, with each event counted on
 
 test "once every corner has a dock in reach, nobody is counted as having none" {
   var town = Town.at_dawn(1)
-  for corner in [corner_id(0, 0), corner_id(13, 0)] { town.open_dock(corner) }
-  for corner in 0..streets.corner_count { expect town.scheme.forecast.dock_for(corner) is not none }
+  for site in corners_at("Skylark & 1st, Skylark & 14th") { town.open_dock(site) }
+  for id in 0..streets.corner_count { expect town.scheme.forecast.dock_for(id) is not none }
   run(edit town, 23)
   day = town.last_day().with_vans
   expect day.found_no_dock == 0 and day.found_same_dock == 5
 }
 
-const quay_and_7th = corner_id(6, 8)
-const summit_and_5th = corner_id(4, 1)
-const orchard_and_7th = corner_id(6, 5)
+const quay_and_7th = corner("Quay & 7th")
+const summit_and_5th = corner("Summit & 5th")
+const orchard_and_7th = corner("Orchard & 7th")
 
 fn plum_heads_for(town: Town) -> Int { town.scheme.vans[0].journey.destination() }
 
@@ -140,8 +144,8 @@ test "a van whose next dock is removed, or dropped from its round, goes on to th
 test "a van that's given a new round in place of that heads for its first stop" {
   var town = Town.at_opening_time(1)
   run(edit town, 1)
-  town.set_round(0, [corner_id(8, 8), corner_id(7, 1)])
-  expect plum_heads_for(town) == corner_id(8, 8)
+  town.set_round(0, corners_at("Quay & 9th, Summit & 8th"))
+  expect plum_heads_for(town) == corner("Quay & 9th")
 }
 
 test "a van that loses its last stop on the way there heads for its first" {
@@ -161,13 +165,13 @@ test "a town can open under any plan, and change to any other" {
 }
 
 test "with 19 docks, seven have 12 bikes at dawn and twelve have 11, in both cities" {
-  town = Town.at_dawn(1, docks: first_docks + [corner_id(1, 1)])
+  town = Town.at_dawn(1, docks: first_docks + [corner("Summit & 2nd")])
   levels = each(town.scheme, town.vanless).fleet.docks.values()
   expect levels.count(bikes => bikes == 12) == 7 and levels.count(bikes => bikes == 11) == 12
 }
 
 test "a plan has the same morning, in whatever order its docks were added" {
-  docks = first_docks + [corner_id(1, 1)]
+  docks = first_docks + [corner("Summit & 2nd")]
   [forward, backward] = [docks, docks.reversed()].map(order => {
     Town.at_opening_time(1, plan: Plan { ..first_plan, docks: Set.of(order) })
   }) else panic("there are two orders")

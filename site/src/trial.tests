@@ -1,6 +1,7 @@
 import random
+import ./city/naming { corner }
 import ./meddling { any_plan }
-import ./sample_plans { corner, no_rounds, on_target, with_a_dock_moved, with_blue_round }
+import ./sample_plans { no_rounds, on_target, with_a_dock_moved, with_blue_round }
 import ./scheme/scheme { Event }
 import ./scheme/tally { Tally }
 import ./town { first_plan }

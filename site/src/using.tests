@@ -2,11 +2,14 @@
 // the keys and the hillside's buttons.
 import json
 import test_tabs { BrowserTab, becomes_true, css }
+import ./city/naming { corner }
+import ./city/streets { columns }
 import ./plan { Plan }
 
 pub fn use_on(tab: BrowserTab, name: Str) { tab.click(css(".step[data-tip='{name}']")) }
 
-pub fn add_dock(tab: BrowserTab, column: Int, row: Int) {
+pub fn add_dock(tab: BrowserTab, name: Str) {
+  (column, row) = (corner(name) % columns, corner(name) / columns)
   tab.press("a")
   for (key, times) in [("left", 14), ("up", 8), ("right", column), ("down", row)] {
     for _ in 0..times { tab.press(key) }

@@ -1,4 +1,5 @@
-import ./streets { corner_id }
+import ./naming { corner }
+import ./streets
 
 fn wishes_between(first_hour: Int, last_hour: Int) -> List<Wish> {
   var rng = random.new(1), all = List<Wish>()
@@ -10,13 +11,13 @@ fn wishes_between(first_hour: Int, last_hour: Int) -> List<Wish> {
 }
 
 test "everyone will coast down, and few will climb back" {
-  (summit, quay) = (corner_id(12, 2), corner_id(12, 8))
-  expect willingness(summit, quay) == 1.0
-  expect 0.0 < willingness(quay, summit) < 0.05
+  (hilltop, waterfront) = (corner("Belvedere & 13th"), corner("Quay & 13th"))
+  expect willingness(hilltop, waterfront) == 1.0
+  expect 0.0 < willingness(waterfront, hilltop) < 0.05
 }
 
 test "nobody wants a bike to go round the corner" {
-  expect willingness(corner_id(4, 8), corner_id(5, 8)) == 0.0
+  expect willingness(corner("Quay & 5th"), corner("Quay & 6th")) == 0.0
 }
 
 test "over a day, far more people want to ride down than up" {

@@ -1,4 +1,5 @@
-import ./streets { corner_count, corner_id }
+import ./naming { corner, corners_along }
+import ./streets { corner_count }
 import ./terrain
 
 type CornerId = Int where 0 <= it < corner_count
@@ -22,12 +23,12 @@ test "every corner is on dry land, and can be reached along streets" {
 }
 
 test "the quay is at sea level, and the hills are far above it" {
-  for column in 0..streets.columns { expect corners[corner_id(column, 8)].height < 1 }
+  for id in corners_along("Quay") { expect corners[id].height < 1 }
   expect terrain.height(terrain.windmill_hill.top) > 100
 }
 
 test "someone who minds climbing goes round a hill, and not over it" {
-  (west, east) = (corner_id(9, 3), corner_id(14, 3))
+  (west, east) = (corner("Terrace & 10th"), corner("Terrace & 15th"))
   expect route(west, east).any(corner => corners[corner].height > 70)
   expect route(west, east, climb_cost: 2).all(corner => corners[corner].height < 45)
 }

@@ -1,6 +1,7 @@
 import shading { Vec2 }
 import test_tabs { BrowserTab, css, open_tab }
-import ../city/streets { columns, corner_count, corner_id, rows }
+import ../city/naming { corner }
+import ../city/streets { columns, corner_count, rows }
 import ../draw/stage { corner_in_picture }
 import ../seeing { open_city }
 import ../town { first_docks }
@@ -20,12 +21,12 @@ fn press_times(tab: BrowserTab, key: Str, times: Int) {
 test "the keyboard can put a dock on every free corner, and take it away again" {
   set_time_limit(12m)
   tab = open_tab("/")
-  for corner in 0..corner_count {
-    if first_docks.has(corner) { continue }
+  for site in 0..corner_count {
+    if first_docks.has(site) { continue }
     tab.press("a")
 
     // The arrows start from the middle of the city, and choose no corner until one is pressed.
-    (across, down) = (corner % columns - columns / 2, corner / columns - rows / 2)
+    (across, down) = (site % columns - columns / 2, site / columns - rows / 2)
     if (across, down) == (0, 0) {
       for key in ["up", "down"] { tab.press(key) }
     }
@@ -33,7 +34,7 @@ test "the keyboard can put a dock on every free corner, and take it away again" 
     press_times(tab, if across < 0 { "left" } else { "right" }, across.abs())
     press_times(tab, if down < 0 { "up" } else { "down" }, down.abs())
     tab.press("enter")
-    expect tab.texts(css(".dock-card h2")) == [streets.name(corner)]
+    expect tab.texts(css(".dock-card h2")) == [streets.name(site)]
 
     tab.press("r")
     tab.press_in(css(".step.chosen"), "enter")
@@ -56,13 +57,13 @@ test "the keyboard can bring each end of the city into a zoomed map, with any to
   tab.press(tool)
   tab.focus(css("canvas"))
   press_times(tab, "+", 3)
-  for (across, down, corner) in [
-    ("left", "up", corner_id(0, 0)),
-    ("right", "down", corner_id(columns - 1, rows - 1)),
+  for (across, down, end) in [
+    ("left", "up", corner("Skylark & 1st")),
+    ("right", "down", corner("Quay & 15th")),
   ] {
-    expect not is_in_view(tab, corner_in_picture(corner))
+    expect not is_in_view(tab, corner_in_picture(end))
     press_times(tab, across, 40)
     press_times(tab, down, 40)
-    expect is_in_view(tab, corner_in_picture(corner))
+    expect is_in_view(tab, corner_in_picture(end))
   }
 }

@@ -1,8 +1,8 @@
 import test_tabs { BoundingBox, BrowserTab, css, wait }
-import ../city/streets { corner_count, corner_id }
+import ../city/naming { corner, corners_at }
+import ../city/streets { corner_count }
 import ../draw/docks { dial_center, dial_radius }
 import ../draw/stage { corner_in_picture }
-import ../sample_plans { round }
 import ../seeing { click_on, open_city, pixel_of }
 import ../using { try_a_week }
 
@@ -65,16 +65,16 @@ test "on a phone on its side, a waterfront dock can be seen and tapped, and a ro
   tab = open_city(has_touch_screen: true)
   tab.resize(width, height)
   wait(200ms)
-  (quay, summit) = (corner_id(8, 8), corner_id(7, 1))
-  expect out_of_sight(tab, [quay, summit]) == []
-  touch(tab, [quay])
+  (quay_and_9th, summit_and_8th) = (corner("Quay & 9th"), corner("Summit & 8th"))
+  expect out_of_sight(tab, [quay_and_9th, summit_and_8th]) == []
+  touch(tab, [quay_and_9th])
   expect tab.texts(css(".dock-card h2")) == ["Quay & 9th"]
   card = tab.bounding_box(css(".dock-card"))
   expect card.y >= 0.0 and card.y + card.height <= F64(height)
 
   tab.tap("Close")
   tab.tap("Blue van")
-  touch(tab, [quay, summit])
+  touch(tab, [quay_and_9th, summit_and_8th])
   expect tab.texts(css(".stop text")) == ["1", "2"]
   for name in ["Quay & 9th", "Summit & 8th"] {
     expect tab.count(css(".step.chosen[data-tip='{name}']")) == 1
@@ -90,7 +90,7 @@ test "in any window and with any tool, a dock on any corner is in sight, and the
   set_time_limit(12m)
   tab = open_city(has_touch_screen: each(false, true))
   tab.click("Pause")
-  corners = List.filled_by(corner_count, corner => corner)
+  corners = List.filled_by(corner_count, id => id)
   for (width, height) in windows {
     tab.resize(width, height)
     wait(200ms)
@@ -117,14 +117,14 @@ test "a dock on any corner is still in sight when a report has widened the panel
   try_a_week(tab)
   wait(200ms)
   expect tab.bounding_box(css("aside")).width > 600.0
-  expect out_of_sight(tab, List.filled_by(corner_count, corner => corner)) == []
+  expect out_of_sight(tab, List.filled_by(corner_count, id => id)) == []
 }
 
 test "one Undo gives back the round that a stray drag replaced, and the keys still work after it" {
   set_time_limit(12m)
   tab = open_city(has_touch_screen: true)
   tab.tap("Plum van")
-  touch(tab, [corner_id(8, 8), corner_id(7, 1)])
+  touch(tab, corners_at("Quay & 9th, Summit & 8th"))
   expect tab.count(css(".stop")) == 2
   tab.click("Undo")
   expect tab.count(css(".stop")) == 5 and tab.is_disabled("Undo")
@@ -158,7 +158,7 @@ test "the four names show in full, and none crosses a dock that's added on a hil
   tab.resize(1300, 720)
   wait(200ms)
   expect shows_every_name(tab)
-  hilltops = round("Skylark & 2nd, Skylark & 6th, Skylark & 13th, Skylark & 14th")
+  hilltops = corners_at("Skylark & 2nd, Skylark & 6th, Skylark & 13th, Skylark & 14th")
   tab.click("Add dock")
   for site in hilltops { click_on(tab, corner_in_picture(site)) }
   expect tab.texts(css("text.count"))[18..] == ["0"; 4]
@@ -169,7 +169,7 @@ test "in any window, no name crosses the dial of a dock on any corner, and each 
   set_time_limit(12m)
   tab = open_city(has_touch_screen: each(false, true))
   tab.click("Pause")
-  corners = List.filled_by(corner_count, corner => corner)
+  corners = List.filled_by(corner_count, id => id)
   for (width, height) in windows {
     tab.resize(width, height)
     wait(200ms)

@@ -34,7 +34,7 @@ test "going back to the pinned plan is one change, which one Undo takes back" {
   if each(false, true) { tab.click("Close the report") }
   tab.click("Remove dock")
   use_on(tab, "Ladder & 15th")
-  add_dock(tab, 1, 1)
+  add_dock(tab, "Summit & 2nd")
   tab.press_in(back, "enter")
   expect plan_kept(tab) == first_plan and tab.is_disabled(back)
   expect tab.count(css(".step")) == 18 and tab.is_visible("Ladder & 15th: 0 bikes")

@@ -1,7 +1,8 @@
 import json
 import random
 import test_tabs { BrowserTab, css, open_tab, role, wait }
-import ../city/streets { corner_id }
+import ../city/naming { corner }
+import ../city/streets
 import ../meddling { any_plan }
 import ../plan { Plan }
 import ../seeing { let_time_pass, open_city }
@@ -21,16 +22,16 @@ fn has_opened_under(tab: BrowserTab, plan: Plan) -> Bool {
     })
 }
 
-const summit_and_2nd = corner_id(1, 1)
+const summit_and_2nd = corner("Summit & 2nd")
 
 // It has one more dock than the first plan, and the Blue van goes there from Quay & 9th.
 const larger_plan = Plan {
   docks: Set.of(first_docks + [summit_and_2nd]),
-  rounds: [first_plan.rounds[0], [corner_id(8, 8), summit_and_2nd], []],
+  rounds: [first_plan.rounds[0], [corner("Quay & 9th"), summit_and_2nd], []],
 }
 
 fn make_the_larger_plan(tab: BrowserTab) {
-  add_dock(tab, 1, 1)
+  add_dock(tab, "Summit & 2nd")
   tab.click("Blue van")
   for name in ["Quay & 9th", "Summit & 2nd"] { use_on(tab, name) }
 }
@@ -49,7 +50,7 @@ test "a reload starts the first morning again, under the plan that was made" {
 test "each kind of change is kept at once" {
   set_time_limit(12m)
   tab = open_tab("/")
-  add_dock(tab, 1, 1)
+  add_dock(tab, "Summit & 2nd")
   expect plan_kept(tab)?.docks.has(summit_and_2nd) == true
   tab.click("Remove dock")
   use_on(tab, "Summit & 2nd")
@@ -118,7 +119,7 @@ test "the button and either shortcut take back one change at a time, and never a
   use_on(tab, "Belvedere & 3rd")
   tab.click("Plum van")
   tab.click("Clear the round")
-  add_dock(tab, 8, 8)
+  add_dock(tab, "Quay & 9th")
   expect tab.is_visible("That corner has a dock already.")
 
   for round in [
@@ -139,7 +140,7 @@ test "the button and either shortcut take back one change at a time, and never a
 test "undoing an added dock closes its card" {
   set_time_limit(12m)
   tab = open_tab("/")
-  add_dock(tab, 1, 1)
+  add_dock(tab, "Summit & 2nd")
   expect tab.count(css(".dock-card")) == 1
   tab.press("ctrl+z")
   expect tab.count(css(".dock-card")) == 0 and tab.count(css(".step")) == 18
@@ -196,7 +197,7 @@ test "Undo leaves the clock where it is, and Start over turns it back" {
 test "two tabs work on one plan, and neither saves over the other's changes" {
   set_time_limit(12m)
   (left, right) = (open_tab("/"), open_tab("/"))
-  add_dock(left, 1, 1)
+  add_dock(left, "Summit & 2nd")
   right.click("Blue van")
   left.click("Blue van")
   use_on(right, "Quay & 9th")
@@ -205,7 +206,7 @@ test "two tabs work on one plan, and neither saves over the other's changes" {
 
   // Undo takes back the last change, whichever tab made it.
   right.click("Undo")
-  expect plan_kept(right)?.rounds[1] == [corner_id(8, 8)]
+  expect plan_kept(right)?.rounds[1] == [corner("Quay & 9th")]
   left.click("Undo")
   expect plan_kept(left) == larger_plan
   for tab in [left, right] {

@@ -2,13 +2,13 @@ import json
 import random
 import shading { Vec2, vec2 }
 import test_tabs { BrowserTab, css, open_tab, wait }
-import ../city/streets { corner_id }
+import ../city/naming { corner, corners_at }
+import ../city/streets
 import ../draw/docks { dial_center }
 import ../draw/stage { corner_in_picture }
 import ../meddling { any_plan }
 import ../plan { Plan }
 import ../rules/fleet { Fleet }
-import ../sample_plans { round }
 import ../seeing { click_on, color_of, is_like, open_city, pixel_of, point_to, redraw }
 import ../town { first_docks }
 import ../using { plan_kept }
@@ -20,7 +20,7 @@ test "a new dock starts empty, and closes a gap that the map marks in red" {
   tab = open_city()
   tab.click("Pause")
   tab.click("Add dock")
-  (gap, site) = (corner_in_picture(corner_id(0, 0)), corner_id(1, 1))
+  (gap, site) = (corner_in_picture(corner("Skylark & 1st")), corner("Summit & 2nd"))
   redraw(tab)
   expect is_like(color_of(tab, gap), 0xe0244a)
 
@@ -80,9 +80,9 @@ test "the wheel zooms in until the sea is out of sight" {
   expect tab.is_disabled("Zoom in")
 }
 
-const quay = corner_id(10, 7)
-const slope = corner_id(11, 4)
-const summit = corner_id(12, 2)
+const rope_walk_and_11th = corner("Rope Walk & 11th")
+const ladder_and_12th = corner("Ladder & 12th")
+const belvedere_and_13th = corner("Belvedere & 13th")
 
 test "a drag through docks becomes a round, and clicks add and drop its stops" {
   set_time_limit(12m)
@@ -90,18 +90,22 @@ test "a drag through docks becomes a round, and clicks add and drop its stops" {
   tab.click("Pause")
   tab.click("Blue van")
   expect tab.count(css(".idle")) == 2
-  point_to(tab, dial_center(quay))
+  point_to(tab, dial_center(rope_walk_and_11th))
   tab.pointer_down()
-  for dock in [slope, summit, slope] { point_to(tab, dial_center(dock)) }
+  for dock in [ladder_and_12th, belvedere_and_13th, ladder_and_12th] {
+    point_to(tab, dial_center(dock))
+  }
+
   redraw(tab)
-  expect is_like(color_of(tab, dial_center(slope).mix(dial_center(summit), 0.5)), 0x1f66e0)
+  on_the_thread = dial_center(ladder_and_12th).mix(dial_center(belvedere_and_13th), 0.5)
+  expect is_like(color_of(tab, on_the_thread), 0x1f66e0)
   tab.pointer_up()
   expect tab.texts(css(".stop text")) == ["1", "2", "3"]
   expect tab.count(css(".idle")) == 1
 
-  click_on(tab, dial_center(slope))
+  click_on(tab, dial_center(ladder_and_12th))
   expect tab.count(css(".stop")) == 2
-  click_on(tab, dial_center(corner_id(13, 7)))
+  click_on(tab, dial_center(corner("Rope Walk & 14th")))
   expect tab.count(css(".stop")) == 3
   tab.click("Clear the round")
   expect tab.count(css(".stop")) == 0
@@ -120,7 +124,7 @@ test "a drag of a single move takes in the docks that it passes over, and one Un
     "Rope Walk & 11th, Orchard & 10th, Terrace & 9th, Summit & 8th",
     "Quay & 9th, Summit & 8th",
   ] {
-    docks = round(names)
+    docks = corners_at(names)
     point_to(tab, dial_center(docks[0]))
     tab.pointer_down()
     point_to(tab, dial_center(docks[docks.size - 1]))
@@ -171,17 +175,17 @@ test "under any plan, a drag of a few long moves gives the round that a slow one
   expect longest >= 6
 }
 
-// A dock here stands just behind the summit's, whose dial hides the foot of its post.
-const behind_the_summit = corner_id(12, 1)
+// A dock here stands just behind Belvedere & 13th, whose dial hides the foot of its post.
+const summit_and_13th = corner("Summit & 13th")
 
 test "a click near the top of a dial removes that dock, and not the one behind it" {
   set_time_limit(12m)
   tab = open_city()
   tab.click("Pause")
   tab.click("Add dock")
-  click_on(tab, corner_in_picture(behind_the_summit))
+  click_on(tab, corner_in_picture(summit_and_13th))
   tab.click("Remove dock")
-  click_on(tab, dial_center(summit) - vec2(0, 2))
+  click_on(tab, dial_center(belvedere_and_13th) - vec2(0, 2))
   expect tab.count(css(".step[data-tip='Belvedere & 13th']")) == 0
   expect tab.count(css(".step[data-tip='Summit & 13th']")) == 1
 }
@@ -191,11 +195,11 @@ test "a click that slips two pixels onto the next dock adds a stop, and keeps th
   tab = open_city()
   tab.click("Pause")
   tab.click("Add dock")
-  click_on(tab, corner_in_picture(behind_the_summit))
+  click_on(tab, corner_in_picture(summit_and_13th))
   tab.click("Plum van")
-  point_to(tab, dial_center(summit) - vec2(0, 2.7))
+  point_to(tab, dial_center(belvedere_and_13th) - vec2(0, 2.7))
   tab.pointer_down()
-  point_to(tab, dial_center(summit) - vec2(0, 3.1))
+  point_to(tab, dial_center(belvedere_and_13th) - vec2(0, 3.1))
   tab.pointer_up()
   expect tab.count(css(".stop")) == 6
 }
@@ -214,13 +218,14 @@ test "wherever a shaky click or tap lands between two docks, it adds or drops ju
   tab = open_city(has_touch_screen: is_finger)
   tab.click("Pause")
   tab.click("Add dock")
-  click_on(tab, corner_in_picture(behind_the_summit))
+  click_on(tab, corner_in_picture(summit_and_13th))
   tab.click("Close")
   tab.click("Plum van")
 
   // The presses are closer together than they slip, so some cross from one dock to the other.
+  (in_front, behind) = (dial_center(belvedere_and_13th), dial_center(summit_and_13th))
   for step in 0..=16 {
-    (x, y) = pixel_of(tab, dial_center(summit).mix(dial_center(behind_the_summit), F32(step) / 16))
+    (x, y) = pixel_of(tab, in_front.mix(behind, F32(step) / 16))
     before = stops_of(tab)
     if is_finger {
       tab.finger_down(css("canvas"), x, y)
@@ -245,9 +250,9 @@ test "in a wide window, the stop's number on the northernmost dock can be seen" 
   tab.resize(1400, 700)
   wait(200ms)
   tab.click("Add dock")
-  click_on(tab, corner_in_picture(corner_id(7, 0)))
+  click_on(tab, corner_in_picture(corner("Skylark & 8th")))
   tab.click("Blue van")
-  click_on(tab, dial_center(corner_id(7, 0)))
+  click_on(tab, dial_center(corner("Skylark & 8th")))
   expect tab.bounding_box(css(".stop")).y >= tab.bounding_box(css("canvas")).y
 }
 

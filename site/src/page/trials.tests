@@ -45,7 +45,7 @@ test "a dock that only one of the two plans has is marked as new or gone, with i
   try_and_pin(tab)
   tab.click("Remove dock")
   use_on(tab, "Ladder & 15th")
-  add_dock(tab, 1, 1)
+  add_dock(tab, "Summit & 2nd")
   try_a_week(tab)
   expect says(tab, "61%", "3,816", "67%", "336 fewer")
     and tab.has_text(css(".headline"), "Of 6,162 ")
@@ -66,8 +66,8 @@ test "a dock that only one of the two plans has is marked as new or gone, with i
 test "a plan that meets the goal doesn't move the advocate, and is still compared with after a reload" {
   set_time_limit(12m)
   tab = open_tab("/")
-  add_dock(tab, 1, 1)
-  add_dock(tab, 13, 1)
+  add_dock(tab, "Summit & 2nd")
+  add_dock(tab, "Summit & 14th")
   tab.click("Plum van")
   tab.click("Clear the round")
   for van, label in ["Plum van", "Blue van", "Gold van"] {

@@ -1,9 +1,9 @@
 import random { Rng }
 import test_tabs { BrowserTab, css, wait }
+import ../city/naming { corner }
 import ../city/streets { corner_count }
 import ../draw/docks { dial_center }
 import ../draw/stage { corner_in_picture }
-import ../sample_plans { corner }
 import ../seeing { click_on, let_time_pass, open_city, tap_on }
 import ../town { first_docks }
 import ../using { try_a_week }
@@ -50,8 +50,8 @@ test "the panel can be scrolled away from a card, until its dock is chosen again
   tab.resize(1300, 720)
   tab.click("Keys")
   scroll_to_foot(tab)
-  quay = dial_center(corner("Quay & 9th"))
-  click_on(tab, quay)
+  dial = dial_center(corner("Quay & 9th"))
+  click_on(tab, dial)
   expect shows_whole_card(tab)
 
   scroll_to_foot(tab)
@@ -59,7 +59,7 @@ test "the panel can be scrolled away from a card, until its dock is chosen again
   tab.press("p")
   while tab.texts(css(".clock strong"))[0] < "10:05" { let_time_pass(tab, 1s) }
   expect tab.bounding_box(css("aside > :last-child")) == foot and not shows_whole_card(tab)
-  click_on(tab, quay)
+  click_on(tab, dial)
   expect shows_whole_card(tab)
 }
 

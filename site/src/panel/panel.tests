@@ -1,6 +1,7 @@
 import test_tabs { css }
 import ../app
-import ../city/streets { corner_id, corners }
+import ../city/naming { corner }
+import ../city/streets { corners }
 import ../draw/docks { dial_center }
 import ../seeing { click_on, open_city, pause_after }
 import ./words
@@ -45,12 +46,12 @@ test "a click on a dock shows its forecast, until the dock is removed" {
   set_time_limit(12m)
   tab = open_city()
   town = pause_after(tab, 0)
-  summit = corner_id(12, 2)
-  click_on(tab, dial_center(summit))
+  dock = corner("Belvedere & 13th")
+  click_on(tab, dial_center(dock))
   expect tab.texts(css(".dock-card h2")) == ["Belvedere & 13th"] and tab.is_visible("111 m up")
 
   // The dock is empty and falls in every hour, so all of its fall is shortages.
-  changes = town.scheme.forecast.changes(summit, town.now)
+  changes = town.scheme.forecast.changes(dock, town.now)
   expect tab.texts(css(".change"))[1..] == changes.map(change => "−{-change}")
   expect tab.texts(css(".gauge b")) == ["0"; 7]
   expect tab.texts(css(".verdict b")) == ["{-changes.sum()} shortages"]

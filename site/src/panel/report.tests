@@ -1,5 +1,6 @@
 import json
 import test_tabs { BrowserTab, css, open_blank_tab, open_tab, wait }
+import ../city/naming { corners_along, corners_at }
 import ../plan { Plan }
 import ../using { give_round, try_a_week }
 
@@ -88,17 +89,20 @@ fn is_in_panel(tab: BrowserTab, target: Str) -> Bool {
 
 // With these corners bunched in the north, a few docks serve most of the city and have long
 // figures.
-fn bunched(docks: Int, and_also: List<Int>) -> Plan {
-  corners = List.filled_by(docks, corner => corner) + and_also
-  Plan { docks: Set.of(corners), rounds: [corners, and_also, []] }
+fn bunched(docks: Int, and_also: Str) -> Plan {
+  others = corners_at(and_also)
+  corners = (corners_along("Skylark") + corners_along("Summit"))[..docks] + others
+  Plan { docks: Set.of(corners), rounds: [corners, others, []] }
 }
 
 test "in any window, the longest report opens in sight and fits, and so does a dock's card" {
   set_time_limit(12m)
   tab = open_blank_tab()
   if each(false, true) { tab.add_touch_screen() }
-  tab.store(:local, "plan", json.encode(bunched(21, [42, 115, 128])))
-  tab.store(:local, "pinned", json.encode(bunched(6, [42, 43, 128])))
+  longest = bunched(21, "Belvedere & 13th, Rope Walk & 11th, Quay & 9th")
+  shortest = bunched(6, "Belvedere & 13th, Belvedere & 14th, Quay & 9th")
+  tab.store(:local, "plan", json.encode(longest))
+  tab.store(:local, "pinned", json.encode(shortest))
   tab.visit("/")
   for (width, height) in [
     (320, 568), (360, 740), (390, 664), (568, 320), (740, 360), (844, 390), (660, 900), (768, 1024),

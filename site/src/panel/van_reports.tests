@@ -1,8 +1,8 @@
 import json
 import test_tabs { BrowserTab, css, open_blank_tab, open_tab, wait }
+import ../city/naming { corner, corners_at }
 import ../draw/docks { dial_center }
 import ../plan { Plan }
-import ../sample_plans { corner, round }
 import ../seeing { point_to }
 import ../town { first_plan }
 import ../using { add_dock, give_round, plan_kept, try_a_week, use_on }
@@ -63,14 +63,17 @@ test "a van whose round is undone says where it's handing in, which is nothing t
 }
 
 // With no GPU the clock stands at 09:00, and under this plan the Blue van is full by then.
-const at_the_quay = Plan { ..first_plan, rounds: [first_plan.rounds[0], round("Quay & 9th"), []] }
+const with_one_blue_stop = Plan {
+  ..first_plan,
+  rounds: [first_plan.rounds[0], corners_at("Quay & 9th"), []],
+}
 
 type Loss = cleared | stop_dropped | dock_removed | back_to_the_pin | other_tab
 
 test "however a van loses its round, the panel names its dock at once, and another if that goes" {
   set_time_limit(12m)
   tab = open_blank_tab()
-  tab.store(:local, "plan", json.encode(at_the_quay))
+  tab.store(:local, "plan", json.encode(with_one_blue_stop))
   tab.store(:local, "pinned", json.encode(first_plan))
   tab.visit("/")
   tab.click("Blue van")
@@ -93,7 +96,7 @@ test "however a van loses its round, the panel names its dock at once, and anoth
 
   // Two changes were made, and two Undos take them back.
   for _ in 0..2 { tab.click("Undo") }
-  expect tab.is_disabled("Undo") and plan_kept(tab) == at_the_quay
+  expect tab.is_disabled("Undo") and plan_kept(tab) == with_one_blue_stop
   expect blue_line(tab).starts_with("Blue van, 12 of 12. Moved none at Quay & 9th")
 }
 
@@ -101,7 +104,7 @@ test "after going back to the pinned plan in this tab or another, a van reports 
   set_time_limit(12m)
   tab = open_paused()
   tab.store(:local, "pinned", json.encode(first_plan))
-  add_dock(tab, 1, 1)
+  add_dock(tab, "Summit & 2nd")
   tab.click("Plum van")
   tab.click("Clear the round")
   give_round(tab, "Plum van", "Summit & 2nd, Summit & 5th")

@@ -1,5 +1,7 @@
+import ../city/naming { corner }
+
 fn visit(left: Int, take before: Outlook, take after: Outlook) -> Visit {
-  Visit { dock: 0, tick: 0, left, before, after }
+  Visit { dock: corner("Skylark & 1st"), tick: 0, left, before, after }
 }
 
 expect about_outlook(Outlook { shortages: 1, overflows: 2 }) == "1 shortage and 2 overflows"

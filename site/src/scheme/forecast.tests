@@ -1,26 +1,27 @@
 import random
-import ../city/streets { corner_id }
+import ../city/naming { corner, corners_at }
 import ../town { first_docks }
 
-const summit = corner_id(12, 2)
-const harbor = corner_id(7, 7)
+const belvedere_and_13th = corner("Belvedere & 13th")
+const rope_walk_and_8th = corner("Rope Walk & 8th")
 
 test "people use the nearest dock, unless it's too far away" {
-  forecast = Forecast([summit, harbor, corner_id(10, 7)])
-  expect forecast.dock_for(corner_id(8, 7)) == harbor
-  expect forecast.dock_for(corner_id(9, 7)) == corner_id(10, 7)
-  expect forecast.dock_for(corner_id(0, 0)) is none
+  forecast = Forecast([belvedere_and_13th, rope_walk_and_8th, corner("Rope Walk & 11th")])
+  expect forecast.dock_for(corner("Rope Walk & 9th")) == rope_walk_and_8th
+  expect forecast.dock_for(corner("Rope Walk & 10th")) == corner("Rope Walk & 11th")
+  expect forecast.dock_for(corner("Skylark & 1st")) is none
 }
 
-test "in the morning a hilltop is expected to fall, and the harbor to rise" {
-  forecast = Forecast([summit, harbor])
-  falls = forecast.changes(summit, 6 * ticks_per_hour)
+test "in the morning a hilltop is expected to fall, and the waterfront to rise" {
+  forecast = Forecast([belvedere_and_13th, rope_walk_and_8th])
+  falls = forecast.changes(belvedere_and_13th, 6 * ticks_per_hour)
   expect falls.size == 6 and falls.sum() < -5
-  expect forecast.changes(harbor, 6 * ticks_per_hour).sum() > 5
+  expect forecast.changes(rope_walk_and_8th, 6 * ticks_per_hour).sum() > 5
 }
 
 test "the forecast for a morning agrees with what people want over many mornings" {
-  docks = [summit, harbor, corner_id(2, 2), corner_id(3, 7), corner_id(7, 1)]
+  docks = [belvedere_and_13th, rope_walk_and_8th]
+    + corners_at("Belvedere & 3rd, Rope Walk & 4th, Summit & 8th")
   forecast = Forecast(docks)
   (dawn, mornings) = (6 * ticks_per_hour, 100)
 
@@ -42,9 +43,10 @@ test "the forecast for a morning agrees with what people want over many mornings
 }
 
 test "a dock's daily flow agrees with its hourly changes" {
-  forecast = Forecast([summit, harbor])
-  day = forecast.daily_flow(summit)
-  fall = -[0, 6, 12, 18].sum(hour => forecast.changes(summit, hour * ticks_per_hour).sum())
+  forecast = Forecast([belvedere_and_13th, rope_walk_and_8th])
+  day = forecast.daily_flow(belvedere_and_13th)
+  fall =
+    -[0, 6, 12, 18].sum(hour => forecast.changes(belvedere_and_13th, hour * ticks_per_hour).sum())
   expect day.out > 5.0 * day.back and (day.out - day.back - F64(fall)).abs() <= 2.0
 }
 

@@ -1,5 +1,6 @@
 import ../city/journey
-import ../city/streets { corner_count, corner_id, corners }
+import ../city/naming { corner, corners_along }
+import ../city/streets { corner_count, corners }
 
 // A rider goes 0.8 of a unit out of the way to save a meter of climbing.
 fn effort(from: Int, to: Int) -> F32 {
@@ -17,8 +18,8 @@ fn least_efforts(from: Int) -> List<F32> {
   var least = List<F32>.filled(corner_count, 1e9)
   least[from] = 0
   for _ in 0..corner_count {
-    for here, corner in corners {
-      for next in corner.neighbors {
+    for here, junction in corners {
+      for next in junction.neighbors {
         least[next] = min(least[next], least[here] + effort(here, next))
       }
     }
@@ -38,9 +39,11 @@ fn way_ridden(take rider: Rider) -> List<Int> {
   way
 }
 
+const quay_corners = corners_along("Quay")
+
 // Someone who's turned away at `from`, when the only free slot in the city is at `to`.
 fn riding_on(from: Int, to: Int) -> Rider {
-  others = List.filled_by(10, column => corner_id(column, 8)).filter(dock => dock != to)
+  others = quay_corners.filter(dock => dock != to)
   var fleet = Fleet.shared_between([to] + others[..8]) else panic("the bikes don't fit")
   expect fleet.hire(to)
   var rider = Rider.of_staff(from, 0)
@@ -49,7 +52,7 @@ fn riding_on(from: Int, to: Int) -> Rider {
 }
 
 test "riders take the way of least effort, which often isn't the shortest" {
-  from = each(corner_id(9, 3), corner_id(0, 1), corner_id(14, 8))
+  from = each(corner("Terrace & 10th"), corner("Summit & 1st"), corner("Quay & 15th"))
   least = least_efforts(from)
   var detours = 0
   for to in 0..corner_count {

@@ -1,15 +1,16 @@
 import ../city/clock { ticks_per_day }
-import ../city/streets { corner_id, corners }
+import ../city/naming { corner, corners_along, corners_at }
+import ../city/streets { corners }
 import ../town { first_docks }
 import ./tally { Tally }
 
-const summit = corner_id(12, 2)
-const quay = corner_id(12, 8)
-const by_the_quay = corner_id(11, 8)
+const belvedere_and_13th = corner("Belvedere & 13th")
+const quay_and_13th = corner("Quay & 13th")
+const quay_and_12th = corner("Quay & 12th")
 
 // Eighteen docks of twelve bikes: three in the east, and the rest along the northern edge.
 fn small_scheme() -> Scheme {
-  Scheme([summit, quay, by_the_quay] + List.filled_by(15, column => corner_id(column, 0)))
+  Scheme([belvedere_and_13th, quay_and_13th, quay_and_12th] + corners_along("Skylark"))
 }
 
 fn run(edit scheme: Scheme, ticks: Int) -> List<Event> {
@@ -32,57 +33,59 @@ fn ticks_to_ride(from: Int, to: Int) -> Int {
 
 test "a rider takes a bike from one dock to another" {
   var scheme = small_scheme()
-  send(edit scheme, 1, corner_id(12, 3), corner_id(13, 8))
-  expect scheme.fleet.docks.get(summit) == 11 and scheme.riders.size == 1
+  send(edit scheme, 1, corner("Terrace & 13th"), corner("Quay & 14th"))
+  expect scheme.fleet.docks.get(belvedere_and_13th) == 11 and scheme.riders.size == 1
   _ = run(edit scheme, 1000)
-  expect scheme.fleet.docks.get(quay) == 13 and scheme.riders.is_empty()
+  expect scheme.fleet.docks.get(quay_and_13th) == 13 and scheme.riders.is_empty()
   expect scheme.footprints.prints.size == 0
 }
 
 test "climbing takes over twice as long as coasting" {
-  expect ticks_to_ride(quay, summit) > 2 * ticks_to_ride(summit, quay)
+  expect ticks_to_ride(quay_and_13th, belvedere_and_13th)
+    > 2 * ticks_to_ride(belvedere_and_13th, quay_and_13th)
 }
 
 test "when riders reach the last slots together, the one left over rides on to the next dock" {
   var scheme = small_scheme()
-  send(edit scheme, 1, corner_id(0, 0), quay)
+  send(edit scheme, 1, corner("Skylark & 1st"), quay_and_13th)
   _ = run(edit scheme, 2000)
-  send(edit scheme, 12, summit, quay)
+  send(edit scheme, 12, belvedere_and_13th, quay_and_13th)
   events = run(edit scheme, 1000)
   expect events.count(event => event.outcome == :found_full) == 1
-  expect scheme.fleet.docks.get(quay) == 24 and scheme.fleet.docks.get(by_the_quay) == 13
+  expect scheme.fleet.docks.get(quay_and_13th) == 24 and scheme.fleet.docks.get(quay_and_12th) == 13
 }
 
 test "someone who finds the dock empty walks, and the footprints outlast them" {
   var scheme = small_scheme()
-  send(edit scheme, 12, summit, quay)
-  expect scheme.set_out(Wish { from: summit, to: quay }, 0).outcome == :found_empty
+  send(edit scheme, 12, belvedere_and_13th, quay_and_13th)
+  expect scheme.set_out(Wish { from: belvedere_and_13th, to: quay_and_13th }, 0).outcome
+    == :found_empty
   expect scheme.walkers.size == 1
   _ = run(edit scheme, 3 * ticks_per_day)
 
   prints = scheme.footprints.prints.values()
   expect scheme.walkers.is_empty() and prints.size > 40
   expect prints.all(print => print.treads == 1 and print.freshness(3 * ticks_per_day) < 0.01)
-  for end in [summit, quay] {
+  for end in [belvedere_and_13th, quay_and_13th] {
     expect prints.any(print => (print.at - corners[end].at).length() < 2)
   }
 }
 
 test "someone with no dock near either end of their trip walks" {
   var scheme = small_scheme()
-  far = corner_id(2, 7)
-  wish = each(Wish { from: far, to: quay }, Wish { from: summit, to: far })
+  far = corner("Rope Walk & 3rd")
+  wish = each(Wish { from: far, to: quay_and_13th }, Wish { from: belvedere_and_13th, to: far })
   expect scheme.set_out(wish, 5) == Event { outcome: :found_no_dock, corner: far, tick: 5 }
   expect scheme.walkers[0].journey.position() == corners[wish.from].at
   expect scheme.riders.is_empty()
 }
 
-test "a van carries bikes from the quay up to the summit, and comes round again" {
+test "a van carries bikes from the waterfront up to a hilltop, and comes round again" {
   var scheme = small_scheme()
-  send(edit scheme, 12, summit, quay)
+  send(edit scheme, 12, belvedere_and_13th, quay_and_13th)
   _ = run(edit scheme, 1000)
-  scheme.set_round(0, [quay, corner_id(5, 5), summit])
-  expect scheme.vans[0].round == [quay, summit]
+  scheme.set_round(0, [quay_and_13th, corner("Orchard & 6th"), belvedere_and_13th])
+  expect scheme.vans[0].round == [quay_and_13th, belvedere_and_13th]
 
   var visits = List<(Int, Int)>()
   for tick in 0..1200 {
@@ -92,28 +95,31 @@ test "a van carries bikes from the quay up to the summit, and comes round again"
     }
   }
 
-  expect visits[..3] == [(quay, -12), (summit, 12), (quay, 0)]
+  expect visits[..3] == [(quay_and_13th, -12), (belvedere_and_13th, 12), (quay_and_13th, 0)]
 }
 
 test "a van stocks a hilltop beyond half full before the morning rush, but not at night" {
   (hour, is_rush_coming) = each((6, true), (22, false))
   var scheme = small_scheme()
-  for column in [3, 6, 9] { scheme.open_dock(corner_id(column, 7)) }
-  send(edit scheme, 12, corner_id(14, 0), quay)
-  _ = run(edit scheme, 1500)
-  scheme.set_round(0, [quay, summit])
-  for tick in 0..750 {
-    _ = scheme.step(hour * clock.ticks_per_hour + tick)
-    if scheme.vans[0].last_visit?.dock == summit { break }
+  for site in corners_at("Rope Walk & 4th, Rope Walk & 7th, Rope Walk & 10th") {
+    scheme.open_dock(site)
   }
 
-  expect scheme.vans[0].last_visit?.dock == summit
-  expect (scheme.bikes_at(summit) > 12) == is_rush_coming
+  send(edit scheme, 12, corner("Skylark & 15th"), quay_and_13th)
+  _ = run(edit scheme, 1500)
+  scheme.set_round(0, [quay_and_13th, belvedere_and_13th])
+  for tick in 0..750 {
+    _ = scheme.step(hour * clock.ticks_per_hour + tick)
+    if scheme.vans[0].last_visit?.dock == belvedere_and_13th { break }
+  }
+
+  expect scheme.vans[0].last_visit?.dock == belvedere_and_13th
+  expect (scheme.bikes_at(belvedere_and_13th) > 12) == is_rush_coming
 }
 
 test "a van whose round is changed finishes its street, and one with no round parks" {
   var scheme = small_scheme()
-  scheme.set_round(0, [summit])
+  scheme.set_round(0, [belvedere_and_13th])
   _ = run(edit scheme, 50)
   before = scheme.vans[0].journey.position()
   scheme.set_round(0, [])
@@ -124,13 +130,13 @@ test "a van whose round is changed finishes its street, and one with no round pa
 
 test "when a dock closes, its bikes and those bound for it go to others, and vans skip it" {
   var scheme = small_scheme()
-  scheme.set_round(2, [quay, summit])
-  send(edit scheme, 3, corner_id(0, 0), quay)
-  scheme.close_dock(quay)
-  expect scheme.riders.size == 15 and scheme.vans[2].round == [summit]
-  expect scheme.forecast.dock_for(quay) == by_the_quay
+  scheme.set_round(2, [quay_and_13th, belvedere_and_13th])
+  send(edit scheme, 3, corner("Skylark & 1st"), quay_and_13th)
+  scheme.close_dock(quay_and_13th)
+  expect scheme.riders.size == 15 and scheme.vans[2].round == [belvedere_and_13th]
+  expect scheme.forecast.dock_for(quay_and_13th) == quay_and_12th
   _ = run(edit scheme, 4000)
-  expect scheme.riders.is_empty() and scheme.bikes_at(by_the_quay) == 24
+  expect scheme.riders.is_empty() and scheme.bikes_at(quay_and_12th) == 24
 }
 
 test "with no slot to spare, every rider still finds one in the end" {
@@ -143,9 +149,9 @@ test "with no slot to spare, every rider still finds one in the end" {
 
 test "the staff who park nine docks' bikes are never counted as meeting a full dock" {
   var scheme = Scheme(first_docks), tally = Tally {}
-  for (column, row) in [(2, 2), (12, 2), (4, 1), (7, 1), (10, 1), (1, 4), (4, 4), (11, 4), (8, 3)] {
-    scheme.close_dock(corner_id(column, row))
-  }
+  hill_docks = corners_at("Belvedere & 3rd, Belvedere & 13th, Summit & 5th, Summit & 8th")
+    + corners_at("Summit & 11th, Ladder & 2nd, Ladder & 5th, Ladder & 12th, Terrace & 9th")
+  for dock in hill_docks { scheme.close_dock(dock) }
 
   expect scheme.riders.size == 108 and scheme.fleet.ridden == 108
   tally.count(run(edit scheme, ticks_per_day))
@@ -154,10 +160,10 @@ test "the staff who park nine docks' bikes are never counted as meeting a full d
 }
 
 // Docks along the northern edge, from west to east.
-const first = corner_id(2, 0)
-const second = corner_id(5, 0)
-const third = corner_id(8, 0)
-const fourth = corner_id(11, 0)
+const first = corner("Skylark & 3rd")
+const second = corner("Skylark & 6th")
+const third = corner("Skylark & 9th")
+const fourth = corner("Skylark & 12th")
 
 // Runs until the first van has made this many more stops, and returns where it made them.
 fn next_stops(edit scheme: Scheme, edit now: Tick, count: Int) -> List<Int> {
@@ -191,7 +197,7 @@ test "on a new round, a van keeps on to its dock, skips it if just that has gone
     ([first, second, fourth], [fourth, first, second, fourth]),
     ([second, first, fourth], [second, first, fourth, second]),
     ([first, fourth], [first, fourth, first, fourth]),
-    ([first, second, fourth, quay], [first, second, fourth, quay]),
+    ([first, second, fourth, quay_and_13th], [first, second, fourth, quay_and_13th]),
     ([fourth, second, first], [fourth, second, first, fourth]),
     ([first], [first, first, first, first]),
     ([], []),
@@ -207,7 +213,7 @@ test "when a dock is removed, a van skips it and keeps its place in the round" {
     (second, [third, fourth, first, third]),
     (third, [fourth, first, second, fourth]),
     (fourth, [third, first, second, third]),
-    (quay, [third, fourth, first, second]),
+    (quay_and_13th, [third, fourth, first, second]),
   )
   var (scheme, now) = bound_for_the_third(each(0, 60))
   before = scheme.vans[0].journey.position()
@@ -230,21 +236,21 @@ test "a dock that's named twice in a round doesn't make the van lose its place" 
   expect scheme.vans[0].round == [first, second, third]
   expect next_stops(edit scheme, edit now, 2) == [first, second]
   var undisturbed = copy scheme, then = now
-  scheme.close_dock(quay)
+  scheme.close_dock(quay_and_13th)
   expect next_stops(edit scheme, edit now, 3) == next_stops(edit undisturbed, edit then, 3)
 }
 
 test "someone who finds the dock empty walks on from that dock" {
   var scheme = small_scheme()
-  send(edit scheme, 12, summit, quay)
-  event = scheme.set_out(Wish { from: corner_id(12, 3), to: corner_id(13, 8) }, 5)
-  expect event == Event { outcome: :found_empty, corner: summit, tick: 5 }
-  expect scheme.walkers[0].journey.position() == corners[summit].at
+  send(edit scheme, 12, belvedere_and_13th, quay_and_13th)
+  event = scheme.set_out(Wish { from: corner("Terrace & 13th"), to: corner("Quay & 14th") }, 5)
+  expect event == Event { outcome: :found_empty, corner: belvedere_and_13th, tick: 5 }
+  expect scheme.walkers[0].journey.position() == corners[belvedere_and_13th].at
 }
 
 test "a second walker deepens the first one's prints, which had faded by half in five hours" {
   var scheme = small_scheme()
-  wish = Wish { from: corner_id(2, 7), to: corner_id(3, 7) }
+  wish = Wish { from: corner("Rope Walk & 3rd"), to: corner("Rope Walk & 4th") }
   for start in [0, 5 * clock.ticks_per_hour] {
     _ = scheme.set_out(wish, start)
     for tick in start..start + 1000 { _ = scheme.step(tick) }
@@ -257,9 +263,9 @@ test "a second walker deepens the first one's prints, which had faded by half in
 
 test "a van stands still for longer the more bikes it moves" {
   var scheme = small_scheme(), now = 0
-  send(edit scheme, 12, summit, quay)
+  send(edit scheme, 12, belvedere_and_13th, quay_and_13th)
   _ = run(edit scheme, 1000)
-  (dock, moved, ticks_stopped) = each((quay, 12, 62), (summit, 0, 14))
+  (dock, moved, ticks_stopped) = each((quay_and_13th, 12, 62), (belvedere_and_13th, 0, 14))
   scheme.set_round(0, [dock, first])
   expect next_stops(edit scheme, edit now, 1) == [dock] and scheme.fleet.loads[0] == moved
 
@@ -273,7 +279,7 @@ test "a van stands still for longer the more bikes it moves" {
 
 test "the line that's drawn for a round is the way that its van goes, right round" {
   var scheme = small_scheme(), now = 0
-  scheme.set_round(0, [first, quay, summit])
+  scheme.set_round(0, [first, quay_and_13th, belvedere_and_13th])
   expect next_stops(edit scheme, edit now, 1) == [first]
   var passed: List<Int> = [first]
   for tick in now..now + 2000 {
