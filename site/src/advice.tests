@@ -1,6 +1,7 @@
 import ./city/clock { ticks_per_day }
 import ./city/naming { corner, corners_at }
 import ./sample_plans { on_target }
+import ./watching { run_for }
 
 expect percent_who_rode(Tally {}) == 100
 
@@ -9,7 +10,7 @@ expect percent_who_rode(Tally { rode: 899, found_empty: 100, found_no_dock: 1, f
 
 test "the advocate asks for a round for each van, and then for a stop on the hill that's left out" {
   var town = Town.at_opening_time(1)
-  for _ in 0..ticks_per_day / 6 { town.step() }
+  run_for(edit town, ticks_per_day / 6)
   expect advise(town) == :draw_round(1)
   town.set_round(1, corners_at("Quay & 9th, Summit & 8th"))
   expect advise(town) == :draw_round(2)
@@ -23,7 +24,7 @@ test "the advocate asks for docks by the red dots, and stops asking once there a
   town.set_round(2, corners_at("Rope Walk & 11th, Summit & 11th"))
   outskirts = corners_at("Belvedere & 13th, Rope Walk & 2nd, Rope Walk & 14th")
   for dock in outskirts { town.close_dock(dock) }
-  for _ in 0..ticks_per_day / 2 { town.step() }
+  run_for(edit town, ticks_per_day / 2)
   expect advise(town) == :fill_gaps
 
   for site in outskirts + corners_at("Skylark & 1st, Skylark & 14th") { town.open_dock(site) }
@@ -33,13 +34,13 @@ test "the advocate asks for docks by the red dots, and stops asking once there a
 test "the advocate's goal can be reached" {
   var town = Town.at_opening_time(1)
   town.adopt(on_target)
-  for _ in 0..2 * ticks_per_day { town.step() }
+  run_for(edit town, 2 * ticks_per_day)
   expect advise(town) == :celebrate
 }
 
 test "the goal isn't reached by doing nothing" {
   var town = Town.at_opening_time(1)
-  for _ in 0..ticks_per_day { town.step() }
+  run_for(edit town, ticks_per_day)
   expect percent_who_rode(town.last_day().with_vans) == 68
   expect town.hours.size == 24 and advise(town) == :draw_round(1)
 }

@@ -5,13 +5,14 @@ import shading { Vec2 }
 import ./city/clock { ticks_per_hour }
 import ./city/naming { corner }
 import ./city/streets { corners }
-import ./meddling { Meddling, any_change, any_plan, any_plan_near, meddle }
+import ./meddling { Meddling, any_meddling, any_plan, any_plan_near, meddle }
 import ./plan { Plan }
 import ./rules/fleet { VanId }
 import ./scheme/footprints { Footprints }
 import ./scheme/forecast { Forecast }
 import ./scheme/vans { Visit }
 import ./town { Town, first_docks }
+import ./watching { run_for }
 
 // A van crosses the whole city in less than this.
 const longest_drive = 2 * ticks_per_hour
@@ -204,7 +205,7 @@ test "through two days of changes, every stop is the best, and no footprint is l
   var town = Town.at_dawn(seed), ledger = Ledger.at_dawn(), user = random.new(seed + 100)
   for _ in 0..96 {
     footprints = copy town.scheme.footprints
-    ledger.change(edit town, any_change(edit user))
+    ledger.change(edit town, any_meddling(edit user))
     for _ in 0..ticks_per_hour / 2 { ledger.follow(edit town) }
     expect_none_lost(footprints, town.scheme.footprints)
   }
@@ -251,7 +252,7 @@ test "under any plan and at any hour, vans that all lose their rounds hand in ev
   set_time_limit(2m)
   var user = random.new(each(1..=24))
   var town = Town.at_opening_time(1, plan: any_plan(edit user))
-  for _ in 0..user.below(24 * ticks_per_hour) { town.step() }
+  run_for(edit town, user.below(24 * ticks_per_hour))
   var ledger = Ledger.of(town)
   for van in 0..3 { ledger.set_round(edit town, van, []) }
 

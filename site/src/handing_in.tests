@@ -1,45 +1,11 @@
 // A van that loses its round while it has bikes aboard, from the first plan at 09:00 on day 1.
-import extra/undo { History }
-import ./city/clock { ticks_per_day, time_text }
+import ./city/clock { ticks_per_day }
 import ./city/naming { corner, corners_along, corners_at }
-import ./city/streets { corners }
 import ./plan { Plan }
 import ./planning { Change }
 import ./sample_plans { no_rounds, with_blue_round }
-import ./town { Town, first_plan }
-
-const plum = 0
-const blue = 1
-
-// `stops` has those of the van that's being watched, as in "09:06 Quay & 9th -12".
-data Watch { van: Int, town: Town, history: History<Plan>, stops: List<Text> = [] }
-
-fn Watch.new(van: Int) -> Watch {
-  Watch { van, town: Town.at_opening_time(1), history: History<Plan>.new() }
-}
-
-fn Watch.make(edit self, change: Change) { planning.make(change, edit @town, edit @history) }
-fn Watch.undo(edit self) { planning.take_back(edit @town, edit @history) }
-
-fn Watch.step(edit self) {
-  tick = @town.now
-  @town.step()
-  if @town.scheme.vans[@van].visit_at(tick) is some(visit) {
-    @stops.push("{time_text(tick)} {streets.name(visit.dock)} {visit.left}")
-  }
-}
-
-fn Watch.run_to(edit self, time: Str) {
-  while time_text(@town.now) != time { @step() }
-}
-
-fn Watch.load(self) -> Int { @town.scheme.fleet.loads[@van] }
-
-fn Watch.hands_in_at(self) -> Text? { @town.scheme.vans[@van].hand_in_dock.map(streets.name) }
-
-fn Watch.is_at(self, name: Str) -> Bool {
-  @town.scheme.vans[@van].journey.position() == corners[corner(name)].at
-}
+import ./town { first_plan }
+import ./watching { Watch, blue, plum }
 
 // The Blue van has taken 12 bikes at the first stop of this round.
 fn loaded_blue_van(stops: Str, until: Str) -> Watch {
@@ -128,7 +94,7 @@ test "a van keeps on to its dock if that's on the round that it's given" {
   watch.make(:set_round(blue, corners_at("Quay & 9th, Ladder & 12th")))
   watch.run_to("09:35")
   expect watch.stops == ["09:34 Ladder & 12th 12"]
-  expect watch.town.scheme.vans[blue].journey.destination() == corner("Quay & 9th")
+  expect watch.heads_for() == "Quay & 9th"
 }
 
 test "a van keeps the bikes that would flood its dock, and takes them on to one that needs them" {
@@ -184,7 +150,7 @@ test "a van that loses its only stop and gains a round in one change never sets 
   var watch = loaded_blue_van("Quay & 9th", "09:10")
   plan = Plan { ..first_plan, rounds: [[], corners_at("Summit & 8th, Ladder & 12th"), []] }
   watch.make(:adopt(with_docks(plan, [], corners_at("Quay & 9th"))))
-  expect watch.town.scheme.vans[blue].journey.destination() == corner("Summit & 8th")
+  expect watch.heads_for() == "Summit & 8th"
 }
 
 test "a van that loses its dock and gains a round in one change heads for the first stop" {
@@ -197,7 +163,7 @@ test "a van that loses its dock and gains a round in one change heads for the fi
   }
 
   watch.make(:adopt(plan))
-  expect watch.town.scheme.vans[blue].journey.destination() == corner("Quay & 9th")
+  expect watch.heads_for() == "Quay & 9th"
 }
 
 test "no other change turns a van aside, even one that opens an empty dock nearer to it" {

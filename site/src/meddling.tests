@@ -4,6 +4,7 @@ import ./city/streets { corner_count }
 import ./plan { Plan }
 import ./rules/fleet { VanId, van_count }
 import ./town { Town }
+import ./watching { run_for }
 
 pub type CornerId = Int where 0 <= it < corner_count
 pub type Meddling = open(CornerId) | close(u8) | draw(VanId, List<u8>) | wait(u8)
@@ -14,7 +15,7 @@ pub fn meddle(edit town: Town, meddling: Meddling) {
     :open(corner) => town.open_dock(corner) catch _ {}
     :close(pick) => town.close_dock(docks[pick % docks.size]) catch _ {}
     :draw(van, picks) => town.set_round(van, picks.map(pick => docks[pick % docks.size]))
-    :wait(ticks) => for _ in 0..ticks { town.step() }
+    :wait(ticks) => run_for(edit town, ticks)
   }
 }
 
@@ -58,7 +59,7 @@ pub fn any_plan_near(plan: Plan, edit rng: Rng) -> Plan {
 }
 
 // Generated steps seldom last long enough for a van to get anywhere, so the long runs draw theirs.
-pub fn any_change(edit rng: Rng) -> Meddling {
+pub fn any_meddling(edit rng: Rng) -> Meddling {
   match rng.below(4) {
     0 => :open(rng.below(corner_count))
     1 => :close(u8(rng.below(256)))

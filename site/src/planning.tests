@@ -4,12 +4,9 @@ import ./city/naming { corner }
 import ./city/streets { corner_count }
 import ./rules/fleet { Refusal }
 import ./town { first_plan }
+import ./watching { run_for }
 
 const belvedere_and_3rd = corner("Belvedere & 3rd")
-
-fn run(edit town: Town, ticks: Int) {
-  for _ in 0..ticks { town.step() }
-}
 
 fn plum_round(town: Town) -> List<Text> { town.scheme.vans[0].round.map(streets.name) }
 
@@ -23,7 +20,7 @@ test "Undo skips a refusal, gives a round back, and then a dock, empty and in it
   make(:close_dock(belvedere_and_3rd), edit town, edit history)
   make(:set_round(0, []), edit town, edit history)
   expect make(:open_dock(corner("Quay & 9th")), edit town, edit history) fails Refusal.already_there
-  run(edit town, ticks_per_hour)
+  run_for(edit town, ticks_per_hour)
 
   take_back(edit town, edit history)
   expect plum_round(town) == ["Quay & 7th", "Rope Walk & 5th", "Summit & 5th", "Orchard & 7th"]
@@ -36,7 +33,7 @@ test "Undo skips a refusal, gives a round back, and then a dock, empty and in it
 test "undoing an added dock is the same as removing it" {
   var town = Town.at_opening_time(1), history = History<Plan>.new()
   make(:open_dock(corner("Quay & 8th")), edit town, edit history)
-  run(edit town, 3 * ticks_per_hour)
+  run_for(edit town, 3 * ticks_per_hour)
   expect town.scheme.bikes_at(corner("Quay & 8th")) > 0
 
   var by_hand = copy town
@@ -100,7 +97,7 @@ test "through any mix of changes and undos, each Undo brings back the plan befor
     expect history.can_undo() == not earlier.is_empty()
     expect town.now == now and bikes_in(town) == 216
     deepest = max(deepest, earlier.size)
-    run(edit town, user.below(40))
+    run_for(edit town, user.below(40))
   }
 
   expect deepest >= 50 and town.plan() == first_plan

@@ -1,10 +1,7 @@
 import ./city/naming { corner, corners_at }
 import ./city/streets { corners }
-import ./meddling { Meddling, any_change, any_plan, meddle }
-
-fn run(edit town: Town, hours: Int) {
-  for _ in 0..hours * ticks_per_hour { town.step() }
-}
+import ./meddling { Meddling, any_meddling, any_plan, meddle }
+import ./watching { run_for }
 
 fn give_every_hill_a_van(edit town: Town) {
   town.set_round(0, first_round)
@@ -22,7 +19,7 @@ fn mean_bikes_between(town: Town, lowest: F32, highest: F32) -> Int {
 
 test "with no vans, bikes drain from the hilltops and choke the waterfront" {
   var town = Town.at_dawn(each(1..=3))
-  run(edit town, 23)
+  run_for(edit town, 23 * ticks_per_hour)
   expect mean_bikes_between(town, 55, 200) <= 4
   expect mean_bikes_between(town, 0, 5) >= 18
   expect town.hours.all(hour => hour.with_vans == hour.without_vans)
@@ -31,7 +28,7 @@ test "with no vans, bikes drain from the hilltops and choke the waterfront" {
 test "three good rounds spare most of the people who would find a dock empty" {
   var town = Town.at_dawn(each(1..=3))
   give_every_hill_a_van(edit town)
-  run(edit town, 47)
+  run_for(edit town, 47 * ticks_per_hour)
   expect town.hours.size == 24
   with_vans = town.hours.sum(hour => hour.with_vans.found_empty)
   expect 2 * with_vans < town.hours.sum(hour => hour.without_vans.found_empty)
@@ -62,7 +59,7 @@ test "however docks and rounds change, the twin is the same city without its van
   var town = Town.at_dawn(seed), never_drawn = Town.at_dawn(seed)
   var user = random.new(seed + 100), crowd = random.new(seed), people = 0
   for _ in 0..60 {
-    change = any_change(edit user)
+    change = any_meddling(edit user)
     meddle(edit town, change)
     if change is not :draw(_, _) { meddle(edit never_drawn, change) }
     for _ in 0..200 {
@@ -82,7 +79,7 @@ test "however docks and rounds change, the twin is the same city without its van
 
 test "while nobody sets out, no change adds to any figure about people, in either city" {
   var town = Town.at_dawn(1), user = random.new(each(1..=10))
-  for _ in 0..40 { meddle(edit town, any_change(edit user)) }
+  for _ in 0..40 { meddle(edit town, any_meddling(edit user)) }
   var scheme = each(town.scheme, town.vanless), tally = Tally {}
   expect scheme.riders.size > 24 and scheme.fleet.ridden == scheme.riders.size
   for tick in 0..6 * ticks_per_hour { tally.count(scheme.step(tick)) }
@@ -113,7 +110,7 @@ test "once every corner has a dock in reach, nobody is counted as having none" {
   var town = Town.at_dawn(1)
   for site in corners_at("Skylark & 1st, Skylark & 14th") { town.open_dock(site) }
   for id in 0..streets.corner_count { expect town.scheme.forecast.dock_for(id) is not none }
-  run(edit town, 23)
+  run_for(edit town, 23 * ticks_per_hour)
   day = town.last_day().with_vans
   expect day.found_no_dock == 0 and day.found_same_dock == 5
 }
@@ -130,7 +127,7 @@ fn drop_plum_stop(edit town: Town, dock: Int) {
 
 test "a van whose next dock is removed, or dropped from its round, goes on to the one after" {
   var town = Town.at_opening_time(1)
-  run(edit town, 1)
+  run_for(edit town, ticks_per_hour)
   expect plum_heads_for(town) == summit_and_5th
   if each(true, false) {
     town.close_dock(summit_and_5th)
@@ -143,7 +140,7 @@ test "a van whose next dock is removed, or dropped from its round, goes on to th
 
 test "a van that's given a new round in place of that heads for its first stop" {
   var town = Town.at_opening_time(1)
-  run(edit town, 1)
+  run_for(edit town, ticks_per_hour)
   town.set_round(0, corners_at("Quay & 9th, Summit & 8th"))
   expect plum_heads_for(town) == corner("Quay & 9th")
 }
