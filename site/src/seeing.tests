@@ -1,13 +1,17 @@
 // Helpers for the tests that open the page and look at its picture.
 import shading { Vec2 }
-import test_tabs { BrowserTab, TestColor, css, open_blank_tab, wait }
+import test_tabs { BoundingBox, BrowserTab, TestColor, css, open_blank_tab, wait }
+import ./city/clock { ticks_per_hour }
 import ./draw/stage { in_picture }
 import ./page/viewport { Viewport }
 import ./scheme/footprints { Print }
 import ./town { Town }
+import ./using { tick_of }
+import ./watching { run_for }
 
-// The GPU is slow in a test, so it only draws when `redraw` asks it to.
-pub fn open_city(has_touch_screen: Bool = false) -> BrowserTab {
+// The GPU is slow in a test, so it only draws when `redraw` asks it to. A city that
+// opens paused is still at its first tick.
+pub fn open_city(has_touch_screen: Bool = false, is_paused: Bool = false) -> BrowserTab {
   tab = open_blank_tab()
   if has_touch_screen { tab.add_touch_screen() }
   tab.add_gpu()
@@ -15,7 +19,9 @@ pub fn open_city(has_touch_screen: Bool = false) -> BrowserTab {
   tab.set_frame_rate(10)
   tab.visit("/")
   tab.set_gpu_drawing(false)
+  if is_paused { tab.click("Pause") }
   wait(200ms)
+  if is_paused { expect tick_of(tab) == 9 * ticks_per_hour }
   tab
 }
 
@@ -44,9 +50,8 @@ pub fn pause(tab: BrowserTab) -> Town {
   tab.click("Pause")
   redraw(tab)
 
-  now = tab.attribute(css(".clock"), "data-tick")?.to_int() else panic("the page has no clock")
   var town = Town.at_opening_time(1)
-  while town.now < now { town.step() }
+  run_for(edit town, tick_of(tab) - town.now)
   town
 }
 
@@ -59,6 +64,14 @@ pub fn mostly_shows(tab: BrowserTab, places: [Vec2], hex: Int) -> Bool {
 }
 
 pub fn sole_of(print: Print) -> Vec2 { in_picture(print.at) + print.heading * 0.18 }
+
+// The part of the picture that the map shows, in the picture's units.
+pub fn part_shown(tab: BrowserTab) -> BoundingBox {
+  box = tab.attribute(css(".map > svg"), "viewBox") else panic("the map has no lettering")
+  [x, y, width, height] =
+    box.words().list().filter_map(word => word.to_float()) else panic("a viewBox has four numbers")
+  BoundingBox { x, y, width, height }
+}
 
 // Where a place in the picture is on the canvas, while the map is zoomed right out.
 pub fn pixel_of(tab: BrowserTab, place: Vec2) -> (F64, F64) {

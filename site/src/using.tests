@@ -1,5 +1,5 @@
-// Helpers for the tests that use the page with no GPU. The clock then stands still, and they go by
-// the keys and the hillside's buttons.
+// Helpers for the tests that use the page by its keys and buttons, and read its text and layout.
+// They work with a GPU or without one, though the clock stands still if there's none.
 import json
 import test_tabs { BrowserTab, becomes_true, css }
 import ./city/naming { corner }
@@ -33,4 +33,15 @@ pub fn try_and_pin(tab: BrowserTab) {
 pub fn give_round(tab: BrowserTab, van: Str, stops: Str) {
   tab.click(van)
   for name in stops.split_text(", ") { use_on(tab, name) }
+}
+
+pub fn tick_of(tab: BrowserTab) -> Int {
+  tab.attribute(css(".clock"), "data-tick")?.to_int() else panic("the page has no clock")
+}
+
+// Whether all of something is in the part of the panel that shows.
+pub fn is_in_panel(tab: BrowserTab, target: Str) -> Bool {
+  (panel, box) = (tab.bounding_box(css("aside")), tab.bounding_box(target))
+  panel.x <= box.x <= panel.x + panel.width - box.width
+    and panel.y <= box.y <= panel.y + panel.height - box.height
 }

@@ -3,7 +3,7 @@ import test_tabs { BrowserTab, css, open_tab }
 import ../city/naming { corner }
 import ../city/streets { columns, corner_count, rows }
 import ../draw/stage { corner_in_picture }
-import ../seeing { open_city }
+import ../seeing { open_city, part_shown }
 import ../town { first_docks }
 
 with test_tabs
@@ -43,10 +43,8 @@ test "the keyboard can put a dock on every free corner, and take it away again" 
 }
 
 fn is_in_view(tab: BrowserTab, place: Vec2) -> Bool {
-  box = tab.attribute(css(".map > svg"), "viewBox") else panic("the map has no lettering")
-  [left, top, width, height] =
-    box.words().list().filter_map(word => word.to_float()) else panic("a viewBox has four numbers")
-  left <= F64(place.x) <= left + width and top <= F64(place.y) <= top + height
+  (shown, at) = (part_shown(tab), place.to_f64())
+  shown.x <= at.x <= shown.x + shown.width and shown.y <= at.y <= shown.y + shown.height
 }
 
 test "the keyboard can bring each end of the city into a zoomed map, with any tool" {

@@ -3,23 +3,20 @@ import ../city/naming { corner, corners_at }
 import ../city/streets { corner_count }
 import ../draw/docks { dial_center, dial_radius }
 import ../draw/stage { corner_in_picture }
-import ../seeing { click_on, open_city, pixel_of }
+import ../seeing { click_on, open_city, part_shown, pixel_of }
 import ../using { try_a_week }
 
 with test_tabs
 
 // Where docks on these corners would be in the window, each with its dial and its post.
 fn boxes_of(tab: BrowserTab, docks: [Int]) -> List<BoundingBox> {
-  canvas = tab.bounding_box(css("canvas"))
-  shown = tab.attribute(css(".map > svg"), "viewBox") else panic("the map has no lettering")
-  [left, top, width, _] = shown.words().list().filter_map(word => word.to_float())
-    else panic("a viewBox has four numbers")
-  (scale, radius) = (canvas.width / width, F64(dial_radius))
+  (canvas, shown) = (tab.bounding_box(css("canvas")), part_shown(tab))
+  (scale, radius) = (canvas.width / shown.width, F64(dial_radius))
   docks.map(dock => {
     (dial, foot) = (dial_center(dock).to_f64(), corner_in_picture(dock).to_f64())
     BoundingBox {
-      x: canvas.x + (dial.x - radius - left) * scale,
-      y: canvas.y + (dial.y - radius - top) * scale,
+      x: canvas.x + (dial.x - radius - shown.x) * scale,
+      y: canvas.y + (dial.y - radius - shown.y) * scale,
       width: 2.0 * radius * scale,
       height: (foot.y - dial.y + radius) * scale,
     }

@@ -3,7 +3,7 @@ import test_tabs { BrowserTab, becomes_true, css, open_tab, role, wait }
 import ../panel/words
 import ../sample_plans { on_target, with_blue_round }
 import ../seeing { let_time_pass, mostly_shows, open_city, pause, pause_after, redraw, sole_of }
-import ../using { add_dock, give_round, plan_kept, try_a_week, try_and_pin, use_on }
+import ../using { add_dock, give_round, plan_kept, tick_of, try_a_week, try_and_pin, use_on }
 import ../city/streets
 
 with test_tabs
@@ -101,10 +101,6 @@ test "an open report follows another tab's pin, and never shows the figures of t
 
   wait(1s)
   expect says(tab, "67%", "4,152", "69%", "155 fewer")
-}
-
-fn tick_of(tab: BrowserTab) -> Int {
-  tab.attribute(css(".clock"), "data-tick")?.to_int() else panic("the page has no clock")
 }
 
 test "a day after a trial and a pin, the city is just as it would have been with neither" {

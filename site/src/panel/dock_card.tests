@@ -6,15 +6,9 @@ import ../draw/docks { dial_center }
 import ../draw/stage { corner_in_picture }
 import ../seeing { click_on, let_time_pass, open_city, tap_on }
 import ../town { first_docks }
-import ../using { try_a_week }
+import ../using { is_in_panel, try_a_week }
 
 with test_tabs
-
-// Whether the whole card is in the part of the panel that shows.
-fn shows_whole_card(tab: BrowserTab) -> Bool {
-  (panel, card) = (tab.bounding_box(css("aside")), tab.bounding_box(css(".dock-card")))
-  panel.y <= card.y and card.y + card.height <= panel.y + panel.height
-}
 
 fn scroll_to_foot(tab: BrowserTab) { tab.scroll_by(css("aside"), 0.0, 9000.0) }
 
@@ -34,7 +28,7 @@ test "tapping a dock or adding one shows its whole card, and the map holds still
       tab.tap(tool)
       tap_on(tab, place)
       expect tab.texts(css(".dock-card h2")) == [name]
-      expect (width, name, shows_whole_card(tab)) == (width, name, true)
+      expect (width, name, is_in_panel(tab, css(".dock-card"))) == (width, name, true)
       expect tab.bounding_box(css(".map")) == map
       tab.tap("Close")
     }
@@ -52,15 +46,16 @@ test "the panel can be scrolled away from a card, until its dock is chosen again
   scroll_to_foot(tab)
   dial = dial_center(corner("Quay & 9th"))
   click_on(tab, dial)
-  expect shows_whole_card(tab)
+  expect is_in_panel(tab, css(".dock-card"))
 
   scroll_to_foot(tab)
   foot = tab.bounding_box(css("aside > :last-child"))
   tab.press("p")
   while tab.texts(css(".clock strong"))[0] < "10:05" { let_time_pass(tab, 1s) }
-  expect tab.bounding_box(css("aside > :last-child")) == foot and not shows_whole_card(tab)
+  expect tab.bounding_box(css("aside > :last-child")) == foot
+    and not is_in_panel(tab, css(".dock-card"))
   click_on(tab, dial)
-  expect shows_whole_card(tab)
+  expect is_in_panel(tab, css(".dock-card"))
 }
 
 // Whether as much of the card shows as the panel has room for, beginning with its top.

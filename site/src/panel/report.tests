@@ -2,7 +2,7 @@ import json
 import test_tabs { BrowserTab, css, open_blank_tab, open_tab, wait }
 import ../city/naming { corners_along, corners_at }
 import ../plan { Plan }
-import ../using { give_round, try_a_week }
+import ../using { give_round, is_in_panel, try_a_week }
 
 with test_tabs
 
@@ -78,13 +78,6 @@ test "the keyboard opens the report and closes it, even while it's working" {
 
   wait(1s)
   expect tab.count(css(".report")) == 0 and tab.is_focused("Try a week")
-}
-
-// Whether all of something is in the part of the panel that shows.
-fn is_in_panel(tab: BrowserTab, target: Str) -> Bool {
-  (panel, box) = (tab.bounding_box(css("aside")), tab.bounding_box(target))
-  panel.x <= box.x <= panel.x + panel.width - box.width
-    and panel.y - 1.0 <= box.y <= panel.y + panel.height - box.height + 1.0
 }
 
 // With these corners bunched in the north, a few docks serve most of the city and have long

@@ -3,7 +3,7 @@ import test_tabs { BrowserTab, css, open_blank_tab, open_tab, wait }
 import ../city/naming { corner, corners_at }
 import ../draw/docks { dial_center }
 import ../plan { Plan }
-import ../seeing { point_to }
+import ../seeing { open_city, point_to }
 import ../town { first_plan }
 import ../using { add_dock, give_round, plan_kept, try_a_week, use_on }
 
@@ -19,22 +19,9 @@ fn play_until(tab: BrowserTab, time: Str) {
   expect tab.texts(css(".clock strong")) == [time]
 }
 
-fn open_paused() -> BrowserTab {
-  tab = open_blank_tab()
-  tab.add_gpu()
-  tab.resize(1100, 620)
-  tab.set_frame_rate(10)
-  tab.visit("/")
-  tab.set_gpu_drawing(false)
-  tab.click("Pause")
-  wait(200ms)
-  expect tab.attribute(css(".clock"), "data-tick") == "5400"
-  tab
-}
-
 test "a van whose round is undone says where it's handing in, which is nothing to Undo or a trial" {
   set_time_limit(12m)
-  tab = open_paused()
+  tab = open_city(is_paused: true)
   tab.click("Blue van")
   point_to(tab, dial_center(corner("Quay & 9th")))
   tab.pointer_down()
@@ -102,7 +89,7 @@ test "however a van loses its round, the panel names its dock at once, and anoth
 
 test "after going back to the pinned plan in this tab or another, a van reports from its first stop" {
   set_time_limit(12m)
-  tab = open_paused()
+  tab = open_city(is_paused: true)
   tab.store(:local, "pinned", json.encode(first_plan))
   add_dock(tab, "Summit & 2nd")
   tab.click("Plum van")
