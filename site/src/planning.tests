@@ -1,6 +1,6 @@
 import random { Rng }
 import ./city/clock { ticks_per_hour }
-import ./city/naming { corner }
+import ./city/naming { corner, corners_at }
 import ./city/streets { corner_count }
 import ./rules/fleet { Refusal }
 import ./town { first_plan }
@@ -56,6 +56,21 @@ test "drawing the round that a van has already leaves nothing to take back" {
   var town = Town.at_opening_time(1), history = History<Plan>.new()
   make(:set_round(0, first_plan.rounds[0]), edit town, edit history)
   expect not history.can_undo()
+}
+
+test "of 1,001 changes, just the last 1,000 can be taken back" {
+  var town = Town.at_opening_time(1), history = History<Plan>.new(), taken_back = 0
+  one_stop = corners_at("Quay & 9th")
+  for made in 0..1001 {
+    make(:set_round(1, if made % 2 == 0 { one_stop } else { [] }), edit town, edit history)
+  }
+
+  while history.can_undo() {
+    take_back(edit town, edit history)
+    taken_back += 1
+  }
+
+  expect taken_back == 1000 and town.scheme.vans[1].round == one_stop
 }
 
 fn any_change(edit user: Rng, docks: [Int], opens_in_ten: Int) -> Change {

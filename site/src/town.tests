@@ -167,6 +167,17 @@ test "with 19 docks, seven have 12 bikes at dawn and twelve have 11, in both cit
   expect levels.count(bikes => bikes == 12) == 7 and levels.count(bikes => bikes == 11) == 12
 }
 
+test "the bikes that are left over at dawn go to the northernmost docks, and then the westernmost" {
+  plan = Plan { ..first_plan, docks: Set.of(first_docks + [corner("Summit & 2nd")]) }
+  town = Town.run_from_dawn(1, plan, dawn)
+  docks = town.scheme.fleet.docks
+  expect clock.time_text(town.now) == "05:00" and docks.count((_, bikes) => bikes == 11) == 12
+  expect docks.keys().filter(dock => docks[dock] == 12).map(streets.name) == [
+    "Summit & 2nd", "Summit & 5th", "Summit & 8th", "Summit & 11th", "Belvedere & 3rd",
+    "Belvedere & 13th", "Terrace & 9th",
+  ]
+}
+
 test "a plan has the same morning, in whatever order its docks were added" {
   docks = first_docks + [corner("Summit & 2nd")]
   [forward, backward] = [docks, docks.reversed()].map(order => {

@@ -1,4 +1,5 @@
 import random
+import ./advice { percent_who_rode }
 import ./city/naming { corner }
 import ./meddling { any_plan }
 import ./sample_plans { no_rounds, on_target, with_a_dock_moved, with_blue_round }
@@ -62,6 +63,16 @@ test "a van's account begins with the load that it has on the second morning" {
   set_time_limit(2m)
   blue = try_week(with_blue_round).vans[1]
   expect (blue.stops, blue.at_start, blue.taken, blue.left, blue.at_end) == (385, 10, 421, 419, 12)
+}
+
+test "a van with one stop holds its 12 bikes nearly all week, and fewer people get a bike" {
+  set_time_limit(2m)
+  plan = Plan { ..first_plan, rounds: [first_plan.rounds[0], [corner("Quay & 9th")], []] }
+  report = try_week(plan)
+  people = report.people.with_vans
+  expect (people.wanted(), people.rode, percent_who_rode(people)) == (6162, 3998, 64)
+  expect report.vans[1]
+    == VanAccount { stops: 7199, idle_stops: 7195, at_start: 12, taken: 2, left: 2, at_end: 12 }
 }
 
 test "with no rounds, as many get a bike as with no vans" {

@@ -1,12 +1,13 @@
 import json
 import random
 import test_tabs { BrowserTab, css, open_tab, role, wait }
+import ../city/clock { ticks_per_hour }
 import ../city/naming { corner }
 import ../city/streets
 import ../meddling { any_plan }
 import ../plan { Plan }
-import ../seeing { let_time_pass, open_city }
-import ../using { add_dock, plan_kept, use_on }
+import ../seeing { let_time_pass, open_city, part_shown }
+import ../using { add_dock, give_round, plan_kept, tick_of, use_on }
 import ../town { first_docks }
 
 with test_tabs
@@ -192,6 +193,49 @@ test "Undo leaves the clock where it is, and Start over turns it back" {
   tab.click("Start over")
   tab.click("Yes, start over")
   expect has_opened_under(tab, first_plan)
+}
+
+test "Start over leaves the speed, the part of the map that shows and the tool as they were" {
+  set_time_limit(12m)
+  tab = open_city()
+  whole_map = part_shown(tab)
+  tab.click("A day a minute")
+  tab.click("Zoom in")
+  give_round(tab, "Gold van", "Quay & 9th")
+  wait(1s)
+  zoomed = part_shown(tab)
+  expect zoomed.width < whole_map.width and tick_of(tab) > 9 * ticks_per_hour
+
+  tab.click("Start over")
+  tab.click("Yes, start over")
+  expect has_opened_under(tab, first_plan) and plan_kept(tab) == first_plan
+  expect tab.is_disabled("Undo")
+  wait(200ms)
+  expect part_shown(tab) == zoomed
+  for button in ["A day a minute", "Gold van"] {
+    expect tab.attribute(button, "aria-pressed") == "true"
+  }
+}
+
+test "Start over in one tab reaches another as a change that it can undo" {
+  set_time_limit(12m)
+  (first, second) = (open_tab("/"), open_tab("/"))
+  make_the_larger_plan(first)
+  first.click("Start over")
+  first.click("Yes, start over")
+  for tab in [first, second] { expect tab.count(css(".step")) == 18 }
+  expect first.is_disabled("Undo") and second.is_enabled("Undo")
+
+  second.click("Undo")
+  expect plan_kept(second) == larger_plan
+  for tab in [first, second] {
+    expect tab.count(css(".step")) == 19 and tab.is_visible("Summit & 2nd: 0 bikes")
+    tab.click("Blue van")
+    expect tab.count(css(".idle")) == 1
+    for name in ["Quay & 9th", "Summit & 2nd"] {
+      expect tab.count(css(".step.chosen[data-tip='{name}']")) == 1
+    }
+  }
 }
 
 test "two tabs work on one plan, and neither saves over the other's changes" {

@@ -2,7 +2,7 @@ import json
 import random
 import shading { Vec2, vec2 }
 import test_tabs { BrowserTab, css, open_tab, wait }
-import ../city/naming { corner, corners_at }
+import ../city/naming { corner, corners_along, corners_at }
 import ../city/streets
 import ../draw/docks { dial_center }
 import ../draw/stage { corner_in_picture }
@@ -44,6 +44,18 @@ test "docks can be removed until the fleet needs all that are left" {
   for dock in first_docks[..10] { click_on(tab, dial_center(dock)) }
   expect tab.count(css("text.count")) == 9
   expect tab.is_visible("The fleet needs 9 docks, or some bikes would have no slot.")
+}
+
+test "a 25th dock is refused, and Undo then removes the 24th" {
+  set_time_limit(12m)
+  tab = open_tab("/")
+  sites = corners_along("Skylark")[..6]
+  for site in sites { using.add_dock(tab, streets.name(site)) }
+  expect tab.has_text(css(".hint"), "You have 0 left.")
+  using.add_dock(tab, "Skylark & 7th")
+  expect tab.is_visible("The city can afford only 24 docks. Remove one first.")
+  tab.click("Undo")
+  expect tab.count(css(".step")) == 23 and plan_kept(tab)?.docks == Set.of(first_docks + sites[..5])
 }
 
 test "a van can be picked while a refusal is still showing" {

@@ -1,9 +1,10 @@
-import test_tabs { css }
+import test_tabs { css, open_tab }
 import ../app
 import ../city/naming { corner }
 import ../city/streets { corners }
 import ../draw/docks { dial_center }
 import ../seeing { click_on, open_city, pause_after }
+import ../using { give_round }
 import ./words
 
 with test_tabs
@@ -40,6 +41,18 @@ test "the score counts the walkers, with the vans and without" {
   rode = hours.sum(hour => hour.with_vans.rode)
   expect tab.texts(css(".share b")) == ["{rode * 100 / (rode + walked)}%"]
   expect tab.has_text(css(".advice"), "The Blue van is idle.")
+}
+
+test "the advocate doesn't celebrate 87% on the first morning, but asks for a whole day of it" {
+  set_time_limit(12m)
+  tab = open_tab("/")
+  give_round(tab, "Blue van", "Quay & 9th, Summit & 8th")
+  give_round(tab, "Gold van", "Rope Walk & 11th, Summit & 11th")
+  tab.reload()
+  expect tab.texts(css(".clock")) == ["09:00 Day 1"] and tab.texts(css(".share b")) == ["87%"]
+  expect tab.has_text(css(".causes"), ". 183 rode,") and tab.texts(css(".key b")) == ["26 walked"]
+  expect tab.texts(css(".advice")) == ["That's more like it. Can you keep it up for a whole day?"]
+  expect tab.count(css(".delighted")) == 0
 }
 
 test "a click on a dock shows its forecast, until the dock is removed" {

@@ -12,6 +12,16 @@ test "people use the nearest dock, unless it's too far away" {
   expect forecast.dock_for(corner("Skylark & 1st")) is none
 }
 
+test "the first docks leave five corners out of reach, and Skylark & 2nd and 14th just within it" {
+  forecast = Forecast(first_docks)
+  gaps = List.filled_by(corner_count, id => id).filter(id => forecast.dock_for(id) is none)
+  expect gaps.map(streets.name)
+    == ["Skylark & 1st", "Skylark & 13th", "Skylark & 15th", "Summit & 1st", "Summit & 15th"]
+  for edge in corners_at("Skylark & 2nd, Skylark & 14th") {
+    expect forecast.dock_for(edge) is some(dock) and 17.5 < streets.distance(edge, dock) <= 18
+  }
+}
+
 test "in the morning a hilltop is expected to fall, and the waterfront to rise" {
   forecast = Forecast([belvedere_and_13th, rope_walk_and_8th])
   falls = forecast.changes(belvedere_and_13th, 6 * ticks_per_hour)
