@@ -3,7 +3,7 @@ import ./city/clock { ticks_per_day }
 import ./city/naming { corner, corners_along, corners_at }
 import ./plan { Plan }
 import ./planning { Change }
-import ./sample_plans { no_rounds, with_blue_round }
+import ./sample_plans { no_rounds, with_blue_round, with_docks }
 import ./town { first_plan }
 import ./watching { Watch, blue, plum }
 
@@ -124,10 +124,6 @@ test "when three full vans choose one dock, it doesn't overfill, and the last go
 
 // It's nearer than any other empty dock to the Blue van, from 09:10 to 09:25.
 const new_site = corner("Orchard & 9th")
-
-fn with_docks(plan: Plan, added: [Int], removed: [Int]) -> Plan {
-  Plan { ..plan, docks: Set.of(plan.docks.keys().filter(dock => not removed.has(dock)) + added) }
-}
 
 test "a van chooses from the docks that there are once the whole change is made" {
   var watch = loaded_blue_van("Quay & 9th", "09:10")

@@ -3,6 +3,10 @@ import ./city/naming { corner, corners_at }
 import ./plan { Plan }
 import ./town { first_docks, first_plan }
 
+pub fn with_docks(plan: Plan, added: [Int], removed: [Int]) -> Plan {
+  Plan { ..plan, docks: Set.of(plan.docks.keys().filter(dock => not removed.has(dock)) + added) }
+}
+
 pub const no_rounds = Plan { ..first_plan, rounds: [[], [], []] }
 
 pub const with_blue_round = Plan {
@@ -10,12 +14,7 @@ pub const with_blue_round = Plan {
   rounds: [first_plan.rounds[0], corners_at("Quay & 9th, Summit & 8th"), []],
 }
 
-pub const with_a_dock_moved = Plan {
-  ..first_plan,
-  docks: Set.of(
-    first_docks.filter(dock => dock != corner("Ladder & 15th")) + [corner("Summit & 2nd")]
-  ),
-}
+pub const with_a_dock_moved = with_docks(first_plan, [corner("Summit & 2nd")], [corner("Ladder & 15th")])
 
 pub const on_target = Plan {
   docks: Set.of(first_docks + corners_at("Summit & 2nd, Summit & 14th")),
