@@ -8,7 +8,7 @@ import ./plan { Plan }
 import ./rules/fleet { VanId, fewest_docks, most_docks, van_count }
 import ./scheme/forecast { Forecast }
 import ./scheme/scheme { Event, Scheme, bikes_brought, first_dock, lacks_a_dock }
-import ./scheme/stops { bikes_found, is_right_turn, is_rightly_sent, keeps_its_dock }
+import ./scheme/stops { bikes_found, is_right_turn, is_rightly_sent }
 import ./scheme/tally { Tally }
 
 // From the hills down to the water.
@@ -155,70 +155,8 @@ pub fn Town.adopt(edit self, plan: Plan) {
     bikes == ((old @scheme.fleet.docks).get(dock) else 0)
   }
 
-  vans_before = copy @scheme.vans
-  adopt_docks(plan, edit @scheme, edit @vanless) catch _ {
-    panic("a plan has a number of docks that the city may have")
-  }
-
-  for van in 0..van_count {
-    invariant every done in 0..van { @scheme.vans[done].round == plan.rounds[done] }
-
-    @scheme.resume_with_round(van, vans_before[van], plan.rounds[van])
-  }
-
-  @scheme.send_in_stranded_vans()
-}
-
-// Docks are opened first, unless there's no room, so there are never too few or too many.
-fn adopt_docks(plan: Plan, edit scheme: Scheme, edit twin: Scheme) {
-  proved require twin.fleet.docks.keys() == scheme.fleet.docks.keys()
-  proved require twin.vans.all(van => van.round.is_empty())
-  claim if succeeds {
-    twin.fleet.docks.keys() == scheme.fleet.docks.keys()
-      and twin.vans.all(van => van.round.is_empty())
-  }
-
-  // A van forgets the dock where it was to hand in just when that closes.
-  claim if succeeds {
-    every van in 0..van_count { keeps_its_dock((old scheme).vans[van], scheme, van) }
-  }
-
-  claim if succeeds {
-    every corner: Int { scheme.fleet.docks.has(corner) == plan.docks.has(corner) }
-  }
-
-  claim every dock, bikes in scheme.fleet.docks {
-    bikes == ((old scheme.fleet.docks).get(dock) else 0)
-  }
-
-  loop {
-    invariant twin.fleet.docks.keys() == scheme.fleet.docks.keys()
-    invariant twin.vans.all(van => van.round.is_empty())
-    invariant every van in 0..van_count { keeps_its_dock((old scheme).vans[van], scheme, van) }
-    invariant every van in (old scheme).vans {
-      if van.hand_in_dock is some(dock) { (old scheme).fleet.docks.has(dock) }
-    }
-
-    invariant every dock, bikes in scheme.fleet.docks {
-      bikes == ((old scheme.fleet.docks).get(dock) else 0)
-    }
-
-    invariant every dock, _ in old scheme.fleet.docks {
-      scheme.fleet.docks.has(dock) or not plan.docks.has(dock)
-    }
-
-    docks = scheme.fleet.docks.keys()
-    missing = plan.docks.keys().first_where(dock => not docks.has(dock))
-    spare = docks.first_where(dock => not plan.docks.has(dock))
-    if spare is some(dock) and (missing is none or docks.size == most_docks) {
-      scheme.close_dock(dock)
-      twin.close_dock(dock)
-    } else {
-      corner = missing else return
-      scheme.open_dock(corner)
-      twin.open_dock(corner)
-    }
-  }
+  @scheme.adopt(plan)
+  @vanless.adopt(Plan { ..plan, rounds: [[], [], []] })
 }
 
 pub fn Town.open_dock(edit self, corner: Int) {
@@ -251,7 +189,6 @@ pub fn Town.close_dock(edit self, dock: Int) {
 
   @scheme.close_dock(dock)
   @vanless.close_dock(dock)
-  @scheme.send_in_stranded_vans()
 }
 
 pub fn Town.set_round(edit self, van: VanId, stops: [Int]) {
@@ -264,7 +201,6 @@ pub fn Town.set_round(edit self, van: VanId, stops: [Int]) {
   claim every id in 0..van_count { is_rightly_sent((old @scheme).vans[id], @scheme, id) }
 
   @scheme.set_round(van, stops)
-  @scheme.send_in_stranded_vans()
 }
 
 // The totals of the hours that are remembered.

@@ -3,7 +3,8 @@ import ../city/clock { Tick }
 import ../city/demand { Wish }
 import ../city/journey { Journey }
 import ../city/streets
-import ../rules/fleet { Fleet, VanId, fleet_size, order_without, van_count }
+import ../plan { Plan }
+import ../rules/fleet { Fleet, VanId, fleet_size, most_docks, order_without, van_count }
 import ../rules/loading
 import ./footprints { Footprints }
 import ./forecast { Forecast }
@@ -88,18 +89,18 @@ pub fn Scheme.close_dock(edit self, dock: Int) {
     every id, van in @vans {
       was = (old @vans)[id]
       van.round == was.round.filter(stop => stop != dock)
-        and if was.next_stop() == dock {
-          van.next_stop() == if van.round.is_empty() { none } else { stop_after(dock, was.round) }
-        } else {
-          van.next_stop() == was.next_stop()
-        }
+        and van.last_visit == was.last_visit
+        and is_rightly_sent(was, self, id)
     }
   }
 
+  // A van with a stop left skips the dock if it was bound there, and otherwise keeps on.
   claim if succeeds {
     every id, van in @vans {
-      chosen = (old @vans)[id].hand_in_dock
-      van.hand_in_dock == if chosen == dock { none } else { chosen }
+      was = (old @vans)[id]
+      van.round.is_empty()
+        or van.next_stop()
+          == if was.next_stop() == dock { stop_after(dock, was.round) } else { was.next_stop() }
     }
   }
 
@@ -108,10 +109,16 @@ pub fn Scheme.close_dock(edit self, dock: Int) {
     rider.is_staff and rider.journey.street().0 == dock
   }
 
-  bikes = @fleet.close_dock(dock)
-  @riders.append(List.filled_by(bikes, place => Rider.of_staff(dock, place)))
+  clear_out(dock, edit @fleet, edit @riders)
   @forecast = Forecast(@fleet.docks.keys())
-  for edit van in @vans { van.drop_dock(dock) }
+  for id, edit van in @vans {
+    van.send(van.round.filter(stop => stop != dock), @fleet.loads[id], @fleet, [dock])
+  }
+}
+
+fn clear_out(dock: Int, edit fleet: Fleet, edit riders: List<Rider>) {
+  bikes = fleet.close_dock(dock)
+  riders.append(List.filled_by(bikes, place => Rider.of_staff(dock, place)))
 }
 
 // Corners that have no dock are left out of the round, and so is any second call at a dock.
@@ -120,7 +127,7 @@ pub fn Scheme.set_round(edit self, van: VanId, stops: [Int]) {
     @vans[van].round == stops.filter(stop => @fleet.docks.has(stop))
   }
 
-  claim @vans[van].next_stop() == (old @vans)[van].next_stop_on(@vans[van].round)
+  claim is_rightly_sent((old @vans)[van], self, van)
   claim every other in 0..van_count { other == van or identical(@vans[other], (old @vans)[other]) }
   claim identical(self, Scheme { ..old self, vans: @vans })
 
@@ -129,37 +136,78 @@ pub fn Scheme.set_round(edit self, van: VanId, stops: [Int]) {
     if @fleet.docks.has(stop) and not round.has(stop) { round.push(stop) }
   }
 
-  @vans[van].set_round(round)
+  @vans[van].send(round, @fleet.loads[van], @fleet, [])
 }
 
-// Gives a van its round at the end of a change of several docks. Each one that closed may have
-// turned it aside, so it goes by how it `was` before any of them.
-pub fn Scheme.resume_with_round(edit self, van: VanId, take was: Van, round: [Int]) {
-  proved require round.all_distinct(stop => stop) and round.all(stop => @fleet.docks.has(stop))
-  claim identical(self, Scheme { ..old self, vans: @vans })
-  claim every other in 0..van_count { other == van or identical(@vans[other], (old @vans)[other]) }
-  claim @vans[van].round == round
-
-  // One that gets no round isn't put back, since its dock for handing in may have closed.
-  if not round.is_empty() { @vans[van] = was }
-  @vans[van].set_round(round)
-}
-
-// Vans that have bikes and nowhere to take them each choose a dock. `close_dock` and `set_round`
-// leave this to their caller, since they may be just one part of a larger change.
-pub fn Scheme.send_in_stranded_vans(edit self) {
-  claim identical(self, Scheme { ..old self, vans: @vans })
+// Takes up a whole plan as one change, so the vans are sent only once all of its docks are there.
+pub fn Scheme.adopt(edit self, plan: Plan) {
+  claim every corner: Int { @fleet.docks.has(corner) == plan.docks.has(corner) }
+  claim @fleet.docks.keys() == order_under(plan, old @fleet.docks.keys())
+  claim every dock, bikes in @fleet.docks { bikes == ((old @fleet.docks).get(dock) else 0) }
+  claim @fleet.loads == old @fleet.loads and identical(@footprints, old @footprints)
   claim every id, van in @vans {
     was = (old @vans)[id]
-    is_rightly_sent(was, self, id)
+    van.round == plan.rounds[id]
       and van.last_visit == was.last_visit
-      and van.round == was.round
-      and (was.round.is_empty() or identical(van, was))
+      and is_rightly_sent(was, self, id)
   }
 
-  for van in 0..van_count {
-    if @is_stranded(van) { @vans[van].head_for_emptiest(@fleet.docks.keys(), @fleet) }
+  docks_before = @fleet.docks.keys()
+  closed = adopt_docks(plan, edit @fleet, edit @riders) catch _ {
+    panic("a plan has a number of docks that the city may have")
   }
+
+  // A forecast is slow to work out, and many changes are only to a round.
+  if @fleet.docks.keys() != docks_before { @forecast = Forecast(@fleet.docks.keys()) }
+  for id, edit van in @vans { van.send(plan.rounds[id], @fleet.loads[id], @fleet, closed) }
+}
+
+// Docks are opened first, unless there's no room, so there are never too few or too many. Returns
+// those that were closed.
+fn adopt_docks(plan: Plan, edit fleet: Fleet, edit riders: List<Rider>) -> List<Int> {
+  claim if succeeds {
+    (every corner: Int { fleet.docks.has(corner) == plan.docks.has(corner) })
+      and fleet.docks.keys() == order_under(plan, old fleet.docks.keys())
+  }
+
+  claim every dock, bikes in fleet.docks { bikes == ((old fleet.docks).get(dock) else 0) }
+  claim fleet.loads == old fleet.loads
+    and fleet.ridden - riders.size == old fleet.ridden - old riders.size
+
+  var closed = List<Int>()
+  loop {
+    invariant order_under(plan, fleet.docks.keys()) == order_under(plan, old fleet.docks.keys())
+    invariant every dock, bikes in fleet.docks { bikes == ((old fleet.docks).get(dock) else 0) }
+    invariant every dock, _ in old fleet.docks { fleet.docks.has(dock) or not plan.docks.has(dock) }
+
+    docks = fleet.docks.keys()
+    missing = plan.docks.keys().first_where(dock => not docks.has(dock))
+    spare = docks.first_where(dock => not plan.docks.has(dock))
+    if spare is some(dock) and (missing is none or docks.size == most_docks) {
+      prove order_under(plan, docks) == order_under(plan, order_without(dock, docks))
+      clear_out(dock, edit fleet, edit riders)
+      closed.push(dock)
+    } else {
+      corner = missing else return closed
+      prove order_under(plan, docks) == order_under(plan, docks + [corner])
+      fleet.open_dock(corner)
+    }
+  }
+}
+
+// The order that the docks end up in depends on nothing but their order before and the plan. That's
+// how the twin city is known to keep the same order, and so to settle ties in the same way.
+pub spec fn order_under(plan: Plan, docks: [Int]) -> [Int] {
+  decreases plan.docks.keys().count(dock => not docks.has(dock))
+    + docks.count(dock => not plan.docks.has(dock))
+
+  missing = plan.docks.keys().first_where(dock => not docks.has(dock))
+  spare = docks.first_where(dock => not plan.docks.has(dock))
+  if spare is some(dock) and (missing is none or docks.size == most_docks) {
+    return order_under(plan, order_without(dock, docks))
+  }
+
+  if missing is some(corner) { order_under(plan, docks + [corner]) } else { docks }
 }
 
 fn Scheme.is_stranded(self, van: VanId) -> Bool {

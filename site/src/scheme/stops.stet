@@ -1,6 +1,6 @@
 // What the claims mean when they say that a van did the right thing. None of this runs.
 import ../city/clock { Tick }
-import ../rules/fleet { van_count }
+import ../rules/fleet { Fleet, van_count }
 import ../rules/loading { Errand, VanLoad, is_best, overflows_from, shortages_from }
 import ./forecast { Forecast }
 import ./scheme { Scheme }
@@ -78,13 +78,12 @@ pub spec fn bikes_found(before: Scheme, loads: [VanLoad], id: Int, dock: Int) ->
 // Whether a van is rightly bound once a change to the plan is complete, given how it `was` before
 // any of it. If it has a round, that and the one before say where. If it has bikes and no round, it
 // keeps on to any dock that it had chosen and that's still there, or chooses the emptiest.
-pub spec fn is_rightly_sent(was: Van, after: Scheme, id: Int) -> Bool {
-  (van, fleet) = (after.vans[id], after.fleet)
+pub spec fn is_rightly_bound(was: Van, van: Van, load: Int, fleet: Fleet) -> Bool {
   if not van.round.is_empty() {
     return van.hand_in_dock is none and van.next_stop() == was.next_stop_on(van.round)
   }
 
-  if fleet.loads[id] == 0 { return van.hand_in_dock is none }
+  if load == 0 { return van.hand_in_dock is none }
   if was.hand_in_dock is some(chosen) and fleet.docks.has(chosen) {
     return van.hand_in_dock == chosen
   }
@@ -92,8 +91,6 @@ pub spec fn is_rightly_sent(was: Van, after: Scheme, id: Int) -> Bool {
   van.hand_in_dock is some(dock) and is_emptiest(dock, fleet.docks.keys(), fleet)
 }
 
-// Whether a van still has any dock that it had chosen to hand in at, unless that has closed.
-pub spec fn keeps_its_dock(was: Van, after: Scheme, id: Int) -> Bool {
-  is_open = was.hand_in_dock is some(chosen) and after.fleet.docks.has(chosen)
-  after.vans[id].hand_in_dock == if is_open { was.hand_in_dock } else { none }
+pub spec fn is_rightly_sent(was: Van, after: Scheme, id: Int) -> Bool {
+  is_rightly_bound(was, after.vans[id], after.fleet.loads[id], after.fleet)
 }

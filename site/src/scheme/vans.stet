@@ -3,7 +3,8 @@ import ../city/clock { Tick }
 import ../city/journey { Journey, route }
 import ../city/streets { corners }
 import ../rules/fleet { Fleet }
-import ../rules/loading { Errand, Outlook }
+import ../rules/loading { Errand, Outlook, VanLoad }
+import ./stops { is_rightly_bound }
 
 // In units for each tick. A van doesn't mind the hills.
 const speed: F32 = 0.27
@@ -57,29 +58,58 @@ pub spec fn Van.next_stop_on(self, round: [Int]) -> Int? {
   if loses_just_that { stop_after(bound_for, @round) } else { round.first() }
 }
 
-// The van keeps going to the same dock if that's still on its round. If the round has lost just
-// that stop, it goes on to the one after, and otherwise to the first. If it loses its whole
-// round, it makes for the next corner, and if it had none to lose, it carries on as it was.
-pub fn Van.set_round(edit self, take round: List<Int>) {
+// Gives the van its round once a change to the plan is complete, and decides where it heads. Every
+// change comes through here, and turns a van aside in no other way. `closed` has the docks that the
+// change removed, in the order that they went.
+pub fn Van.send(edit self, take round: List<Int>, load: VanLoad, fleet: Fleet, closed: [Int]) {
   proved require round.all_distinct(stop => stop)
+  proved require load > 0 or @hand_in_dock is none
   claim @round == old round and @last_visit == old @last_visit
+  claim is_rightly_bound(old self, self, load, fleet)
+
+  if not round.is_empty() { return @join_round(round) }
+  @leave_round(closed)
+  has_a_dock = @hand_in_dock is some(dock) and fleet.docks.has(dock)
+  if load > 0 and not has_a_dock { @head_for_emptiest(fleet.docks.keys(), fleet) }
+}
+
+fn Van.join_round(edit self, take round: List<Int>) {
+  proved require round.all_distinct(stop => stop) and not round.is_empty()
+  claim @round == old round and @last_visit == old @last_visit and @hand_in_dock is none
   claim @next_stop() == (old self).next_stop_on(@round)
 
-  if round.is_empty() and @round.is_empty() { return }
-  @hand_in_dock = none
-  bound_for = @journey.destination()
-  proof if not @round.is_empty() { dropping_a_stop_closes_the_gap(@round, @next) }
-  has_successor = @next < round.size and round == @round.filter(stop => stop != bound_for)
-  if not has_successor { @next = round.find(bound_for) else 0 }
-  @journey.divert(round.get(@next) else @journey.street().1)
-  @circuit = circuit_through(round)
+  place = @place_on(round)
+  @journey.divert(round[place])
+  (@next, @circuit, @hand_in_dock) = (place, circuit_through(round), none)
   @round = round
 }
 
-// The van no longer calls at a dock that has closed, whether on its round or to hand in.
-pub fn Van.drop_dock(edit self, dock: Int) {
-  if @hand_in_dock == dock { @hand_in_dock = none }
-  @set_round(@round.filter(stop => stop != dock))
+// The van keeps going to the same dock if that's on its new round. If the round has lost just that
+// stop, it goes on to the one after, and otherwise to the first.
+fn Van.place_on(self, round: [Int]) -> Int {
+  proved require not round.is_empty()
+  claim 0 <= result < round.size and round[result] == @next_stop_on(round)
+
+  bound_for = @journey.destination()
+  if round.find(bound_for) is some(place) { return place }
+  if round != @round.filter(stop => stop != bound_for) { return 0 }
+
+  // The stop that followed has moved up into the lost one's place, unless that was the last.
+  proof dropping_a_stop_closes_the_gap(@round, @next)
+  if @next < round.size { @next } else { 0 }
+}
+
+// The van makes for the next corner. If it's standing on one, that's on the way to the first of its
+// coming stops that's still a dock, or to the last that closed if none is.
+fn Van.leave_round(edit self, closed: [Int]) {
+  claim @round.is_empty() and @last_visit == old @last_visit and @hand_in_dock == old @hand_in_dock
+
+  if @round.is_empty() { return }
+  coming = @round[@next..] + @round[..@next]
+  longest_open = coming.max_by(stop => closed.find(stop) else closed.size)
+  @journey.divert(longest_open else panic("the round has a stop"))
+  @journey.divert(@journey.street().1)
+  (@round, @circuit, @next) = ([], [], 0)
 }
 
 pub spec fn is_emptiest(dock: Int, docks: [Int], fleet: Fleet) -> Bool {
