@@ -2,7 +2,7 @@
 // bikes came from and went.
 import fields { Fields }
 import ./rules/fleet { Fleet, VanId, van_count }
-import ./scheme/scheme { Event, bikes_brought }
+import ./scheme/events { Event, bikes_brought }
 import ./scheme/stops { bikes_found }
 import ./scheme/tally { Tally }
 import ./scheme/vans { Visit }

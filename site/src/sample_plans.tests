@@ -14,7 +14,8 @@ pub const with_blue_round = Plan {
   rounds: [first_plan.rounds[0], corners_at("Quay & 9th, Summit & 8th"), []],
 }
 
-pub const with_a_dock_moved = with_docks(first_plan, [corner("Summit & 2nd")], [corner("Ladder & 15th")])
+pub const with_a_dock_moved =
+  with_docks(first_plan, [corner("Summit & 2nd")], [corner("Ladder & 15th")])
 
 pub const on_target = Plan {
   docks: Set.of(first_docks + corners_at("Summit & 2nd, Summit & 14th")),

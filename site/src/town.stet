@@ -6,8 +6,9 @@ import ./city/demand { Wish }
 import ./city/streets { corner_id }
 import ./plan { Plan }
 import ./rules/fleet { VanId, fewest_docks, most_docks, van_count }
+import ./scheme/events { Event, bikes_brought }
 import ./scheme/forecast { Forecast }
-import ./scheme/scheme { Event, Scheme, bikes_brought, first_dock, lacks_a_dock }
+import ./scheme/scheme { Scheme, first_dock, lacks_a_dock }
 import ./scheme/stops { bikes_found, is_right_turn, is_rightly_sent }
 import ./scheme/tally { Tally }
 

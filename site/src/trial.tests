@@ -3,7 +3,7 @@ import ./advice { percent_who_rode }
 import ./city/naming { corner }
 import ./meddling { any_plan }
 import ./sample_plans { no_rounds, on_target, with_a_dock_moved, with_blue_round }
-import ./scheme/scheme { Event }
+import ./scheme/events { Event }
 import ./scheme/tally { Tally }
 import ./town { first_plan }
 import ./city/streets

@@ -4,7 +4,7 @@ import graphics as g
 import math { tau }
 import shading { Quad, Rgb, Rgba, Vec2, abs, black, fract, mix, srgb, vec2, white }
 import ../rules/loading { dock_capacity }
-import ../scheme/scheme { Event, Outcome }
+import ../scheme/events { Event, Outcome }
 import ../town { Town, event_ticks }
 import ./inks
 import ./paint { Paint, circle, oval, ring, taper, upright }

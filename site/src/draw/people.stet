@@ -6,7 +6,7 @@ import shading {
 }
 import ../city/journey { Journey }
 import ../scheme/riders { Rider, level_speed }
-import ../scheme/scheme { Walker }
+import ../scheme/walkers { Walker }
 import ./inks
 import ./paint { Paint, circle, line, ring, upright }
 import ./stage { Stage, in_picture, lamplight }

@@ -1,5 +1,5 @@
 // A count of what became of the people who wanted bikes.
-import ./scheme { Event }
+import ./events { Event }
 
 type Count = Int where it >= 0
 
