@@ -1,12 +1,14 @@
 // The books that are kept on a town: what became of its people, and where each dock's and van's
 // bikes came from and went.
 import fields { Fields }
+import ./city/crowd { people_at }
+import ./comparison { Comparison }
 import ./rules/fleet { Fleet, VanId, van_count }
 import ./scheme/events { Event, bikes_brought }
 import ./scheme/stops { bikes_found }
 import ./scheme/tally { Tally }
 import ./scheme/vans { Visit }
-import ./town { Comparison, Town, people_at }
+import ./town { Town }
 
 pub data DockAccount {
   corner: Int,

@@ -11,7 +11,8 @@ import ./rules/fleet { VanId }
 import ./scheme/footprints { Footprints }
 import ./scheme/forecast { Forecast }
 import ./scheme/vans { Visit }
-import ./town { Town, first_docks }
+import ./starting_plan { first_docks }
+import ./town { Town }
 import ./watching { run_for }
 
 // A van crosses the whole city in less than this.

@@ -4,7 +4,7 @@ import ./city/naming { corner, corners_along, corners_at }
 import ./plan { Plan }
 import ./planning { Change }
 import ./sample_plans { no_rounds, with_blue_round, with_docks }
-import ./town { first_plan }
+import ./starting_plan { first_plan }
 import ./watching { Watch, blue, plum }
 
 // The Blue van has taken 12 bikes at the first stop of this round.

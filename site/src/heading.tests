@@ -1,7 +1,7 @@
 // Where a van heads after a change of the whole plan, from the first plan at 09:00 on day 1.
 import ./city/naming { corner, corners_at }
 import ./sample_plans { with_docks }
-import ./town { first_plan }
+import ./starting_plan { first_plan }
 import ./watching { Watch, blue, plum }
 
 // The Plum van's round is cleared, and it's then given each of these in turn.

@@ -3,7 +3,8 @@ import extra/undo { History }
 import ./plan { Plan }
 import ./rules/fleet { VanId, van_count }
 import ./scheme/stops { is_rightly_sent }
-import ./town { Town, first_plan }
+import ./starting_plan { first_plan }
+import ./town { Town }
 
 pub type Change =
   | open_dock(corner: Int)

@@ -3,7 +3,7 @@ import ./city/clock { ticks_per_hour }
 import ./city/naming { corner, corners_at }
 import ./city/streets { corner_count }
 import ./rules/fleet { Refusal }
-import ./town { first_plan }
+import ./starting_plan { first_plan }
 import ./watching { run_for }
 
 const belvedere_and_3rd = corner("Belvedere & 3rd")

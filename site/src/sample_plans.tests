@@ -1,7 +1,7 @@
 // Plans that several files' tests try.
 import ./city/naming { corner, corners_at }
 import ./plan { Plan }
-import ./town { first_docks, first_plan }
+import ./starting_plan { first_docks, first_plan }
 
 pub fn with_docks(plan: Plan, added: [Int], removed: [Int]) -> Plan {
   Plan { ..plan, docks: Set.of(plan.docks.keys().filter(dock => not removed.has(dock)) + added) }

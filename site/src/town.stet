@@ -2,59 +2,24 @@
 // gives only one of them vans. The difference between the two is the good that the vans do.
 import random { Rng }
 import ./city/clock { Tick, ticks_per_hour }
+import ./city/crowd { chances_at, city_seed, dawn, draw_people, people_at }
 import ./city/demand { Wish }
-import ./city/streets { corner_id }
+import ./comparison { Comparison, Happenings }
 import ./plan { Plan }
 import ./rules/fleet { VanId, fewest_docks, most_docks, van_count }
 import ./scheme/events { Event, bikes_brought }
 import ./scheme/forecast { Forecast }
 import ./scheme/scheme { Scheme, first_dock, lacks_a_dock }
 import ./scheme/stops { bikes_found, is_right_turn, is_rightly_sent }
-import ./scheme/tally { Tally }
+import ./starting_plan { first_docks, first_plan }
 
-// From the hills down to the water.
-pub const first_docks: List<Int> = [
-  corner_id(2, 2), corner_id(4, 1), corner_id(7, 1), corner_id(10, 1), corner_id(12, 2),
-  corner_id(11, 4), corner_id(1, 4), corner_id(4, 4), corner_id(8, 3), corner_id(14, 4),
-  corner_id(6, 5), corner_id(9, 5), corner_id(1, 7), corner_id(4, 7), corner_id(6, 8),
-  corner_id(8, 8), corner_id(10, 7), corner_id(13, 7),
-]
+part town_changes
 
-// One van starts with a round, as an example.
-const first_round: List<Int> = [
-  corner_id(6, 8), corner_id(4, 7), corner_id(2, 2), corner_id(4, 1), corner_id(6, 5),
-]
-
-pub const first_plan = Plan { docks: Set.of(first_docks), rounds: [first_round, [], []] }
-
-// The page's town and every trial draw their people from this.
-pub const city_seed = 1
-
-// The docks are evenly stocked at dawn, and the page opens once the morning rush has upset them.
-pub const dawn: Tick = 5 * ticks_per_hour
+// The page opens once the morning rush has upset the docks.
 const opening_time: Tick = 9 * ticks_per_hour
 
 pub const hours_remembered = 24
 pub const event_ticks = 70
-
-// What happened to people in one tick, in the two schemes.
-pub data Happenings { with_vans: List<Event>, without_vans: List<Event> }
-
-// What became of the people who wanted bikes, in the two schemes.
-pub data Comparison { with_vans: Tally = Tally {}, without_vans: Tally = Tally {} }
-
-pub fn Comparison.count(edit self, happenings: Happenings) {
-  @with_vans.count(happenings.with_vans)
-  @without_vans.count(happenings.without_vans)
-}
-
-// Whether the two schemes met as many people with two docks for their trip, as many with an end of
-// it out of reach, and as many with the same dock at both.
-pub spec fn Comparison.is_fair(self) -> Bool {
-  @with_vans.rode + @with_vans.found_empty == @without_vans.rode + @without_vans.found_empty
-    and @with_vans.found_no_dock == @without_vans.found_no_dock
-    and @with_vans.found_same_dock == @without_vans.found_same_dock
-}
 
 // `hours` ends with the hour that's under way, and `events` has those of the last `event_ticks`.
 pub type Town {
@@ -78,23 +43,7 @@ pub type Town {
     if van.last_visit is some(visit) { visit.tick < @now }
   }
 
-// The people of one tick, and the random numbers that are left for the next.
-fn draw_people(take rng: Rng, tick: Tick) -> (List<Wish>, Rng) {
-  wishes = demand.wishes(edit rng, tick)
-  (wishes, rng)
-}
-
-// The city's random numbers as they stand at a tick. No dock or round comes into this.
-spec fn chances_at(tick: Tick) -> Rng {
-  decreases max(tick, 0)
-
-  if tick <= dawn { random.new(city_seed) } else { draw_people(chances_at(tick - 1), tick - 1).1 }
-}
-
-// The people who come to want a bike in the city during a tick.
-pub spec fn people_at(tick: Tick) -> [Wish] { draw_people(chances_at(tick), tick).0 }
-
-// Whether those are the people that the town will meet.
+// Whether the town will meet the people that `people_at` gives.
 pub spec fn Town.has_usual_people(self) -> Bool {
   @now >= dawn and identical(@rng, chances_at(@now))
 }
@@ -141,67 +90,6 @@ pub fn Town.plan(self) -> Plan {
   claim @follows(result)
 
   Plan { docks: Set.of(@scheme.fleet.docks.keys()), rounds: @scheme.vans.map(van => van.round) }
-}
-
-// Changes the town to a plan, as one change. Time doesn't move.
-pub fn Town.adopt(edit self, plan: Plan) {
-  claim @follows(plan)
-  claim @now == old @now and @hours == old @hours
-  claim every van in 0..van_count { is_rightly_sent((old @scheme).vans[van], @scheme, van) }
-  claim @scheme.fleet.loads == old @scheme.fleet.loads
-  claim identical(@scheme.footprints, old @scheme.footprints)
-
-  // A dock that stays keeps its bikes, and any other starts empty.
-  claim every dock, bikes in @scheme.fleet.docks {
-    bikes == ((old @scheme.fleet.docks).get(dock) else 0)
-  }
-
-  @scheme.adopt(plan)
-  @vanless.adopt(Plan { ..plan, rounds: [[], [], []] })
-}
-
-pub fn Town.open_dock(edit self, corner: Int) {
-  spec docks = old @scheme.fleet.docks
-  claim succeeds == (not docks.has(corner) and docks.size < most_docks)
-  claim if fails { identical(self, old self) } else { @scheme.fleet.docks.get(corner) == 0 }
-  claim every other: Int {
-    other == corner or @scheme.fleet.docks.get(other) == docks.get(other)
-  }
-
-  claim @scheme.fleet.loads == old @scheme.fleet.loads
-  claim identical(@scheme.footprints, old @scheme.footprints)
-  claim identical(@scheme.vans, old @scheme.vans)
-
-  @scheme.open_dock(corner)
-  @vanless.open_dock(corner)
-}
-
-pub fn Town.close_dock(edit self, dock: Int) {
-  spec docks = old @scheme.fleet.docks
-  claim succeeds == (docks.has(dock) and docks.size > fewest_docks)
-  claim if fails { identical(self, old self) } else { not @scheme.fleet.docks.has(dock) }
-  claim every other: Int {
-    other == dock or @scheme.fleet.docks.get(other) == docks.get(other)
-  }
-
-  claim @scheme.fleet.loads == old @scheme.fleet.loads
-  claim identical(@scheme.footprints, old @scheme.footprints)
-  claim every van in 0..van_count { is_rightly_sent((old @scheme).vans[van], @scheme, van) }
-
-  @scheme.close_dock(dock)
-  @vanless.close_dock(dock)
-}
-
-pub fn Town.set_round(edit self, van: VanId, stops: [Int]) {
-  claim if stops.all_distinct(stop => stop) {
-    @scheme.vans[van].round == stops.filter(stop => @scheme.fleet.docks.has(stop))
-  }
-
-  claim identical(@scheme.footprints, old @scheme.footprints)
-  claim @scheme.fleet.loads == old @scheme.fleet.loads
-  claim every id in 0..van_count { is_rightly_sent((old @scheme).vans[id], @scheme, id) }
-
-  @scheme.set_round(van, stops)
 }
 
 // The totals of the hours that are remembered.

@@ -1,10 +1,11 @@
 import ./city/naming { corner, corners_at }
 import ./city/streets { corners }
 import ./meddling { Meddling, any_meddling, any_plan, meddle }
+import ./scheme/tally { Tally }
 import ./watching { run_for }
 
 fn give_every_hill_a_van(edit town: Town) {
-  town.set_round(0, first_round)
+  town.set_round(0, first_plan.rounds[0])
   town.set_round(1, corners_at("Quay & 9th, Orchard & 7th, Summit & 8th, Summit & 11th"))
   town.set_round(
     2,

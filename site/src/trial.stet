@@ -1,8 +1,10 @@
 // Trying a plan for a week, in a town of its own.
 import ./accounts { Books, DockAccount, VanAccount, agree }
 import ./city/clock { Tick, ticks_per_day, ticks_per_hour }
+import ./city/crowd { city_seed, dawn, people_at }
+import ./comparison { Comparison }
 import ./plan { Plan }
-import ./town { Comparison, Town, city_seed, dawn, people_at }
+import ./town { Town }
 
 // The first day isn't counted, since evenly stocked docks flatter a plan.
 const week_begins = dawn + ticks_per_day

@@ -5,7 +5,7 @@ import ./meddling { any_plan }
 import ./sample_plans { no_rounds, on_target, with_a_dock_moved, with_blue_round }
 import ./scheme/events { Event }
 import ./scheme/tally { Tally }
-import ./town { first_plan }
+import ./starting_plan { first_plan }
 import ./city/streets
 
 fn account_of(report: Report, name: Str) -> DockAccount {

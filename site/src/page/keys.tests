@@ -4,7 +4,7 @@ import ../city/naming { corner }
 import ../city/streets { columns, corner_count, rows }
 import ../draw/stage { corner_in_picture }
 import ../seeing { open_city, part_shown }
-import ../town { first_docks }
+import ../starting_plan { first_docks }
 
 with test_tabs
 

@@ -1,7 +1,7 @@
 import json
 import test_tabs { BrowserTab, css, open_tab, wait }
 import ../sample_plans { with_a_dock_moved, with_blue_round }
-import ../town { first_plan }
+import ../starting_plan { first_plan }
 import ../using { add_dock, give_round, plan_kept, try_and_pin, use_on }
 
 with test_tabs

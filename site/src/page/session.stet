@@ -3,10 +3,12 @@
 import storage
 import extra/undo { History }
 import widgets/toasts
+import ../city/crowd { city_seed }
 import ../plan { Plan }
 import ../planning { Change }
 import ../rules/fleet { VanId }
-import ../town { Town, city_seed, first_plan }
+import ../starting_plan { first_plan }
+import ../town { Town }
 
 pub table Pace | label: Str            | ticks_per_second: F64 {
   paused       | "Pause"               | 0.0

@@ -7,8 +7,8 @@ import ../city/streets
 import ../meddling { any_plan }
 import ../plan { Plan }
 import ../seeing { let_time_pass, open_city, part_shown }
+import ../starting_plan { first_docks }
 import ../using { add_dock, give_round, plan_kept, tick_of, use_on }
-import ../town { first_docks }
 
 with test_tabs
 

@@ -10,7 +10,7 @@ import ../meddling { any_plan }
 import ../plan { Plan }
 import ../rules/fleet { Fleet }
 import ../seeing { click_on, color_of, is_like, open_city, pixel_of, point_to, redraw }
-import ../town { first_docks }
+import ../starting_plan { first_docks }
 import ../using { plan_kept }
 
 with test_tabs

@@ -5,7 +5,7 @@ import ../city/streets { corner_count }
 import ../draw/docks { dial_center }
 import ../draw/stage { corner_in_picture }
 import ../seeing { click_on, let_time_pass, open_city, tap_on }
-import ../town { first_docks }
+import ../starting_plan { first_docks }
 import ../using { is_in_panel, try_a_week }
 
 with test_tabs

@@ -1,11 +1,11 @@
 // What a trial found.
 import icons { Icon }
 import ../advice { goal_percent, percent_who_rode }
+import ../comparison { Comparison }
 import ../contrast
 import ../page/pinning
 import ../page/tools
 import ../page/trials
-import ../town { Comparison }
 import ../trial { Report }
 import ./account_tables { DockAccounts, VanAccounts }
 import ./trial_buttons { PinButtons, start_trial }

@@ -4,7 +4,7 @@ import ../city/naming { corner, corners_at }
 import ../draw/docks { dial_center }
 import ../plan { Plan }
 import ../seeing { open_city, point_to }
-import ../town { first_plan }
+import ../starting_plan { first_plan }
 import ../using { add_dock, give_round, plan_kept, try_a_week, use_on }
 
 with test_tabs

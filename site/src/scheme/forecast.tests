@@ -1,6 +1,6 @@
 import random
 import ../city/naming { corner, corners_at }
-import ../town { first_docks }
+import ../starting_plan { first_docks }
 
 const belvedere_and_13th = corner("Belvedere & 13th")
 const rope_walk_and_8th = corner("Rope Walk & 8th")

@@ -1,7 +1,7 @@
 import ../city/clock { ticks_per_day }
 import ../city/naming { corner, corners_along, corners_at }
 import ../city/streets { corners }
-import ../town { first_docks }
+import ../starting_plan { first_docks }
 import ./tally { Tally }
 
 const belvedere_and_13th = corner("Belvedere & 13th")
