@@ -2,7 +2,6 @@
 import ./city/streets { corner_count }
 import ./rules/fleet { VanId, van_count }
 import ./rules/loading
-import ./scheme/tally { Tally }
 import ./town { Town, hours_remembered }
 
 // The advocate wants this share of people to get a bike, over a day. It takes three sensible
@@ -16,11 +15,6 @@ pub type Advice =
   | fill_gaps
   | tune_rounds
   | wait
-
-pub fn percent_who_rode(tally: Tally) -> Int {
-  people = tally.rode + tally.walked()
-  if people == 0 { 100 } else { tally.rode * 100 / people }
-}
 
 pub fn advise(town: Town) -> Advice {
   // Whatever the advocate points at is there now, and wasn't just there earlier in the day.
@@ -41,7 +35,7 @@ pub fn advise(town: Town) -> Advice {
   claim (result == :celebrate) == (town.hours.size == 24 and 100 * rode >= 85 * (rode + walked))
 
   day = town.last_day().with_vans
-  is_on_course = percent_who_rode(day) >= goal_percent
+  is_on_course = day.percent_who_rode() >= goal_percent
   if is_on_course and town.hours.size == hours_remembered { return :celebrate }
   for van in 0..van_count {
     if town.scheme.vans[van].round.size < 2 { return :draw_round(van) }

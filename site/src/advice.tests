@@ -3,11 +3,6 @@ import ./city/naming { corner, corners_at }
 import ./sample_plans { on_target }
 import ./watching { run_for }
 
-expect percent_who_rode(Tally {}) == 100
-
-expect percent_who_rode(Tally { rode: 899, found_empty: 100, found_no_dock: 1, found_full: 50 })
-  == 89
-
 test "the advocate asks for a round for each van, and then for a stop on the hill that's left out" {
   var town = Town.at_opening_time(1)
   run_for(edit town, ticks_per_day / 6)
@@ -41,12 +36,12 @@ test "the advocate's goal can be reached" {
 test "the goal isn't reached by doing nothing" {
   var town = Town.at_opening_time(1)
   run_for(edit town, ticks_per_day)
-  expect percent_who_rode(town.last_day().with_vans) == 68
+  expect town.last_day().with_vans.percent_who_rode() == 68
   expect town.hours.size == 24 and advise(town) == :draw_round(1)
 }
 
 test "the advocate doesn't celebrate 100% before anyone has set out" {
   town = Town.at_dawn(1)
-  expect percent_who_rode(town.last_day().with_vans) == 100
+  expect town.last_day().with_vans.percent_who_rode() == 100
   expect advise(town) == :draw_round(0)
 }

@@ -1,5 +1,4 @@
 import random
-import ./advice { percent_who_rode }
 import ./city/naming { corner }
 import ./meddling { any_plan }
 import ./sample_plans { no_rounds, on_target, with_a_dock_moved, with_blue_round }
@@ -70,7 +69,7 @@ test "a van with one stop holds its 12 bikes nearly all week, and fewer people g
   plan = Plan { ..first_plan, rounds: [first_plan.rounds[0], [corner("Quay & 9th")], []] }
   report = try_week(plan)
   people = report.people.with_vans
-  expect (people.wanted(), people.rode, percent_who_rode(people)) == (6162, 3998, 64)
+  expect (people.wanted(), people.rode, people.percent_who_rode()) == (6162, 3998, 64)
   expect report.vans[1]
     == VanAccount { stops: 7199, idle_stops: 7195, at_start: 12, taken: 2, left: 2, at_end: 12 }
 }

@@ -5,7 +5,7 @@ import ../page/liveries
 import ../page/session
 
 pub view Advocate() {
-  live percent = advice.percent_who_rode(session.town.last_day().with_vans)
+  live percent = session.town.last_day().with_vans.percent_who_rode()
   live next_step = advice.advise(session.town)
 
   <section class="advocate" class.delighted={@next_step == :celebrate}>

@@ -1,6 +1,6 @@
 // What a trial found.
 import icons { Icon }
-import ../advice { goal_percent, percent_who_rode }
+import ../advice { goal_percent }
 import ../comparison { Comparison }
 import ../contrast
 import ../page/pinning
@@ -69,7 +69,7 @@ view Working(children: view()) {
 
 view Headline(people: Comparison) {
   live tally = people.with_vans
-  live percent = percent_who_rode(@tally)
+  live percent = @tally.percent_who_rode()
   live meets_goal = @percent >= goal_percent
 
   <div class="headline" class.on-target={@meets_goal}>
@@ -85,7 +85,7 @@ view Headline(people: Comparison) {
 
 view AgainstPin(tried: Report, pinned: Report) {
   <p class="against-pin">
-    "The pinned plan's share is "<b>"{percent_who_rode(pinned.people.with_vans)}%"</b>". "
+    "The pinned plan's share is "<b>"{pinned.people.with_vans.percent_who_rode()}%"</b>". "
     "With this plan, "
     <b>{words.more_or_fewer_people(contrast.more_who_rode(tried, pinned))}</b>
     " got a bike."

@@ -15,6 +15,16 @@ pub fn Tally.walked(self) -> Int { @found_empty + @found_no_dock + @found_same_d
 
 pub fn Tally.wanted(self) -> Int { @rode + @walked() }
 
+// It's rounded down, and is 100 until anyone has wanted a bike.
+pub fn Tally.percent_who_rode(self) -> Int {
+  if @wanted() == 0 { 100 } else { @rode * 100 / @wanted() }
+}
+
+expect Tally {}.percent_who_rode() == 100
+
+expect Tally { rode: 899, found_empty: 100, found_no_dock: 1, found_full: 50 }.percent_who_rode()
+  == 89
+
 pub fn Tally.add(edit self, other: Tally) {
   @rode += other.rode
   @found_empty += other.found_empty
