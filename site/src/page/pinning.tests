@@ -118,3 +118,13 @@ test "a browser that can't keep the pin is told so once, and the page works on" 
   tab.click(back)
   expect plan_kept(tab) == first_plan
 }
+
+test "being told that the plan can't be kept doesn't use up the warning about the pin" {
+  set_time_limit(12m)
+  tab = open_tab("/")
+  tab.set_storage_full(true)
+  give_round(tab, "Blue van", "Quay & 9th")
+  expect tab.count(css(".toast")) == 1
+  try_and_pin(tab)
+  expect tab.count(css(".toast")) == 2
+}

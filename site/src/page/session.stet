@@ -2,13 +2,13 @@
 // so that it survives if the browser takes the GPU away.
 import storage
 import extra/undo { History }
-import widgets/toasts
 import ../city/crowd { city_seed }
 import ../plan { Plan }
 import ../planning { Change }
 import ../rules/fleet { VanId }
 import ../starting_plan { first_plan }
 import ../town { Town }
+import ./keeping
 
 pub table Pace | label: Str            | ticks_per_second: F64 {
   paused       | "Pause"               | 0.0
@@ -20,7 +20,8 @@ pub table Pace | label: Str            | ticks_per_second: F64 {
 live kept =
   storage.slot("plan", first_plan, shows_notice: false, on.outside_change: follow_other_tab())
 
-var has_warned_of_storage = false
+live saver =
+  keeping.saver(@kept, "This browser can't keep your plan, so a reload will lose your changes.")
 
 pub var town = Town.at_opening_time(city_seed, plan: @kept.value)
 pub var pace = Pace.normal
@@ -44,10 +45,6 @@ pub fn set_round(van: VanId, stops: [Int]) {
   make(:set_round(van, stops)) catch _ { panic("only a change of docks can be refused") }
 }
 
-pub fn adopt(plan: Plan) {
-  make(:adopt(plan)) catch _ { panic("no plan is refused") }
-}
-
 fn make(change: Change) {
   planning.make(change, edit @town, edit @history)
   keep_plan()
@@ -65,28 +62,26 @@ pub fn start_over() {
   keep_plan()
 }
 
-fn keep_plan() {
-  @kept.set(@town.plan())
-  if @kept.has_failed and not @has_warned_of_storage {
-    @has_warned_of_storage = true
-    warn("This browser can't keep your plan, so a reload will lose your changes.")
-  }
+pub fn adopt(plan: Plan) {
+  adopt_without_keeping(plan)
+  keep_plan()
 }
 
-// Tabs share one kept plan, so one that didn't follow the others would save over their work.
-fn follow_other_tab() {
-  plan = @kept.found else return
+// Tabs share one kept plan, so one that didn't follow the others would save over their work. It
+// doesn't save what it follows, since that's kept already, and might replace a still newer plan.
+fn follow_other_tab() { adopt_without_keeping(@kept.found else return) }
+
+fn adopt_without_keeping(plan: Plan) {
   planning.make(:adopt(plan), edit @town, edit @history) catch _ { panic("no plan is refused") }
 }
 
+fn keep_plan() { @saver.save(@town.plan()) }
+
 task report_unusable_plan {
   if @kept.is_unreadable {
-    warn("The plan that was kept couldn't be used, so this is the first plan.")
+    keeping.warn("The plan that was kept couldn't be used, so this is the first plan.")
   }
 }
-
-// These are said only once, so they stay until they're dismissed.
-pub fn warn(text: Str) { toasts.show(text, kind: :warning, duration: 0s) }
 
 pub fn pass_time(seconds: F64) {
   @unspent_ticks += seconds * @pace.ticks_per_second
