@@ -3,9 +3,9 @@ import site
 import widgets/dialog
 import widgets/toasts
 import widgets/tooltips
+import ./page/choice
 import ./page/keys
 import ./page/map { CityMap }
-import ./page/tools
 import ./page/trials
 import ./panel/advocate { Advocate }
 import ./panel/dock_card { DockCard }
@@ -33,7 +33,7 @@ view Page() {
       <Hillside/>
       <div class="details">
         if trials.is_open { <TrialReport/> }
-        if tools.chosen_dock is some(dock) { <DockCard dock={dock}/> }
+        if choice.dock is some(dock) { <DockCard dock={dock}/> }
       </div>
       <Score/>
       <VanReports/>

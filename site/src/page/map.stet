@@ -8,7 +8,9 @@ import extra/zoomable/buttons { Buttons }
 import ../draw/scene { Scene }
 import ./lettering { Lettering }
 import ./plan_buttons { PlanButtons }
+import ./pointer
 import ./session
+import ./sketch
 import ./toolbar { Toolbar }
 import ./tools
 import ./viewport { Viewport, closest_zoom }
@@ -20,7 +22,7 @@ var screen: HTMLCanvasElement? = none
 var toolbar_element: HTMLElement? = none
 var has_gpu: Bool? = none
 var viewport = Viewport {}
-var pointers = gestures.Pointers.new()
+var gesture = gestures.Pointers.new()
 
 // A browser may take its GPU away, as after a long sleep, and then have none for a while.
 task find_gpu {
@@ -54,31 +56,31 @@ task play {
 
 fn press(event: PointerEvent) {
   if event.button != 0 { return }
-  @pointers.press(event)
+  @gesture.press(event)
 
   // A second finger turns the gesture into a pinch.
-  if @pointers.count() == 1 { tools.press(place_of(event)) } else { tools.drop_sketch() }
+  if @gesture.count() == 1 { tools.press(place_of(event)) } else { sketch.drop() }
 }
 
 fn move(event: PointerEvent) {
   // There's no motion while a press may still be a tap, so nothing counts as both a tap and a drag.
-  if @pointers.move(event) is some(motion) {
-    if tools.is_sketching { tools.sketch_to(place_of(event)) } else { @viewport.follow(motion) }
+  if @gesture.move(event) is some(motion) {
+    if sketch.is_under_way { sketch.extend_to(place_of(event)) } else { @viewport.follow(motion) }
   }
 
-  tools.point_at(place_of(event))
+  pointer.move_to(place_of(event))
 }
 
 fn lift(event: PointerEvent) {
   // A flick may be let go beyond the last place where it was seen to move.
-  if tools.is_sketching { move(event) }
+  if sketch.is_under_way { move(event) }
   tools.finish_sketch()
-  if @pointers.lift(event) { tools.tap(place_of(event)) }
+  if @gesture.lift(event) { tools.tap(place_of(event)) }
 }
 
 fn cancel(event: PointerEvent) {
-  tools.drop_sketch()
-  @pointers.cancel(event)
+  sketch.drop()
+  @gesture.cancel(event)
 }
 
 table direction_of(key: Str) -> (Int, Int)? {
@@ -93,9 +95,9 @@ table direction_of(key: Str) -> (Int, Int)? {
 fn press_key(event: KeyEvent) {
   if event.ctrl or event.alt or event.meta { return }
   if tools.tool == :add_dock and direction_of(event.key) is some((across, down)) {
-    @viewport.center_on(tools.move_site(across, down))
+    @viewport.center_on(pointer.step(across, down))
   } else if tools.tool == :add_dock and event.key == "Enter" {
-    if not event.repeat { tools.add_dock_at_site() }
+    if not event.repeat { tools.add_dock_at_pointer() }
   } else {
     @viewport.follow(gestures.key(event, @viewport.width, @viewport.height) else return)
   }
@@ -116,15 +118,15 @@ pub view CityMap() {
       role="application"
       tabindex="0"
       aria-label="A city on three hills above a bay, with its bike docks, riders, walkers and vans."
-      class.over-dock={tools.hovered_dock is not none}
+      class.over-dock={pointer.dock is not none}
       on.mount={@screen = element}
       on.pointerdown={press(event)}
       on.pointermove={move(event)}
       on.pointerup={lift(event)}
       on.pointercancel={cancel(event)}
-      on.pointerleave={tools.point_at(none)}
+      on.pointerleave={pointer.move_to(none)}
       on.keydown={press_key(event)}
-      on.blur={tools.point_at(none)}
+      on.blur={pointer.move_to(none)}
       on.wheel.prevent={@viewport.follow(gestures.wheel(event, always_zooms: true))}
     ></canvas>
     if @has_gpu == true { <Lettering camera={@viewport.camera()}/> }

@@ -4,9 +4,9 @@ import extra/data_table { Column }
 import ../accounts { DockAccount, VanAccount }
 import ../city/streets
 import ../contrast
+import ../page/choice
 import ../page/liveries
 import ../page/session
-import ../page/tools
 import ../rules/fleet { VanId, van_count }
 import ../trial { Report, percent_of_week }
 import ./words
@@ -85,9 +85,9 @@ view DockName(corner: Int) {
     <button
       id="dock-{corner}"
       class="link"
-      aria-current={tools.chosen_dock == corner}
+      aria-current={choice.dock == corner}
       on.click={
-        tools.choose_dock(corner)
+        choice.choose(corner)
         Window.scroll_into_view("dock-{corner}")
       }
     >

@@ -1,8 +1,8 @@
 // One dock's forecast, which is the same one that a van would go by.
 import icons { Icon }
 import ../city/streets { corners }
+import ../page/choice
 import ../page/session
-import ../page/tools
 import ../rules/loading { dock_capacity }
 import ./words
 
@@ -15,7 +15,7 @@ pub view DockCard(dock: Int) {
     <header>
       <h2>{streets.name(dock)}</h2>
       <small class="muted">"{corners[dock].height.to_fixed(0)} m up"</small>
-      <button class="ghost icon small" aria-label="Close" on.click={tools.choose_dock(none)}>
+      <button class="ghost icon small" aria-label="Close" on.click={choice.clear()}>
         <Icon name={icons.x}/>
       </button>
     </header>

@@ -1,6 +1,7 @@
 // The whole argument in one picture: every dock, lined up on one slope from the highest to the
 // lowest, with the bikes that are in it.
 import ../city/streets { corners }
+import ../page/choice
 import ../page/session
 import ../page/tools
 import ../rules/loading { dock_capacity }
@@ -29,7 +30,7 @@ view Step(dock: Int, bikes: Int) {
 
   <button
     class="plain step"
-    class.chosen={tools.chosen_dock == dock or tools.stops.has(dock)}
+    class.chosen={choice.dock == dock or tools.stops.has(dock)}
     aria-label={@label}
     data-tip={streets.name(dock)}
     on.click={tools.use_on(dock)}

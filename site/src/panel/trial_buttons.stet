@@ -1,7 +1,7 @@
 // The buttons that start a trial, and that use the pinned plan.
 import icons { Icon }
+import ../page/choice
 import ../page/pinning
-import ../page/tools
 import ../page/trials
 
 pub view TrialButtons() {
@@ -41,7 +41,7 @@ pub fn start_trial() {
   trials.try_present_plan()
 
   // On a phone, a dock's card would cover most of the report.
-  tools.choose_dock(none)
+  choice.clear()
   Window.focus("report")
   Window.scroll_to("report")
 }
