@@ -37,15 +37,6 @@ h1 + p { margin-top: -10px; }
 /* Notices go over the panel, since the map's buttons are in their usual corner. */
 .toasts { --toasts-inset: auto auto 1rem 1rem; max-width: 308px; }
 
-/* A dock's card may lie over a report, but not over the controls above that. */
-.details { display: contents; }
-.details:has(.report) { display: flex; flex: none; flex-direction: column; gap: inherit; }
-
-/* The keyboard's focus keeps clear of a report's heading, and of a dock's card that lies over it. */
-aside:has(.report) { container-type: size; scroll-padding-top: 72px; }
-aside:has(.report ~ .dock-card) { scroll-padding-bottom: 250px; }
-.report { scroll-margin-top: -72px; }
-
 /* A wide window has room to show a report's accounts as tables. */
 @media (min-width: 1200px) {
   main:has(.report) { grid-template-columns: 680px minmax(0, 1fr); }

@@ -3,15 +3,12 @@ import site
 import widgets/dialog
 import widgets/toasts
 import widgets/tooltips
-import ./page/choice
 import ./page/keys
 import ./page/map { CityMap }
-import ./page/trials
 import ./panel/advocate { Advocate }
-import ./panel/dock_card { DockCard }
+import ./panel/details { Details }
 import ./panel/hillside { Hillside }
 import ./panel/legend { Legend }
-import ./panel/report { TrialReport }
 import ./panel/score { Score }
 import ./panel/time_bar { TimeBar }
 import ./panel/trial_buttons { TrialButtons }
@@ -31,10 +28,7 @@ view Page() {
       <Advocate/>
       <TrialButtons/>
       <Hillside/>
-      <div class="details">
-        if trials.is_open { <TrialReport/> }
-        if choice.dock is some(dock) { <DockCard dock={dock}/> }
-      </div>
+      <Details/>
       <Score/>
       <VanReports/>
       <Legend/>

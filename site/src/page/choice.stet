@@ -1,5 +1,5 @@
 // The dock that the user has chosen, whose card is in the panel.
-import ./scrolling
+import ../panel/details
 import ./session
 
 // This may have been removed since. If it comes back, so does its card.
@@ -12,9 +12,9 @@ pub live dock = if @last_chosen is some(last) and session.fleet.docks.has(last) 
 }
 
 // Choosing a dock brings its card into sight, even if it was the chosen one already.
-pub fn choose(chosen: Int) {
+pub fn choose(chosen: Int, from_row: Str? = none) {
   @last_chosen = chosen
-  scrolling.show_dock_card()
+  details.show_card(from_row)
 }
 
 pub fn clear() { @last_chosen = none }

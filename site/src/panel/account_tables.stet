@@ -86,10 +86,7 @@ view DockName(corner: Int) {
       id="dock-{corner}"
       class="link"
       aria-current={choice.dock == corner}
-      on.click={
-        choice.choose(corner)
-        Window.scroll_into_view("dock-{corner}")
-      }
+      on.click={choice.choose(corner, from_row: "dock-{corner}")}
     >
       {streets.name(corner)}
     </button>

@@ -17,13 +17,3 @@ header button { margin-inline: auto -6px; }
 @media (pointer: coarse) {
   header button { margin-block: -5px; }
 }
-
-/* A report is longer than any window, so the card lies over it, and may fill the panel. */
-:global(.report) ~ .dock-card {
-  position: sticky;
-  top: calc(-1 * var(--panel-padding));
-  bottom: calc(4px - var(--panel-padding));
-  z-index: 3;
-  max-height: calc(100cqh + 2 * var(--panel-padding));
-  overflow-y: auto;
-}

@@ -1,5 +1,5 @@
 import random { Rng }
-import test_tabs { BrowserTab, css, wait }
+import test_tabs { BrowserTab, css, open_tab, wait }
 import ../city/naming { corner }
 import ../city/streets { corner_count }
 import ../draw/docks { dial_center }
@@ -129,4 +129,24 @@ test "in a short window, the panel's top can be reached while a card is open" {
   click_on(tab, dial_center(corner("Quay & 9th")))
   tab.scroll_by(css("aside"), 0.0, -9000.0)
   expect tab.bounding_box(css(".dock-card")).y >= 280.0
+}
+
+test "a card doesn't cover the report's row that it was chosen by" {
+  set_time_limit(12m)
+  tab = open_tab("/")
+  try_a_week(tab)
+  row = css(".docks tr:nth-child(12) button")
+  for (width, height) in [(390, 844), (1100, 620), (1300, 720)] {
+    tab.resize(width, height)
+    tab.focus(row)
+
+    // The row is put at the foot of the panel, just where the card will open.
+    (panel, box) = (tab.bounding_box(css("aside")), tab.bounding_box(row))
+    tab.scroll_by(css("aside"), 0.0, box.y - (panel.y + panel.height - 40.0))
+    tab.press("enter")
+    card = tab.bounding_box(css(".dock-card"))
+    expect (width, is_in_panel(tab, row), tab.bounding_box(row).overlaps(card))
+      == (width, true, false)
+    tab.click("Close")
+  }
 }
