@@ -1,6 +1,7 @@
-// Changes to the docks and the rounds. Each ends with `Van.send`, so none leaves a van stranded.
+// Changes to the docks and the rounds. Each one that can turn a van aside ends with `Van.send`.
 part of scheme
 
+// No van is bound for a new dock, and none changes course for one.
 pub fn Scheme.open_dock(edit self, corner: Int) {
   claim if succeeds { @fleet.docks.keys() == old @fleet.docks.keys() + [corner] }
   claim if fails { identical(self, old self) } else { @fleet.docks.get(corner) == 0 }

@@ -58,9 +58,9 @@ pub spec fn Van.next_stop_on(self, round: [Int]) -> Int? {
   if loses_just_that { stop_after(bound_for, @round) } else { round.first() }
 }
 
-// Gives the van its round once a change to the plan is complete, and decides where it heads. Every
-// change comes through here, and turns a van aside in no other way. `closed` has the docks that the
-// change removed, in the order that they went.
+// Gives the van its round once a change to the plan is complete, and decides where it heads. A
+// change turns a van aside in no other way. `closed` has the docks that the change removed, in the
+// order that they went.
 pub fn Van.send(edit self, take round: List<Int>, load: VanLoad, fleet: Fleet, closed: [Int]) {
   proved require round.all_distinct(stop => stop)
   proved require load > 0 or @hand_in_dock is none
